@@ -1,0 +1,71 @@
+// Who is calling, and which rows they may reach. A statement takes each table from one of these
+// functions, and the library adds the owner's condition, so a handler can't forget it.
+
+import json { Json }
+import keys
+import sql { Row }
+import server/auth
+import server/http { MaybeStaff, SignedIn, Staff }
+import server/row_ids { Id }
+import server/tables
+import server/verbs
+
+// ## Callers
+
+// In order of rank, since the library knows a role by its number. Each may do all that the ones
+// before it may.
+pub type Role = watcher | reviewer | recorder
+pub Role is Json
+pub Role is Row
+
+// A handler's first parameter is a SignedIn, or one of these. The library's "staff" begin at
+// reviewers.
+pub type Reviewer = Staff<Text>
+pub type Recorder = verbs.HasRole<Text, 2>
+
+expect Int(Role.recorder) == 2
+
+// The first migration adds this account, which is a recorder.
+const admin_id: Str = "1"
+
+data TokenOwner is Row { id: Int, role: Role }
+
+// The admin's token is a setting. Every other is stored, as its hash.
+pub fn sign_in(request: http.SignInRequest, admin_token: keys.Key) -> auth.SignIn<Text> {
+  proof = auth.verify_key("ADMIN_TOKEN", request.bearer(), admin_token) catch e {
+    return auth.key_unavailable(e)
+  }
+
+  if proof is not none {
+    return auth.by_proof_lookup(proof, _ => :found(copy admin_id, Int(Role.recorder)))
+  }
+
+  auth.by_hash(request.bearer(), hash => {
+    owner = Accounts.whole().find_by_token<TokenOwner>("token_hash", hash) else return :unknown
+    :found("{owner.id}", Int(owner.role))
+  })
+}
+
+// ## Tables
+
+pub type Accounts {}
+
+Accounts is tables.OfMember {
+  name = "account"
+  member_column = "id"
+}
+
+pub fn accounts_for_recorder(_: Recorder) -> sql.Writable<Accounts, sql.Everyone> {
+  Accounts.whole().shared()
+}
+
+pub type Seasons {}
+Seasons is tables.Shared { name = "season" }
+
+// This allows an `Id<Seasons>`, which a change needs if its reply has a row's text.
+pub Seasons is row_ids.Table {
+  Key = Int
+  fn column() -> row_ids.Column { Seasons.whole().ids_in("id") }
+}
+
+pub fn seasons_for_recorder(_: Recorder) -> sql.Writable<Seasons, sql.Everyone> { Seasons.rows() }

@@ -1,0 +1,38 @@
+// The tables. `stet test` checks every statement in the program against them.
+import server/db
+import server/idempotency_sql
+
+pub type Migrations {}
+
+// At startup the server runs any of these that it hasn't run before. To change a table, add a step
+// at the end, and never edit one that has run.
+pub Migrations is db.Schema {
+  steps = [
+    // Another app has another id, so neither starts on the other's database. Only change it if you
+    // copy this project to begin a new app.
+    db.app_id("52243bc19ca56c2a"),
+    idempotency_sql.create_table,
+    db.step(
+      "create_account",
+      """
+        create table account (
+          id bigserial primary key,
+          name text not null,
+          role text not null,
+          token_hash bytea unique);
+        insert into account (name, role) values ('admin', 'recorder')
+        """,
+    ),
+    db.step(
+      "create_season",
+      """
+        create table season (
+          id bigserial primary key,
+          species text not null,
+          starts_on date not null,
+          ends_on date not null,
+          check (starts_on <= ends_on))
+        """,
+    ),
+  ]
+}
