@@ -2,8 +2,8 @@
 
 ## Open questions about the spec
 - **Can a feature change during a season?** A bird ages, and a feather can drop out or grow back. So
-  reviewers say of each feature whether it changes `never`, only `forward` through its list of
-  values, or `freely`.
+  reviewers say of each feature whether it's `fixed`, `one_way` (it only moves on through its list of
+  values) or `unreliable` (it never tells birds apart).
 - **How exact is a reported place?** Two people who watch one bird at one time give places a little
   apart, and no flight is that fast. Reviewers can set a slack, in metres, that any two sightings may
   be apart for free. It's 0 unless they do.

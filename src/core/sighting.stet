@@ -1,0 +1,58 @@
+// Whether two sightings could be of one bird.
+import json { Json }
+import sql { Row }
+import ./flight { Flight, Place, is_in_range, metres_between }
+
+// How one bird's feature can differ between sightings.
+pub type Kind =
+  | fixed       // It stays the same all season, as a ring does.
+  | one_way     // It only moves on through its list of values, as age does.
+  | unreliable  // It may be anything, so it never tells birds apart.
+
+pub Kind is Json
+pub Kind is Row
+
+// A season's features are numbered, and so are each feature's values, in their order.
+pub data Rules { flight: Flight, kinds: List<Kind> }
+
+// `marks` has the value of each feature, or none for one that wasn't seen.
+pub data Sighting { id: Int, seen_at: Moment, place: Place, marks: List<Int?> }
+
+pub fn Sighting.mark(self, feature: Int) -> Int? { try @marks.get(feature) }
+
+// One bird could show what `earlier` does of this feature, and then what `later` does.
+pub spec fn is_consistent(kind: Kind, feature: Int, earlier: Sighting, later: Sighting) -> Bool {
+  before = earlier.mark(feature) else return true
+  after = later.mark(feature) else return true
+  match kind {
+    :fixed => before == after
+    :one_way => before == after or (before < after and earlier.seen_at < later.seen_at)
+    :unreliable => true
+  }
+}
+
+// One bird could be `earlier`, and then `later`.
+pub spec fn could_follow(rules: Rules, earlier: Sighting, later: Sighting) -> Bool {
+  metres = metres_between(earlier.place, later.place)
+  is_in_range(rules.flight, metres, earlier.seen_at, later.seen_at)
+    and every feature, kind in rules.kinds { is_consistent(kind, feature, earlier, later) }
+}
+
+pub fn contradicts(kind: Kind, feature: Int, earlier: Sighting, later: Sighting) -> Bool {
+  claim result != is_consistent(kind, feature, earlier, later)
+
+  before = earlier.mark(feature) else return false
+  after = later.mark(feature) else return false
+  if before == after or kind == :unreliable { return false }
+  kind == :fixed or after < before or later.seen_at <= earlier.seen_at
+}
+
+pub fn Rules.can_follow(self, earlier: Sighting, later: Sighting) -> Bool {
+  claim result == could_follow(self, earlier, later)
+
+  for feature, kind in @kinds {
+    if contradicts(kind, feature, earlier, later) { return false }
+  }
+
+  @flight.allows(metres_between(earlier.place, later.place), earlier.seen_at, later.seen_at)
+}
