@@ -1,0 +1,120 @@
+// What makes an answer right, and a check of that. Finding one is left to other modules.
+import ./sighting { Rules, Sighting, could_follow }
+
+// Each number is a position in the season's list of sightings.
+pub data Answer {
+  chains: List<List<Size>>,  // Each is one bird's journey, in order of time.
+  distinct: List<Size>,      // These must all be different birds.
+}
+
+// Every sighting is compared with all that come after it, and not just with the next, so a vague
+// one can't join two that contradict each other.
+pub spec fn is_journey(rules: Rules, sightings: [Sighting], chain: [Size]) -> Bool {
+  chain.size > 0 and (every at in chain { at < sightings.size }) and every later in 0..chain.size {
+    every earlier in 0..later {
+      could_follow(rules, sightings[chain[earlier]], sightings[chain[later]])
+    }
+  }
+}
+
+pub spec fn times_used(chains: [List<Size>], at: Int) -> Int {
+  opaque
+  chains.sum(chain => chain.count(member => member == at))
+}
+
+// The chains are possible journeys, and each sighting is in exactly one of them, once.
+pub spec fn explains(rules: Rules, sightings: [Sighting], chains: [List<Size>]) -> Bool {
+  (every chain in chains { is_journey(rules, sightings, chain) })
+    and every at in 0..sightings.size { times_used(chains, at) == 1 }
+}
+
+// No bird could be two of these, in either order.
+pub spec fn are_distinct(rules: Rules, sightings: [Sighting], chosen: [Size]) -> Bool {
+  (every at in chosen { at < sightings.size }) and every i in 0..chosen.size {
+    every j in 0..chosen.size {
+      if i != j {
+        chosen[i] != chosen[j]
+          and not could_follow(rules, sightings[chosen[i]], sightings[chosen[j]])
+      }
+    }
+  }
+}
+
+fn count_uses(chains: [List<Size>], at: Int) -> Int {
+  claim result == times_used(chains, at)
+
+  chains.sum(chain => chain.count(member => member == at))
+}
+
+fn check_journey(rules: Rules, sightings: [Sighting], chain: [Size]) -> Bool {
+  claim result == is_journey(rules, sightings, chain)
+
+  if chain.is_empty() or chain.any(at => at >= sightings.size) { return false }
+  for later in 0..chain.size {
+    for earlier in 0..later {
+      if not rules.can_follow(sightings[chain[earlier]], sightings[chain[later]]) { return false }
+    }
+  }
+
+  true
+}
+
+fn check_distinct(rules: Rules, sightings: [Sighting], chosen: [Size]) -> Bool {
+  claim result == are_distinct(rules, sightings, chosen)
+
+  if chosen.any(at => at >= sightings.size) { return false }
+  for i, one in chosen {
+    for j, other in chosen {
+      if i != j and (one == other or rules.can_follow(sightings[one], sightings[other])) {
+        return false
+      }
+    }
+  }
+
+  true
+}
+
+pub fn Answer.is_right(self, rules: Rules, sightings: [Sighting]) -> Bool {
+  claim result
+    == (explains(rules, sightings, @chains) and are_distinct(rules, sightings, @distinct))
+
+  for at in 0..sightings.size {
+    invariant every done in 0..at { times_used(@chains, done) == 1 }
+
+    if count_uses(@chains, at) != 1 { return false }
+  }
+
+  for chain in @chains {
+    if not check_journey(rules, sightings, chain) { return false }
+  }
+
+  check_distinct(rules, sightings, @distinct)
+}
+
+spec fn chain_of(chains: [List<Size>], at: Int) -> Int {
+  chains.find_where(chain => chain.has(at)) else -1
+}
+
+// However the sightings are explained, it takes a bird for each of those that must be different.
+pub proof fn needs_a_bird_each(
+  rules: Rules,
+  sightings: [Sighting],
+  chosen: [Size],
+  chains: [List<Size>],
+) {
+  require are_distinct(rules, sightings, chosen), explains(rules, sightings, chains)
+  claim chosen.size <= chains.size
+
+  prove every at in chosen {
+    any chain in chains { chain.has(at) }
+  } by {
+    counted_is_found(chains, at)
+  }
+
+  pigeonhole_in_range(chosen, at => chain_of(chains, at), 0, chains.size)
+}
+
+proof fn counted_is_found(chains: [List<Size>], at: Size) {
+  require times_used(chains, at) > 0
+  claim any chain in chains { chain.has(at) }
+}
