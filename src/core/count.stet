@@ -1,0 +1,59 @@
+// Counts a season's birds. The searches propose an answer, and a proved check decides.
+import ./answer { Answer, are_distinct, explains }
+import ./conflicts { Conflicts }
+import ./matching
+import ./sighting { Rules, Sighting }
+
+pub data Count { answer: Answer, is_minimum: Bool }
+
+pub fn count_birds(rules: Rules, sightings: [Sighting]) -> Count {
+  claim explains(rules, sightings, result.answer.chains)
+  claim are_distinct(rules, sightings, result.answer.distinct)
+  claim result.is_minimum == (result.answer.distinct.size == result.answer.chains.size)
+
+  // The recorder is never told of a minimum that some other set of journeys would beat.
+  claim every other: List<List<Size>> {
+    if result.is_minimum and explains(rules, sightings, other) {
+      other.size >= result.answer.chains.size
+    }
+  }
+
+  found = propose(rules, sightings)
+  if not found.is_right(rules, sightings) { panic("the search found a wrong answer") }
+  prove every other: List<List<Size>> {
+    if explains(rules, sightings, other) { found.distinct.size <= other.size }
+  } by {
+    answer.needs_a_bird_each(rules, sightings, found.distinct, other)
+  }
+
+  is_minimum = found.distinct.size == found.chains.size
+  Count { answer: found, is_minimum }
+}
+
+// Chains come in order of their first sightings, and every list is in order of time.
+fn propose(rules: Rules, sightings: [Sighting]) -> Answer {
+  by_time = List.filled_by(sightings.size, at => Size(at)).sorted_by(at => sightings[at].seen_at)
+  found = search(
+    Conflicts.new(
+      by_time.size,
+      (earlier, later) => not rules.can_follow(
+        sightings[by_time[earlier]],
+        sightings[by_time[later]],
+      ),
+    )
+  )
+
+  chains = found.chains.map(chain => chain.sorted()).sorted_by(chain => chain[0])
+  Answer {
+    chains: chains.map(chain => chain.map(at => by_time[at])),
+    distinct: found.distinct.sorted().map(at => by_time[at]),
+  }
+}
+
+fn search(conflicts: Conflicts) -> Answer {
+  start = matching.fewest_paths(conflicts)
+  Answer {
+    chains: conflicts.first_fit(start.paths.flat_map(path => path)),
+    distinct: start.distinct,
+  }
+}
