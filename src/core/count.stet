@@ -1,6 +1,8 @@
 // Counts a season's birds. The searches propose an answer, and a proved check decides.
 import ./answer { Answer, are_distinct, explains }
+import ./chains
 import ./conflicts { Conflicts }
+import ./distinct
 import ./matching
 import ./sighting { Rules, Sighting }
 
@@ -43,17 +45,18 @@ fn propose(rules: Rules, sightings: [Sighting]) -> Answer {
     )
   )
 
-  chains = found.chains.map(chain => chain.sorted()).sorted_by(chain => chain[0])
+  journeys = found.chains.map(chain => chain.sorted()).sorted_by(chain => chain[0])
   Answer {
-    chains: chains.map(chain => chain.map(at => by_time[at])),
+    chains: journeys.map(chain => chain.map(at => by_time[at])),
     distinct: found.distinct.sorted().map(at => by_time[at]),
   }
 }
 
+// Each stage is skipped once there are as many distinct sightings as chains.
 fn search(conflicts: Conflicts) -> Answer {
   start = matching.fewest_paths(conflicts)
-  Answer {
-    chains: conflicts.first_fit(start.paths.flat_map(path => path)),
-    distinct: start.distinct,
-  }
+  first = conflicts.first_fit(start.paths.flat_map(path => path))
+  regrouped = chains.regroup(conflicts, first, enough: start.distinct.size)
+  different = distinct.branch_and_bound(conflicts, start.distinct, enough: regrouped.size)
+  Answer { chains: chains.backtrack(conflicts, regrouped, different), distinct: different }
 }

@@ -1,3 +1,5 @@
+import random
+import ./flight { Flight }
 import ./samples { gull_rules, seen }
 
 fn count_gulls(sightings: [Sighting]) -> Count { count_birds(gull_rules(), sightings) }
@@ -19,7 +21,7 @@ test "taking the first sighting in reach would need a bird too many" {
 
 test "a vague sighting doesn't make one bird of two" {
   count = count_gulls([seen(0, 0, [0]), seen(1, 0), seen(2, 0, [1])])
-  expect count.answer.chains.size == 2
+  expect count.answer.chains.size == 2 and count.answer.distinct == [0, 2] and count.is_minimum
 }
 
 type Hour = Int where 0 <= it <= 5
@@ -27,4 +29,86 @@ type Step = Int where 0 <= it <= 6
 
 test "if only flights tell birds apart, the count is the minimum" (reports: [(Hour, Step)]) {
   expect count_gulls(reports.map(((hour, step)) => seen(hour, step * 25))).is_minimum
+}
+
+// Each sighting contradicts only its two neighbours in a ring of five. So two birds aren't enough,
+// and yet no three sightings are mutually incompatible.
+test "a count isn't called the minimum without that many distinct sightings" {
+  rules = Rules { flight: Flight { max_speed_kmh: 40 }, kinds: List.filled(5, :fixed) }
+  count = count_birds(rules, List.filled_by(5, hour => {
+    var marks = List<Int?>.filled(5, none)
+    marks[hour] = 0
+    marks[(hour + 1) % 5] = 1
+    seen(hour, 0, marks)
+  }))
+
+  expect count.answer.chains.size == 3 and count.answer.distinct.size == 2 and not count.is_minimum
+}
+
+// ## A slow model, which tries every subset. A set is a number with a bit for each sighting.
+
+fn is_uniform(set: Int, size: Int, is_wanted: fn(Int, Int) -> Bool) -> Bool {
+  for b in 0..size {
+    for a in 0..b {
+      if (set >> a) & 1 == 1 and (set >> b) & 1 == 1 and not is_wanted(a, b) { return false }
+    }
+  }
+
+  true
+}
+
+// Returns the fewest chains, and the most sightings that all conflict.
+fn model(size: Int, is_conflict: fn(Int, Int) -> Bool) -> (Int, Int) {
+  is_chain =
+    List.filled_by(1 << size, set => is_uniform(set, size, (a, b) => not is_conflict(a, b)))
+  var fewest = List.filled(1 << size, size), most = 0
+  fewest[0] = 0
+  for set in 1..(1 << size) {
+    if is_uniform(set, size, is_conflict) { most = max(most, set.to_radix(2, 1).count("1")) }
+    var part = set
+    while part > 0 {
+      if is_chain[part] { fewest[set] = min(fewest[set], fewest[set - part] + 1) }
+      part = (part - 1) & set
+    }
+  }
+
+  (fewest[(1 << size) - 1], most)
+}
+
+data Report { hour: Int, km: Int, ring: Int?, age: Int? }
+
+fn model_conflict(a: Report, b: Report) -> Bool {
+  if (a.km - b.km).abs() > 40 * (a.hour - b.hour).abs() { return true }
+  if a.ring is not none and b.ring is not none and a.ring != b.ring { return true }
+  (a_age, b_age) = (a.age else return false, b.age else return false)
+  (a_age > b_age and a.hour <= b.hour) or (b_age > a_age and b.hour <= a.hour)
+}
+
+fn maybe_seen(edit rng: random.Rng) -> Int? {
+  if rng.chance(0.5) { rng.below(3) } else { none }
+}
+
+test "a small season gets the model's count" (seed: u32) {
+  var rng = random.new(seed), reports = List<Report>()
+  for _ in 0..rng.between(1, 9) {
+    (hour, km) = (rng.below(6), 25 * rng.below(5))
+    reports.push(Report { hour, km, ring: maybe_seen(edit rng), age: maybe_seen(edit rng) })
+  }
+
+  count =
+    count_gulls(reports.map(report => seen(report.hour, report.km, [report.ring, report.age])))
+  (fewest, most) = model(reports.size, (a, b) => model_conflict(reports[a], reports[b]))
+  expect count.answer.chains.size == fewest and count.answer.distinct.size == most
+}
+
+// The earlier stages seldom leave anything to do in a case that's this small, so these start cold.
+test "the exhaustive searches get the model's sizes, for any conflicts" (seed: u32) {
+  var rng = random.new(seed)
+  (size, density) = (rng.between(1, 9), rng.float())
+  graph = Conflicts.new(size, (_, _) => rng.chance(density))
+  (fewest, most) = model(size, (a, b) => graph.of(a).has(b))
+
+  different = distinct.branch_and_bound(graph, [], enough: size)
+  expect different.size == most
+  expect chains.backtrack(graph, List.filled_by(size, at => [at]), different).size == fewest
 }

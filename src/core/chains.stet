@@ -1,0 +1,112 @@
+// Looks for the fewest chains with no conflict inside one. That's graph colouring, so there's no
+// fast way to be sure of it.
+import random
+import ./conflicts { Conflicts }
+
+// The searches count steps and not time, so the same sightings always get the same answer.
+const max_rounds = 300
+const max_steps = 100_000_000
+
+// Deals the sightings out again, a chain at a time in a new order (Culberson's iterated greedy).
+// That never adds a chain, and often empties one. It stops once there are only `enough`.
+pub fn regroup(
+  conflicts: Conflicts,
+  take chains: List<List<Size>>,
+  enough: Size,
+) -> List<List<Size>> {
+  var rng = random.new(1)
+  for round in 0..max_rounds {
+    if chains.size <= enough { break }
+    match round % 3 {
+      0 => chains.reverse()
+      1 => chains.sort_by(chain => -chain.size)
+      else => rng.shuffle(edit chains)
+    }
+
+    chains = conflicts.first_fit(chains.flat_map(chain => chain))
+  }
+
+  chains
+}
+
+// An attempt to fit every sighting into a fixed number of chains.
+type Attempt {
+  chains: List<List<Size>>,
+  is_placed: List<Bool>,
+  blockers: List<List<Int>>,  // For each chain and sighting, how many members conflict with it.
+  barred: List<Int>,          // For each sighting, how many chains it can't join.
+  steps: Int,
+}
+
+fn Attempt.place(edit self, conflicts: Conflicts, sighting: Size, chain: Size) {
+  @chains[chain].push(sighting)
+  @is_placed[sighting] = true
+  for other in conflicts.of(sighting).iter() {
+    if @blockers[chain][other] == 0 { @barred[other] += 1 }
+    @blockers[chain][other] += 1
+  }
+}
+
+fn Attempt.take_back(edit self, conflicts: Conflicts, chain: Size) {
+  sighting = @chains[chain].pop() else panic("only what was placed is taken back")
+  @is_placed[sighting] = false
+  for other in conflicts.of(sighting).iter() {
+    @blockers[chain][other] -= 1
+    if @blockers[chain][other] == 0 { @barred[other] -= 1 }
+  }
+}
+
+// The unplaced sighting that has the fewest chains left to join (Brélaz's rule).
+fn Attempt.hardest(self) -> Size? {
+  var hardest: Size? = none, most = -1
+  for sighting, barred in @barred {
+    if barred > most and not @is_placed[sighting] { (hardest, most) = (sighting, barred) }
+  }
+
+  hardest
+}
+
+fn Attempt.place_the_rest(edit self, conflicts: Conflicts) -> Bool {
+  sighting = @hardest() else return true
+  for chain in 0..@chains.size {
+    if @blockers[chain][sighting] > 0 { continue }
+    @steps += conflicts.size()
+    if @steps > max_steps { return false }
+
+    @place(conflicts, sighting, chain)
+    if @place_the_rest(conflicts) { return true }
+    @take_back(conflicts, chain)
+
+    // The chains after an empty one are empty too, and would fail in the same way.
+    if @chains[chain].is_empty() { break }
+  }
+
+  false
+}
+
+// Returns `chains` or fewer. Unless it runs out of steps, it tries every way to do with one less.
+pub fn backtrack(
+  conflicts: Conflicts,
+  take chains: List<List<Size>>,
+  distinct: [Size],
+) -> List<List<Size>> {
+  var steps = 0
+  while chains.size > distinct.size {
+    (size, target) = (conflicts.size(), chains.size - 1)
+    var attempt = Attempt {
+      chains: List.filled(target, List<Size>()),
+      is_placed: List.filled(size, false),
+      blockers: List.filled(target, List.filled(size, 0)),
+      barred: List.filled(size, 0),
+      steps,
+    }
+
+    // These need a chain each, and it doesn't matter which.
+    for chain, sighting in distinct { attempt.place(conflicts, sighting, chain) }
+    if not attempt.place_the_rest(conflicts) { break }
+    steps = attempt.steps
+    chains = attempt.chains.filter(chain => not chain.is_empty())
+  }
+
+  chains
+}
