@@ -60,7 +60,11 @@ pub fn accounts_for_recorder(_: Recorder) -> sql.Writable<Accounts, sql.Everyone
 }
 
 pub type Seasons {}
-Seasons is tables.Shared { name = "season" }
+
+Seasons is tables.Shared {
+  name = "season"
+  fixed = ["species", "starts_on", "ends_on"]
+}
 
 // This allows an `Id<Seasons>`, which a change needs if its reply has a row's text.
 pub Seasons is row_ids.Table {
@@ -68,4 +72,17 @@ pub Seasons is row_ids.Table {
   fn column() -> row_ids.Column { Seasons.whole().ids_in("id") }
 }
 
+pub fn seasons() -> sql.Rows<Seasons> { Seasons.rows().read_only() }
+
+pub fn seasons_for_reviewer(_: Reviewer) -> sql.Writable<Seasons, sql.Everyone> { Seasons.rows() }
+
 pub fn seasons_for_recorder(_: Recorder) -> sql.Writable<Seasons, sql.Everyone> { Seasons.rows() }
+
+pub type Features {}
+Features is tables.Shared { name = "feature" }
+
+pub fn features() -> sql.Rows<Features> { Features.rows().read_only() }
+
+pub fn features_for_reviewer(_: Reviewer) -> sql.Writable<Features, sql.Everyone> {
+  Features.rows()
+}

@@ -34,5 +34,24 @@ pub Migrations is db.Schema {
           check (starts_on <= ends_on))
         """,
     ),
+    db.step(
+      "add_flight",
+      """
+        alter table season
+          add max_speed_kmh numeric(5, 1) check (max_speed_kmh > 0),
+          add slack_m integer not null default 0 check (slack_m >= 0)
+        """,
+    ),
+    db.step(
+      "create_feature",
+      """
+        create table feature (
+          season_id bigint not null references season,
+          name text not null,
+          kind text not null,
+          "values" text[] not null,
+          primary key (season_id, name))
+        """,
+    ),
   ]
 }

@@ -3,16 +3,38 @@ import error
 import json { Json }
 import sql { Row }
 import time { Date }
-import server/db { Tx }
-import server/http { Created }
+import server/db { Page, Tx }
+import server/http { Created, SignedIn }
+import server/owned
 import server/row
 import server/row_ids { Id }
 import server/verbs { Verbs }
-import ./access { Recorder, Seasons }
+import ./access { Recorder, Reviewer, Seasons }
+import ./core/flight { Flight, KmPerHour, Metres }
 
-pub fn add_routes(edit router: http.Router<Text>) { router.change("POST /seasons", open_season) }
+pub fn add_routes(edit router: http.Router<Text>) {
+  router.read("GET /seasons", list_seasons)
+  router.query("GET /seasons/:id", show_season)
+  router.change("POST /seasons", open_season)
+  router.change("PUT /seasons/:id/flight", set_flight)
+}
 
-pub data Season is Json, Row { id: Id<Seasons>, species: Text, starts_on: Date, ends_on: Date }
+pub data Season is Json, Row {
+  id: Id<Seasons>,
+  species: Text,
+  starts_on: Date,
+  ends_on: Date,
+  max_speed_kmh: KmPerHour?,  // None until a reviewer sets it.
+  slack_m: Metres,
+}
+
+pub fn find(edit tx: Tx, id: Int) -> Season { error.found(tx.find<Season>(access.seasons(), id)) }
+
+fn list_seasons(_: SignedIn<Text>, paging: owned.Wanted<100>) -> Page<Season> {
+  db.page<Season>(access.seasons(), "id", paging.page())
+}
+
+fn show_season(_: SignedIn<Text>, edit tx: Tx, id: Int) -> Season { find(edit tx, id) }
 
 type Species = Text
   where not it.is_blank() and it.char_count() <= 200, "must have 1 to 200 characters"
@@ -26,4 +48,12 @@ fn open_season(recorder: Recorder, edit tx: Tx, new: NewSeason) -> Created<Seaso
     values ({new.species}, {new.starts_on}, {new.ends_on})
     returning *
     """)))
+}
+
+fn set_flight(reviewer: Reviewer, edit tx: Tx, id: Int, new: Flight) {
+  tx.must_change("""
+    update {access.seasons_for_reviewer(reviewer)}
+    set max_speed_kmh = {new.max_speed_kmh}, slack_m = {new.slack_m}
+    where id = {id}
+    """)
 }

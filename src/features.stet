@@ -1,0 +1,58 @@
+// Reviewers list what can be seen of a season's birds, and birdwatchers choose from those lists. So
+// "Adult" and "ad." can't be taken for two birds.
+import error
+import json { Json }
+import sql { Row }
+import unicode
+import server/db { Tx }
+import server/http
+import server/verbs { Verbs }
+import ./access { Reviewer }
+import ./core/sighting { Kind }
+import ./seasons
+
+pub fn add_routes(edit router: http.Router<Text>) {
+  router.query("GET /seasons/:season_id/features", list_features)
+  router.change("PUT /seasons/:season_id/features/:name", define_feature)
+}
+
+const max_features = 30
+const max_values = 200
+
+pub data Feature is Json, Row { name: Text, kind: Kind, values: List<Text> }
+
+pub fn of_season(edit tx: Tx, season_id: Int) -> List<Feature> {
+  tx.all<Feature>("select * from {access.features()} where season_id = {season_id} order by name")
+}
+
+data FeatureList is Json { items: List<Feature> }
+
+fn list_features(_: http.SignedIn<Text>, edit tx: Tx, season_id: Int) -> FeatureList {
+  _ = seasons.find(edit tx, season_id)
+  FeatureList { items: of_season(edit tx, season_id) }
+}
+
+fn is_name(name: Str) -> Bool {
+  1 <= name.size <= 60 and name.bytes.all(byte => byte is 'a'..='z' | '0'..='9' | '_')
+}
+
+type Value = Text where not it.is_blank() and it.char_count() <= 60, "must have 1 to 60 characters"
+type Values = List<Value> where 1 <= it.size <= max_values, "must have 1 to 200 values"
+
+data Definition is Json { kind: Kind, values: Values }
+
+fn define_feature(reviewer: Reviewer, edit tx: Tx, season_id: Int, name: Str, new: Definition) {
+  _ = seasons.find(edit tx, season_id)
+  error.check(is_name(name), "A feature's name has 1 to 60 of a to z, 0 to 9 and _.")
+  spellings = Set.of(new.values.map(value => unicode.name_key(value)))
+  error.check(spellings.size == new.values.size, "A feature can't list a value twice.")
+  if of_season(edit tx, season_id).count(feature => feature.name != name) >= max_features {
+    fail error.conflict("A season can have {max_features} features.", code: "too_many_features")
+  }
+
+  tx.execute("""
+    insert into {access.features_for_reviewer(reviewer)} (season_id, name, kind, "values")
+    values ({season_id}, {name}, {new.kind}, {new.values}::text[])
+    on conflict (season_id, name) do update set kind = excluded.kind, "values" = excluded."values"
+    """)
+}
