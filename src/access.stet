@@ -86,3 +86,31 @@ pub fn features() -> sql.Rows<Features> { Features.rows().read_only() }
 pub fn features_for_reviewer(_: Reviewer) -> sql.Writable<Features, sql.Everyone> {
   Features.rows()
 }
+
+pub type Sightings {}
+
+// What was seen is fixed, so a reviewer's decision is always about the report as it stands.
+Sightings is tables.OfMember {
+  name = "sighting"
+  member_column = "watcher_id"
+  fixed = ["season_id", "seen_at", "latitude", "longitude", "features", "note"]
+}
+
+pub Sightings is row_ids.Table {
+  Key = Int
+  fn column() -> row_ids.Column { Sightings.whole().ids_in("id") }
+}
+
+pub fn own_sightings(watcher: SignedIn<Text>) -> sql.Writable<Sightings> {
+  Sightings.writable(watcher.owner())
+}
+
+pub fn sightings_for_reviewer(reviewer: Reviewer) -> sql.Writable<Sightings, sql.Everyone> {
+  Sightings.whole().for_staff(reviewer)
+}
+
+// Reviewers see everyone's sightings, and a birdwatcher only their own.
+pub fn visible_sightings(user: MaybeStaff<Text>) -> sql.Rows<Sightings> {
+  if user.staff is some(reviewer) { return sightings_for_reviewer(reviewer).read_only() }
+  Sightings.readable(user.caller.owner())
+}

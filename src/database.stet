@@ -53,5 +53,23 @@ pub Migrations is db.Schema {
           primary key (season_id, name))
         """,
     ),
+    db.step(
+      "create_sighting",
+      """
+        create table sighting (
+          id bigserial primary key,
+          season_id bigint not null references season,
+          watcher_id bigint not null references account,
+          seen_at timestamptz not null,
+          latitude float8 not null check (latitude between -90 and 90),
+          longitude float8 not null check (longitude between -180 and 180),
+          features jsonb not null,
+          note text not null,
+          status text not null default 'pending'
+            check (status in ('pending', 'accepted', 'rejected')));
+        create index sighting_by_watcher on sighting (watcher_id, season_id, id);
+        create index sighting_by_status on sighting (season_id, status, id)
+        """,
+    ),
   ]
 }

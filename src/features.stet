@@ -25,6 +25,15 @@ pub fn of_season(edit tx: Tx, season_id: Int) -> List<Feature> {
   tx.all<Feature>("select * from {access.features()} where season_id = {season_id} order by name")
 }
 
+// Fails with 400 unless each feature that was seen is the season's, with one of its values.
+pub fn check_listed(features: [Feature], seen: Map<Text, Text>) {
+  for name, value in seen {
+    if not features.any(feature => feature.name == name and feature.values.has(value)) {
+      fail error.with_field(error.bad_request("isn't in the season's lists"), "features.{name}")
+    }
+  }
+}
+
 data FeatureList is Json { items: List<Feature> }
 
 fn list_features(_: http.SignedIn<Text>, edit tx: Tx, season_id: Int) -> FeatureList {
@@ -48,6 +57,15 @@ fn define_feature(reviewer: Reviewer, edit tx: Tx, season_id: Int, name: Str, ne
   error.check(spellings.size == new.values.size, "A feature can't list a value twice.")
   if of_season(edit tx, season_id).count(feature => feature.name != name) >= max_features {
     fail error.conflict("A season can have {max_features} features.", code: "too_many_features")
+  }
+
+  stray = tx.one<Int>("""
+    select id from {access.sightings_for_reviewer(reviewer)}
+    where season_id = {season_id} and features ->> {name}::text <> all({new.values}::text[])
+    order by id limit 1
+    """)
+  if stray is some(id) {
+    fail error.conflict("Sighting {id} has a value that's left out.", code: "value_in_use")
   }
 
   tx.execute("""

@@ -13,12 +13,14 @@ import ./access { Role }
 import ./accounts
 import ./database
 import ./features
+import ./reports
 import ./seasons
 
 fn add_routes(edit router: http.Router<Text>) {
   accounts.add_routes(edit router)
   seasons.add_routes(edit router)
   features.add_routes(edit router)
+  reports.add_routes(edit router)
   router.health("/healthz", () => true)
 }
 

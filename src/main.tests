@@ -2,6 +2,7 @@
 import json
 import keys { FakeKeys }
 import tasks
+import server/access_test { Customer }
 import server/db { Schema }
 import server/scenarios {
   Reply, TestClient, anonymous, as_user, becomes_true, day, kill, start, wait,
@@ -58,11 +59,14 @@ test "the recorder opens a season, which can't end before it starts" {
   })
 }
 
-// Opens season 1, in which birds have an age and a ring.
-fn open_winter() {
-  expect recorder().post("/seasons", winter).int_at("id") == 1
-  expect define("age", "one_way", ["first-winter", "adult"]).status() == 204
-  expect define("ring", "fixed", ["none", "red", "blue"]).status() == 204
+// Runs a scene with season 1 open, in which birds have an age and a ring.
+fn with_winter(scene: fn()) {
+  with_server(() => {
+    expect recorder().post("/seasons", winter).int_at("id") == 1
+    expect define("age", "one_way", ["first-winter", "adult"]).status() == 204
+    expect define("ring", "fixed", ["none", "red", "blue"]).status() == 204
+    scene()
+  })
 }
 
 fn define(name: Str, kind: Str, values: List<Text>) -> Reply {
@@ -71,8 +75,7 @@ fn define(name: Str, kind: Str, values: List<Text>) -> Reply {
 }
 
 test "reviewers set the speed, and birdwatchers can only read it" {
-  with_server(() => {
-    open_winter()
+  with_winter(() => {
     (ann, rae) = (add_account("ann", :watcher), add_account("rae", :reviewer))
     expect not ann.get("/seasons/1").contains("max_speed_kmh")
     expect ann.put("/seasons/1/flight", `{"max_speed_kmh":900}`).status() == 403
@@ -88,8 +91,7 @@ test "reviewers set the speed, and birdwatchers can only read it" {
 }
 
 test "reviewers define features, and may define one again" {
-  with_server(() => {
-    open_winter()
+  with_winter(() => {
     ann = add_account("ann", :watcher)
     expect ann.put("/seasons/1/features/sex", `{"kind":"fixed","values":["f"]}`).status() == 403
     expect define("Sex", "fixed", ["f"]).status() == 400
@@ -105,10 +107,116 @@ test "reviewers define features, and may define one again" {
 }
 
 test "a season has at most 30 features" {
-  with_server(() => {
-    open_winter()
+  with_winter(() => {
     for n in 2..30 { expect define("p{n}", "fixed", ["missing"]).status() == 204 }
     expect define("p30", "fixed", ["missing"]).text_at("code") == "too_many_features"
     expect define("p29", "fixed", ["missing", "present"]).status() == 204
   })
+}
+
+// A tenth of a degree of latitude is 11.1 km.
+fn sighting_body(seen_at: Str, latitude: F64, marks: [(Text, Text)] = []) -> Text {
+  place = json.object().put("latitude", latitude).put("longitude", 1.25)
+  json.object()
+    .put("seen_at", seen_at)
+    .object("place", place)
+    .put("features", Map.of_pairs(marks))
+    .finish()
+}
+
+fn submit(
+  client: TestClient,
+  seen_at: Str,
+  latitude: F64 = 52.0,
+  marks: [(Text, Text)] = [],
+) -> Reply {
+  client.post("/seasons/1/sightings", sighting_body(seen_at, latitude, marks))
+}
+
+const noon: Str = "2027-01-05T12:00:00Z"
+
+test "a birdwatcher sees and withdraws only their own sightings" {
+  with_winter(() => {
+    (ann, bo) = (add_account("ann", :watcher), add_account("bo", :watcher))
+    sent = submit(ann, "2027-01-05T13:00:00+01:00", 52.9, [("age", "adult")])
+    expect sent.status() == 201 and sent.text_at("status") == "pending"
+
+    shown = add_account("rae", :reviewer).get("/sightings/1")
+    expect shown.text_at("seen_at") == "2027-01-05T12:00:00.000Z"
+    expect shown.json_at("place") == `{"latitude":52.9,"longitude":1.25}`
+    expect shown.json_at("features") == `{"age":"adult"}`
+
+    expect bo.get("/seasons/1/sightings").int_at("items.size") == 0
+    expect bo.get("/sightings/1").status() == 404 and bo.delete("/sightings/1").status() == 404
+    expect ann.get("/seasons/1/sightings").int_at("items.size") == 1
+    expect ann.delete("/sightings/1").status() == 204 and ann.get("/sightings/1").status() == 404
+  })
+}
+
+test "a sighting is in its season, in the past, on Earth, and has only listed features" {
+  with_winter(() => {
+    ann = add_account("ann", :watcher)
+    expect submit(ann, "2026-11-01T00:00:00Z").status() == 201
+    expect submit(ann, "2026-10-31T23:59:59Z").status() == 400
+    expect submit(ann, "2027-03-01T10:00:00Z").status() == 400
+    expect submit(ann, noon, 90.1).status() == 400
+    expect submit(ann, noon, 52.0, [("age", "ad.")]).text_at("field") == "features.age"
+    expect submit(ann, noon, 52.0, [("sex", "adult")]).status() == 400
+    expect ann.post("/seasons/2/sightings", sighting_body(noon, 52.0)).status() == 404
+
+    _ = recorder().post("/seasons", winter.replace("2027-03-31", "2027-01-05"))
+    for (at, status) in [("2027-01-05T23:59:59Z", 201), ("2027-01-06T00:00:00Z", 400)] {
+      expect ann.post("/seasons/2/sightings", sighting_body(at, 52.0)).status() == status
+    }
+  })
+}
+
+test "a value that's been reported can't be dropped, even at the same moment" {
+  with_winter(() => {
+    ann = add_account("ann", :watcher)
+    _ = submit(ann, noon, 52.0, [("ring", "red")])
+    expect define("ring", "fixed", ["none", "blue"]).text_at("code") == "value_in_use"
+
+    statuses = simulate(only: [], () => tasks.map_index(2, i => {
+      if i == 0 { return submit(ann, noon, 52.0, [("ring", "blue")]).status() }
+      define("ring", "fixed", ["red"]).status()
+    }))
+
+    expect statuses == [201, 409] or statuses == [400, 204]
+  })
+}
+
+// This runs many times, and loses a different reply each time.
+test "a retry doesn't report a sighting twice, even if a reply is lost" {
+  with_winter(() => {
+    ann = add_account("ann", :watcher).with_header("idempotency-key", "k")
+    _ = simulate(only: [:lost_reply], () => submit(ann, noon))
+    expect submit(ann, noon).status() == 201
+    expect ann.get("/seasons/1/sightings").int_at("items.size") == 1
+  })
+}
+
+fn set_up_watcher(name: Str) -> Customer {
+  watcher = add_account(name, :watcher)
+  body = sighting_body(noon, 52.0, [("age", "adult"), ("ring", "red")])
+    .replace(`"features"`, "\"note\":\"by {name}\",\"features\"")
+  for _ in 0..2 { _ = watcher.post("/seasons/1/sightings", body) }
+  next = watcher.get("/seasons/1/sightings?limit=1").text_at("next")
+  _ = watcher.get("/seasons/1/sightings?after={next}")
+  Customer {
+    people: [watcher],
+    staff: [recorder()],
+    staff_only: ["/accounts/*", "POST /seasons", "PUT /seasons/*"],
+  }
+}
+
+// This finds each route by itself, and fails if one birdwatcher can see or change another's data.
+test "each route keeps birdwatchers apart" {
+  set_time_limit(5m)
+  access_test.run(with_winter, set_up_watcher, [
+    :shared("GET /seasons"),
+    :shared("GET /seasons/:id"),
+    :shared("GET /seasons/:season_id/features"),
+    :shared_input("/seasons/:season_id/sightings", "season_id"),
+  ])
 }

@@ -28,6 +28,11 @@ pub data Season is Json, Row {
   slack_m: Metres,
 }
 
+// Both dates are included, and they're in UTC.
+pub fn Season.covers(self, moment: Moment) -> Bool {
+  @starts_on.start_of_day() <= moment < @ends_on.start_of_day() + 24h
+}
+
 pub fn find(edit tx: Tx, id: Int) -> Season { error.found(tx.find<Season>(access.seasons(), id)) }
 
 fn list_seasons(_: SignedIn<Text>, paging: owned.Wanted<100>) -> Page<Season> {

@@ -1,0 +1,106 @@
+// Birdwatchers report sightings. A report can be withdrawn, but never edited.
+import error
+import json { Json }
+import sql { Row }
+import server/db { Page, Tx }
+import server/http { Created, MaybeStaff, SignedIn }
+import server/owned
+import server/row
+import server/row_ids { Id }
+import server/verbs { Verbs }
+import ./access { Sightings }
+import ./core/flight { Place }
+import ./features
+import ./seasons
+
+pub fn add_routes(edit router: http.Router<Text>) {
+  router.change("POST /seasons/:season_id/sightings", submit)
+  router.query("GET /seasons/:season_id/sightings", list_reports)
+  router.query("GET /sightings/:id", show_report)
+  router.change("DELETE /sightings/:id", withdraw)
+}
+
+// For each birdwatcher, in each season.
+const max_reports = 2000
+
+// The reporter's clock may be this far ahead of ours.
+const clock_slack = 5m
+
+pub type Status = pending | accepted | rejected
+pub Status is Json
+pub Status is Row
+
+// A sighting as it's stored and shown.
+pub data Report is Json, Row {
+  id: Id<Sightings>,
+  season_id: Int,
+  watcher_id: Int,
+  seen_at: Moment,
+  place: Place,
+  features: json.AsText<Map<Text, Text>>,
+  note: Text,
+  status: Status,
+}
+
+type Note = Text where it.char_count() <= 1000, "must have at most 1000 characters"
+
+data NewReport is Json {
+  seen_at: Moment,
+  place: Place,
+  features: Map<Text, Text> = Map(),  // One that wasn't seen is left out.
+  note: Note = "",
+}
+
+fn submit(watcher: SignedIn<Text>, edit tx: Tx, season_id: Int, new: NewReport) -> Created<Report> {
+  season = seasons.find(edit tx, season_id)
+  error.check(season.covers(new.seen_at), "That time is outside the season.")
+  error.check(new.seen_at <= Clock.now() + clock_slack, "That time is in the future.")
+  features.check_listed(features.of_season(edit tx, season_id), new.features)
+
+  own = access.own_sightings(watcher)
+  sent = row.required(tx.one<Int>("select count(*) from {own} where season_id = {season_id}"))
+  if sent >= max_reports {
+    fail error.conflict(
+      "You can report {max_reports} sightings a season.",
+      code: "too_many_reports",
+    )
+  }
+
+  Created(row.required(tx.execute_one<Report>("""
+    insert into {own} (season_id, seen_at, latitude, longitude, features, note)
+    values (
+      {season_id}, {new.seen_at}, {new.place.latitude}, {new.place.longitude},
+      {json.AsText(new.features)}, {new.note})
+    returning *
+    """)))
+}
+
+data Filter is http.Query { status: Status? = none }
+
+fn list_reports(
+  user: MaybeStaff<Text>,
+  edit tx: Tx,
+  season_id: Int,
+  filter: Filter,
+  paging: owned.Wanted<100>,
+) -> Page<Report> {
+  _ = seasons.find(edit tx, season_id)
+  var rows = access.visible_sightings(user).where("season_id = {season_id}")
+  if filter.status is some(status) { rows = rows.where("status = {status}") }
+  tx.page<Report>(rows, "id", paging.page())
+}
+
+fn show_report(user: MaybeStaff<Text>, edit tx: Tx, id: Int) -> Report {
+  error.found(tx.find<Report>(access.visible_sightings(user), id))
+}
+
+// Someone else's report gets 404, as if it didn't exist.
+fn withdraw(watcher: SignedIn<Text>, edit tx: Tx, id: Int) {
+  own = access.own_sightings(watcher)
+  report = error.found(tx.find<Report>(own, id))
+  if report.status != :pending {
+    fail error.conflict("That sighting has been reviewed.", code: "already_reviewed")
+  }
+
+  tx.must_change("delete from {own} where id = {id}")
+}
