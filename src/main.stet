@@ -14,6 +14,7 @@ import ./accounts
 import ./database
 import ./features
 import ./reports
+import ./reviews
 import ./seasons
 
 fn add_routes(edit router: http.Router<Text>) {
@@ -21,6 +22,7 @@ fn add_routes(edit router: http.Router<Text>) {
   seasons.add_routes(edit router)
   features.add_routes(edit router)
   reports.add_routes(edit router)
+  reviews.add_routes(edit router)
   router.health("/healthz", () => true)
 }
 

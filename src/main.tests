@@ -196,6 +196,59 @@ test "a retry doesn't report a sighting twice, even if a reply is lost" {
   })
 }
 
+fn review(client: TestClient, id: Int, status: Str = "accepted") -> Reply {
+  client.put("/sightings/{id}/status", json.object().put("status", status).finish())
+}
+
+test "only a reviewer decides, and a reviewed sighting can't be withdrawn" {
+  with_winter(() => {
+    (ann, rae) = (add_account("ann", :watcher), add_account("rae", :reviewer))
+    for _ in 0..2 { _ = submit(ann, noon) }
+    expect review(ann, 1).status() == 403 and review(rae, 3).status() == 404
+    for status in ["accepted", "rejected"] {
+      expect review(rae, 1, status).status() == 204
+      expect ann.delete("/sightings/1").text_at("code") == "already_reviewed"
+      listed = rae.get("/seasons/1/sightings?status={status}")
+      expect listed.int_at("items.size") == 1 and listed.int_at("items.0.id") == 1
+    }
+  })
+}
+
+test "a sighting that's accepted and withdrawn at once is only one of those" {
+  with_winter(() => {
+    ann = add_account("ann", :watcher)
+    _ = submit(ann, noon)
+    statuses = simulate(only: [], () => tasks.map_index(2, i => {
+      if i == 0 { review(recorder(), 1).status() } else { ann.delete("/sightings/1").status() }
+    }))
+
+    outcome = (statuses[0], statuses[1], ann.get("/sightings/1").status())
+    expect outcome == (204, 409, 200) or outcome == (404, 204, 404)
+  })
+}
+
+test "two reviewers can't both take a season's last place" {
+  test_db.run(
+    main,
+    database.Migrations.steps,
+    inserts: [
+      "insert into season (species, starts_on, ends_on) values ('Gull', '2027-01-01', '2027-12-31')",
+      """
+        insert into sighting (season_id, watcher_id, seen_at, latitude, longitude, features, note, status)
+        select 1, 1, now(), 52, 1, jsonb_build_object(), '',
+          case when n <= 2 then 'pending' else 'accepted' end
+        from generate_series(1, 2001) n
+        """,
+    ],
+    () => {
+      statuses = tasks.map_index(2, i => review(recorder(), i + 1).status())
+      expect statuses.sorted() == [204, 409]
+      expect review(recorder(), 3).status() == 204  // It's accepted already.
+      expect submit(recorder(), noon).text_at("code") == "too_many_reports"
+    },
+  )
+}
+
 fn set_up_watcher(name: Str) -> Customer {
   watcher = add_account(name, :watcher)
   body = sighting_body(noon, 52.0, [("age", "adult"), ("ring", "red")])
@@ -206,7 +259,7 @@ fn set_up_watcher(name: Str) -> Customer {
   Customer {
     people: [watcher],
     staff: [recorder()],
-    staff_only: ["/accounts/*", "POST /seasons", "PUT /seasons/*"],
+    staff_only: ["/accounts/*", "POST /seasons", "PUT /seasons/*", "PUT /sightings/:id/status"],
   }
 }
 

@@ -1,0 +1,37 @@
+// Reviewers accept or reject sightings, and may change their minds.
+import error
+import json { Json }
+import server/db { Tx }
+import server/http
+import server/row
+import server/verbs { Verbs }
+import ./access { Reviewer }
+import ./reports { Report, Status }
+
+pub fn add_routes(edit router: http.Router<Text>) {
+  router.change("PUT /sightings/:id/status", review)
+}
+
+// In each season. A count compares every pair, so this keeps it to about a second.
+const max_accepted = 2000
+
+data Decision is Json { status: Status }
+
+fn review(reviewer: Reviewer, edit tx: Tx, id: Int, decision: Decision) {
+  sightings = access.sightings_for_reviewer(reviewer)
+  report = error.found(tx.find<Report>(sightings, id))
+  if decision.status == :accepted {
+    others = row.required(tx.one<Int>("""
+      select count(*) from {sightings}
+      where season_id = {report.season_id} and status = {Status.accepted} and id <> {id}
+      """))
+    if others >= max_accepted {
+      fail error.conflict(
+        "A season can have {max_accepted} accepted sightings.",
+        code: "season_full",
+      )
+    }
+  }
+
+  tx.must_change("update {sightings} set status = {decision.status} where id = {id}")
+}
