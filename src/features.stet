@@ -21,6 +21,12 @@ const max_values = 200
 
 pub data Feature is Json, Row { name: Text, kind: Kind, values: List<Text> }
 
+// Where the value that was seen comes in this feature's list, or none if the feature wasn't seen.
+pub fn Feature.position_in(self, seen: Map<Text, Text>) -> Int? {
+  value = try seen.get(@name)
+  @values.find(value) else panic("a value that's been reported stays in its list")
+}
+
 pub fn of_season(edit tx: Tx, season_id: Int) -> List<Feature> {
   tx.all<Feature>("select * from {access.features()} where season_id = {season_id} order by name")
 }

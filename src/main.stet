@@ -11,6 +11,7 @@ import server/db { Db, Tx }
 import server/http
 import ./access { Role }
 import ./accounts
+import ./counts
 import ./database
 import ./features
 import ./reports
@@ -23,6 +24,7 @@ fn add_routes(edit router: http.Router<Text>) {
   features.add_routes(edit router)
   reports.add_routes(edit router)
   reviews.add_routes(edit router)
+  counts.add_routes(edit router)
   router.health("/healthz", () => true)
 }
 

@@ -249,6 +249,97 @@ test "two reviewers can't both take a season's last place" {
   )
 }
 
+fn set_flight(body: Str) {
+  expect recorder().put("/seasons/1/flight", body).status() == 204
+}
+
+fn add_accepted(seen_at: Str, latitude: F64, marks: [(Text, Text)] = []) {
+  expect review(recorder(), submit(recorder(), seen_at, latitude, marks).int_at("id")).status()
+    == 204
+}
+
+fn count() -> Reply { recorder().get("/seasons/1/count") }
+
+// The ids in each chain.
+fn chains() -> List<List<Int>> {
+  reply = count()
+  List.filled_by(reply.int_at("chains.size"), chain => {
+    List.filled_by(
+      reply.int_at("chains.{chain}.size"),
+      at => reply.int_at("chains.{chain}.{at}.id"),
+    )
+  })
+}
+
+test "a count needs a speed, and has only this season's accepted sightings" {
+  with_winter(() => {
+    expect count().text_at("code") == "no_speed"
+    set_flight(`{"max_speed_kmh":40}`)
+    expect count().int_at("birds") == 0
+    expect recorder().get("/seasons/2/count").status() == 404
+
+    ann = add_account("ann", :watcher)
+    for latitude in [50.0, 51.0, 52.0] { _ = submit(ann, noon, latitude) }
+    _ = recorder().post("/seasons", winter)
+    _ = ann.post("/seasons/2/sightings", sighting_body(noon, 53.0))
+    for (id, status) in [(2, "rejected"), (3, "accepted"), (4, "accepted")] {
+      expect review(recorder(), id, status).status() == 204
+    }
+
+    expect chains() == [[3]] and ann.get("/seasons/1/count").status() == 403
+    _ = review(recorder(), 2)
+    _ = review(recorder(), 3, "rejected")
+    kill()
+    start([])
+    expect chains() == [[2]]
+  })
+}
+
+test "the speed and the slack decide how many birds there are" {
+  with_winter(() => {
+    add_accepted("2027-01-05T13:00:00Z", 52.3)
+    add_accepted(noon, 52.0)
+    set_flight(`{"max_speed_kmh":33.4}`)
+    expect chains() == [[2, 1]] and count().int_at("chains.0.1.metres_from_previous") == 33_359
+
+    set_flight(`{"max_speed_kmh":33.3}`)
+    expect chains() == [[2], [1]] and count().json_at("must_be_different") == "[2,1]"
+    expect count().json_at("is_minimum") == "true"
+
+    set_flight(`{"max_speed_kmh":33.3,"slack_m":59}`)
+    expect chains() == [[2, 1]]
+  })
+}
+
+test "features tell birds apart, even with a vague sighting between them" {
+  with_winter(() => {
+    set_flight(`{"max_speed_kmh":40}`)
+    add_accepted("2027-01-01T12:00:00Z", 52.0, [("age", "first-winter"), ("ring", "red")])
+    add_accepted("2027-01-02T12:00:00Z", 52.0)
+    add_accepted("2027-01-03T12:00:00Z", 52.0, [("age", "adult"), ("ring", "blue")])
+    expect count().int_at("birds") == 2 and count().json_at("must_be_different") == "[1,3]"
+
+    _ = define("ring", "unreliable", ["red", "blue"])
+    expect chains() == [[1, 2, 3]]
+    _ = define("age", "one_way", ["adult", "first-winter"])
+    expect count().int_at("birds") == 2
+  })
+}
+
+test "five sightings that each contradict two others give a count that isn't called the minimum" {
+  with_winter(() => {
+    set_flight(`{"max_speed_kmh":40}`)
+    for n in 0..5 { _ = define("p{n}", "fixed", ["missing", "present"]) }
+    for n in 0..5 {
+      add_accepted(noon, 52.0, [("p{n}", "missing"), ("p{(n + 1) % 5}", "present")])
+    }
+
+    reply = count()
+    expect reply.int_at("birds") == 3 and reply.int_at("at_least") == 2
+    expect reply.json_at("is_minimum") == "false"
+  })
+}
+
 fn set_up_watcher(name: Str) -> Customer {
   watcher = add_account(name, :watcher)
   body = sighting_body(noon, 52.0, [("age", "adult"), ("ring", "red")])
@@ -259,7 +350,13 @@ fn set_up_watcher(name: Str) -> Customer {
   Customer {
     people: [watcher],
     staff: [recorder()],
-    staff_only: ["/accounts/*", "POST /seasons", "PUT /seasons/*", "PUT /sightings/:id/status"],
+    staff_only: [
+      "/accounts/*",
+      "POST /seasons",
+      "PUT /seasons/*",
+      "PUT /sightings/:id/status",
+      "GET /seasons/:season_id/count",
+    ],
   }
 }
 

@@ -74,6 +74,8 @@ fn Attempt.place_the_rest(edit self, conflicts: Conflicts) -> Bool {
     if @steps > max_steps { return false }
 
     @place(conflicts, sighting, chain)
+
+    // allow(may-not-terminate): each level places one more of the season's sightings
     if @place_the_rest(conflicts) { return true }
     @take_back(conflicts, chain)
 

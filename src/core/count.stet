@@ -11,6 +11,7 @@ pub data Count { answer: Answer, is_minimum: Bool }
 pub fn count_birds(rules: Rules, sightings: [Sighting]) -> Count {
   claim explains(rules, sightings, result.answer.chains)
   claim are_distinct(rules, sightings, result.answer.distinct)
+  claim result.answer.distinct.size <= result.answer.chains.size
   claim result.is_minimum == (result.answer.distinct.size == result.answer.chains.size)
 
   // The recorder is never told of a minimum that some other set of journeys would beat.

@@ -37,6 +37,8 @@ fn Search.choose_from(edit self, conflicts: Conflicts, take candidates: BitSet) 
     var next = copy candidates
     next.retain_all(conflicts.of(sighting))
     @chosen.push(sighting)
+
+    // allow(may-not-terminate): no sighting conflicts with itself, so `next` has fewer candidates
     @choose_from(conflicts, next)
     _ = @chosen.pop()
     candidates.remove(sighting)

@@ -8,7 +8,7 @@ pub fn gull_rules() -> Rules {
 }
 
 // A sighting on a straight coast that runs north from the equator.
-pub fn seen(hour: Int, km: Int, take marks: List<Int?> = [], id: Int = 0) -> Sighting {
+pub fn seen(hour: Int, km: Int, take marks: List<Int?> = []) -> Sighting {
   place = Place { latitude: F64(km) / 111.195_080, longitude: 0.0 }
-  Sighting { id, seen_at: Moment.from_seconds(hour * 3600), place, marks }
+  Sighting { seen_at: Moment.from_seconds(hour * 3600), place, marks }
 }

@@ -16,7 +16,7 @@ pub Kind is Row
 pub data Rules { flight: Flight, kinds: List<Kind> }
 
 // `marks` has the value of each feature, or none for one that wasn't seen.
-pub data Sighting { id: Int, seen_at: Moment, place: Place, marks: List<Int?> }
+pub data Sighting { seen_at: Moment, place: Place, marks: List<Int?> }
 
 pub fn Sighting.mark(self, feature: Int) -> Int? { try @marks.get(feature) }
 
