@@ -1,4 +1,5 @@
-// The count of a season's birds. It's worked out afresh for each request, so it's never stale.
+// The count of a season's birds, and the reasons behind it. They're worked out afresh for each
+// request, so they're never stale.
 import error
 import json { Json }
 import server/db { Tx }
@@ -7,13 +8,14 @@ import server/verbs { Verbs }
 import ./access { Reviewer }
 import ./core/count
 import ./core/flight { Flight, Metres, Place, metres_between }
-import ./core/sighting { Rules, Sighting }
+import ./core/sighting { Rules, Sighting, contradicts }
 import ./features { Feature }
 import ./reports { Report, Status }
 import ./seasons
 
 pub fn add_routes(edit router: http.Router<Text>) {
   router.read("GET /seasons/:season_id/count", show_count)
+  router.query("GET /sightings/:id/versus/:other_id", show_comparison)
 }
 
 // What a season's sightings are judged by.
@@ -108,4 +110,40 @@ fn show_count(reviewer: Reviewer, request: http.Request, season_id: Int) -> Summ
   )
 
   request.compute(() => summarize(criteria, accepted))
+}
+
+data Comparison is Json {
+  could_be_one_bird: Bool,
+  metres: Metres,
+  seconds: Int,
+  is_too_far: Bool,
+  contradictory_features: List<Text>,
+}
+
+fn compare(criteria: Criteria, earlier: Sighting, later: Sighting) -> Comparison {
+  metres = metres_between(earlier.place, later.place)
+  var contradictory_features = List<Text>()
+  for at, feature in criteria.features {
+    if contradicts(feature.kind, at, earlier, later) { contradictory_features.push(feature.name) }
+  }
+
+  Comparison {
+    could_be_one_bird: criteria.rules().can_follow(earlier, later),
+    metres,
+    seconds: (later.seen_at - earlier.seen_at).seconds(),
+    is_too_far: not criteria.flight.allows(metres, earlier.seen_at, later.seen_at),
+    contradictory_features,
+  }
+}
+
+// The sightings needn't be accepted, so that a reviewer can look before deciding.
+fn show_comparison(reviewer: Reviewer, edit tx: Tx, id: Int, other_id: Int) -> Comparison {
+  sightings = access.sightings_for_reviewer(reviewer)
+  one = error.found(tx.find<Report>(sightings, id))
+  other = error.found(tx.find<Report>(sightings, other_id))
+  error.check(one.season_id == other.season_id, "Those sightings are in different seasons.")
+
+  criteria = read_criteria(edit tx, one.season_id)
+  pair = [criteria.sighting(one), criteria.sighting(other)].sorted_by(seen => seen.seen_at)
+  compare(criteria, pair[0], pair[1])
 }

@@ -340,6 +340,27 @@ test "five sightings that each contradict two others give a count that isn't cal
   })
 }
 
+test "a comparison says why two sightings must be different birds" {
+  with_winter(() => {
+    set_flight(`{"max_speed_kmh":40}`)
+    _ = submit(recorder(), "2027-01-05T13:00:00Z", 53.0, [("age", "adult"), ("ring", "red")])
+    _ = submit(recorder(), noon, 52.0, [("age", "first-winter"), ("ring", "blue")])
+    _ = submit(recorder(), noon, 53.0)
+
+    apart = recorder().get("/sightings/1/versus/2")
+    expect apart.json_at("could_be_one_bird") == "false" and apart.json_at("is_too_far") == "true"
+    expect apart.int_at("metres") == 111_195 and apart.int_at("seconds") == 3600
+    expect apart.json_at("contradictory_features") == `["ring"]`
+    expect recorder().get("/sightings/2/versus/1").body == apart.body
+    expect recorder().get("/sightings/1/versus/3").json_at("could_be_one_bird") == "true"
+
+    _ = recorder().post("/seasons", winter)
+    _ = recorder().post("/seasons/2/sightings", sighting_body(noon, 53.0))
+    expect recorder().get("/sightings/1/versus/4").status() == 400
+    expect recorder().get("/sightings/1/versus/5").status() == 404
+  })
+}
+
 fn set_up_watcher(name: Str) -> Customer {
   watcher = add_account(name, :watcher)
   body = sighting_body(noon, 52.0, [("age", "adult"), ("ring", "red")])
@@ -356,6 +377,7 @@ fn set_up_watcher(name: Str) -> Customer {
       "PUT /seasons/*",
       "PUT /sightings/:id/status",
       "GET /seasons/:season_id/count",
+      "GET /sightings/:id/versus/:other_id",
     ],
   }
 }
