@@ -14,7 +14,10 @@ import ./reports { Report, Status }
 import ./seasons
 
 pub fn add_routes(edit router: http.Router<Text>) {
-  router.read("GET /seasons/:season_id/count", show_count)
+  router.with(http.Options { slow: :finish }, group => {
+    group.read("GET /seasons/:season_id/count", show_count)
+  })
+
   router.query("GET /sightings/:id/versus/:other_id", show_comparison)
 }
 
@@ -96,8 +99,9 @@ fn summarize(criteria: Criteria, accepted: [Report]) -> Summary {
   }
 }
 
-// The snapshot ends before the search starts, so that the search holds no connection.
-fn show_count(reviewer: Reviewer, request: http.Request, season_id: Int) -> Summary {
+// The snapshot ends before the search starts, so that the search holds no connection. A full
+// season's reply can be megabytes long, so it's encoded on the helper thread too.
+fn show_count(reviewer: Reviewer, request: http.Request, season_id: Int) -> http.Response {
   (criteria, accepted) = db.snapshot(
     tx => (
       read_criteria(edit tx, season_id),
@@ -109,7 +113,7 @@ fn show_count(reviewer: Reviewer, request: http.Request, season_id: Int) -> Summ
     )
   )
 
-  request.compute(() => summarize(criteria, accepted))
+  http.json(200, request.compute(() => json.encode(summarize(criteria, accepted))))
 }
 
 data Comparison is Json {
