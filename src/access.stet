@@ -74,6 +74,9 @@ pub Seasons is row_ids.Table {
 
 pub fn seasons() -> sql.Rows<Seasons> { Seasons.rows().read_only() }
 
+// Anyone may wait their turn on a season. package.stet lets only seasons.stet call this.
+pub fn seasons_for_locking() -> sql.Writable<Seasons, sql.Everyone> { Seasons.rows() }
+
 pub fn seasons_for_reviewer(_: Reviewer) -> sql.Writable<Seasons, sql.Everyone> { Seasons.rows() }
 
 pub fn seasons_for_recorder(_: Recorder) -> sql.Writable<Seasons, sql.Everyone> { Seasons.rows() }

@@ -52,7 +52,7 @@ data NewReport is Json {
 }
 
 fn submit(watcher: SignedIn<Text>, edit tx: Tx, season_id: Int, new: NewReport) -> Created<Report> {
-  season = seasons.find(edit tx, season_id)
+  season = seasons.lock(edit tx, season_id)
   error.check(season.covers(new.seen_at), "That time is outside the season.")
   error.check(new.seen_at <= Clock.now() + clock_slack, "That time is in the future.")
   features.check_listed(features.of_season(edit tx, season_id), new.features)
@@ -97,7 +97,7 @@ fn show_report(user: MaybeStaff<Text>, edit tx: Tx, id: Int) -> Report {
 // Someone else's report gets 404, as if it didn't exist.
 fn withdraw(watcher: SignedIn<Text>, edit tx: Tx, id: Int) {
   own = access.own_sightings(watcher)
-  report = error.found(tx.find<Report>(own, id))
+  report = error.found(tx.find_for_update<Report>(own, id))
   if report.status != :pending {
     fail error.conflict("That sighting has been reviewed.", code: "already_reviewed")
   }

@@ -7,6 +7,7 @@ import server/row
 import server/verbs { Verbs }
 import ./access { Reviewer }
 import ./reports { Report, Status }
+import ./seasons
 
 pub fn add_routes(edit router: http.Router<Text>) {
   router.change("PUT /sightings/:id/status", review)
@@ -21,6 +22,7 @@ fn review(reviewer: Reviewer, edit tx: Tx, id: Int, decision: Decision) {
   sightings = access.sightings_for_reviewer(reviewer)
   report = error.found(tx.find<Report>(sightings, id))
   if decision.status == :accepted {
+    _ = seasons.lock(edit tx, report.season_id)
     others = row.required(tx.one<Int>("""
       select count(*) from {sightings}
       where season_id = {report.season_id} and status = {Status.accepted} and id <> {id}

@@ -35,6 +35,12 @@ pub fn Season.covers(self, moment: Moment) -> Bool {
 
 pub fn find(edit tx: Tx, id: Int) -> Season { error.found(tx.find<Season>(access.seasons(), id)) }
 
+// Like `find`, but other changes to the season, its features and its quotas wait until this
+// transaction ends. Call it before reading any of those.
+pub fn lock(edit tx: Tx, id: Int) -> Season {
+  error.found(tx.find_for_update<Season>(access.seasons_for_locking(), id))
+}
+
 fn list_seasons(_: SignedIn<Text>, paging: owned.Wanted<100>) -> Page<Season> {
   db.page<Season>(access.seasons(), "id", paging.page())
 }
