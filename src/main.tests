@@ -177,12 +177,20 @@ test "a value that's been reported can't be dropped, even at the same moment" {
     _ = submit(ann, noon, 52.0, [("ring", "red")])
     expect define("ring", "fixed", ["none", "blue"]).text_at("code") == "value_in_use"
 
-    statuses = simulate(only: [], () => tasks.map_index(2, i => {
-      if i == 0 { return submit(ann, noon, 52.0, [("ring", "blue")]).status() }
-      define("ring", "fixed", ["red"]).status()
-    }))
+    // The first rounds may not overlap, while the server is still opening connections.
+    for round in 0..6 {
+      name = "p{round}"
+      _ = define(name, "fixed", ["missing", "present"])
+      statuses = tasks.map_index(2, i => {
+        if i == 0 {
+          return submit(recorder(), noon, 52.0, [(name, "missing")]).status()
+        }
 
-    expect statuses == [201, 409] or statuses == [400, 204]
+        define(name, "fixed", ["present"]).status()
+      })
+
+      expect statuses == [201, 409] or statuses == [400, 204]
+    }
   })
 }
 
