@@ -20,3 +20,23 @@
 6. Only a reviewer or the recorder accepts a sighting or sets a speed, and what they accepted can't
    be changed behind their backs.
 7. A birdwatcher never sees or withdraws someone else's sighting.
+
+## Other rules
+- A season's dates are whole days in UTC, and both are included. They and its species can't be changed.
+- A sighting has to be inside its season, and at most five minutes ahead of the server's clock.
+- A sighting can't be edited. To correct one, withdraw it or have it rejected, and report it again.
+- A flight follows a great circle on a sphere, measured to the nearest metre. One at exactly the top
+  speed is allowed, and birds need no rest.
+- A speed is from 0.1 to 1000 km/h, in tenths. Until one is set, a count or a comparison gets 409.
+  Setting it without a slack puts the slack back to 0.
+- A feature that a sighting leaves out wasn't seen, and contradicts nothing. To say that a bird had no
+  ring, the feature needs a value for that.
+- A sighting can only have the season's features and their values, spelled exactly. A feature can be
+  defined again, but can't be deleted, or lose a value that any sighting has.
+- Two values of a `one_way` feature at the very same time contradict each other.
+- A count always uses the current decisions, speed and features, and the same ones give the same count.
+- A season has at most 2,000 accepted sightings, 2,000 reports from each person, and 30 features of
+  200 values each. Past those, the write is refused.
+- A feature's name has up to 60 of a to z, 0 to 9 and _. A value has up to 60 characters, a species
+  200 and a note 1,000.
+- An account's role can't be changed. To shut someone out, replace their token.
