@@ -1,6 +1,6 @@
 // Links as many sightings as possible to a next one, which leaves the fewest paths. This looks only
-// at neighbours in a path. That's the whole answer when flights alone tell birds apart (Dilworth's
-// theorem), and otherwise it's a start.
+// at neighbours in a path. That's the whole answer when flights with no slack are all that tell
+// birds apart (Dilworth's theorem), and otherwise it's a start.
 import bitset { BitSet }
 import ./conflicts { Conflicts }
 

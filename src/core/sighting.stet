@@ -18,7 +18,11 @@ pub data Rules { flight: Flight, kinds: List<Kind> }
 // `marks` has the value of each feature, or none for one that wasn't seen.
 pub data Sighting { seen_at: Moment, place: Place, marks: List<Int?> }
 
-pub fn Sighting.mark(self, feature: Int) -> Int? { try @marks.get(feature) }
+pub fn Sighting.mark(self, feature: Int) -> Int? {
+  claim result == if 0 <= feature < @marks.size { @marks[feature] } else { none }
+
+  try @marks.get(feature)
+}
 
 // One bird could show what `earlier` does of this feature, and then what `later` does.
 pub spec fn is_consistent(kind: Kind, feature: Int, earlier: Sighting, later: Sighting) -> Bool {
