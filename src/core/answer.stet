@@ -28,16 +28,20 @@ pub spec fn explains(rules: Rules, sightings: [Sighting], chains: [List<Size>]) 
     and every at in 0..sightings.size { times_used(chains, at) == 1 }
 }
 
+// The `i`th that's chosen isn't any of the others, and no bird could go on from it to one of them.
+pub spec fn stands_apart(rules: Rules, sightings: [Sighting], chosen: [Size], i: Int) -> Bool {
+  0 <= i < chosen.size
+    and (every at in chosen { at < sightings.size })
+    and every j in 0..chosen.size {
+      i == j
+        or (chosen[i] != chosen[j]
+          and not could_follow(rules, sightings[chosen[i]], sightings[chosen[j]]))
+    }
+}
+
 // No bird could be two of these, in either order.
 pub spec fn are_distinct(rules: Rules, sightings: [Sighting], chosen: [Size]) -> Bool {
-  (every at in chosen { at < sightings.size }) and every i in 0..chosen.size {
-    every j in 0..chosen.size {
-      if i != j {
-        chosen[i] != chosen[j]
-          and not could_follow(rules, sightings[chosen[i]], sightings[chosen[j]])
-      }
-    }
-  }
+  every i in 0..chosen.size { stands_apart(rules, sightings, chosen, i) }
 }
 
 fn count_uses(chains: [List<Size>], at: Int) -> Int {
@@ -63,9 +67,12 @@ fn check_distinct(rules: Rules, sightings: [Sighting], chosen: [Size]) -> Bool {
   claim result == are_distinct(rules, sightings, chosen)
 
   if chosen.any(at => at >= sightings.size) { return false }
-  for i, one in chosen {
-    for j, other in chosen {
-      if i != j and (one == other or rules.can_follow(sightings[one], sightings[other])) {
+  for i in 0..chosen.size {
+    invariant every done in 0..i { stands_apart(rules, sightings, chosen, done) }
+
+    for j in 0..chosen.size {
+      if i == j { continue }
+      if chosen[i] == chosen[j] or rules.can_follow(sightings[chosen[i]], sightings[chosen[j]]) {
         return false
       }
     }
