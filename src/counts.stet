@@ -8,10 +8,9 @@ import server/verbs { Verbs }
 import ./access { Reviewer }
 import ./core/count
 import ./core/flight { Flight, Metres, Place, metres_between }
-import ./core/sighting { Rules, Sighting, contradicts }
-import ./features { Feature }
+import ./core/sighting { Sighting, contradicts }
+import ./criteria { Criteria, read_criteria }
 import ./reports { Report, Status }
-import ./seasons
 
 pub fn add_routes(edit router: http.Router<Text>) {
   router.with(http.Options { slow: :finish }, group => {
@@ -19,28 +18,6 @@ pub fn add_routes(edit router: http.Router<Text>) {
   })
 
   router.query("GET /sightings/:id/versus/:other_id", show_comparison)
-}
-
-// What a season's sightings are judged by.
-data Criteria { flight: Flight, features: List<Feature> }
-
-fn read_criteria(edit tx: Tx, season_id: Int) -> Criteria {
-  season = seasons.find(edit tx, season_id)
-  max_speed_kmh = season.max_speed_kmh
-    else fail error.conflict("A reviewer has to set the flight speed first.", code: "no_speed")
-  Criteria {
-    flight: Flight { max_speed_kmh, slack_m: season.slack_m },
-    features: features.of_season(edit tx, season_id),
-  }
-}
-
-fn Criteria.rules(self) -> Rules {
-  Rules { flight: @flight, kinds: @features.map(feature => feature.kind) }
-}
-
-fn Criteria.sighting(self, report: Report) -> Sighting {
-  marks = @features.map(feature => feature.position_in(report.features.value))
-  Sighting { seen_at: report.seen_at, place: report.place, marks }
 }
 
 data Stop is Json {

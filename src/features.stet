@@ -21,8 +21,15 @@ const max_values = 200
 
 pub data Feature is Json, Row { name: Text, kind: Kind, values: List<Text> }
 
-// Where the value that was seen comes in this feature's list, or none if the feature wasn't seen.
+// Where the value that was seen comes in the feature's list, or none if the feature wasn't seen.
+pub spec fn is_position_of(position: Int?, feature: Feature, seen: Map<Text, Text>) -> Bool {
+  value = seen.get(feature.name) else return position is none
+  position is some(at) and feature.values.find(value) is some(found) and at == found
+}
+
 pub fn Feature.position_in(self, seen: Map<Text, Text>) -> Int? {
+  claim is_position_of(result, self, seen)
+
   value = try seen.get(@name)
   @values.find(value) else panic("a value that's been reported stays in its list")
 }
@@ -33,6 +40,10 @@ pub fn of_season(edit tx: Tx, season_id: Int) -> List<Feature> {
 
 // Fails with 400 unless each feature that was seen is the season's, with one of its values.
 pub fn check_listed(features: [Feature], seen: Map<Text, Text>) {
+  claim succeeds == every name, value in seen {
+    any feature in features { feature.name == name and feature.values.has(value) }
+  }
+
   for name, value in seen {
     if not features.any(feature => feature.name == name and feature.values.has(value)) {
       fail error.with_field(error.bad_request("isn't in the season's lists"), "features.{name}")

@@ -1,0 +1,97 @@
+// What a season's reports are judged by. The core knows features and values only by number, so this
+// says what the rules mean for reports as they were sent, and proves that numbering loses nothing.
+import error
+import server/db { Tx }
+import ./core/flight { Flight, is_in_range, metres_between }
+import ./core/sighting { Rules, Sighting, could_follow, is_consistent }
+import ./features { Feature }
+import ./reports { Report }
+import ./seasons
+
+pub data Criteria { flight: Flight, features: List<Feature> }
+
+pub fn read_criteria(edit tx: Tx, season_id: Int) -> Criteria {
+  season = seasons.find(edit tx, season_id)
+  max_speed_kmh = season.max_speed_kmh
+    else fail error.conflict("A reviewer has to set the flight speed first.", code: "no_speed")
+  Criteria {
+    flight: Flight { max_speed_kmh, slack_m: season.slack_m },
+    features: features.of_season(edit tx, season_id),
+  }
+}
+
+// ## The rules, for reports
+
+pub spec fn is_listed_before(values: [Text], first: Text, second: Text) -> Bool {
+  values.find(first) is some(i) and values.find(second) is some(j) and i < j
+}
+
+// One bird could show what `earlier` says of this feature, and then what `later` says.
+pub spec fn agree_on(feature: Feature, earlier: Report, later: Report) -> Bool {
+  before = earlier.features.value.get(feature.name) else return true
+  after = later.features.value.get(feature.name) else return true
+  match feature.kind {
+    :fixed => before == after
+    :one_way => before == after
+      or (is_listed_before(feature.values, before, after) and earlier.seen_at < later.seen_at)
+    :unreliable => true
+  }
+}
+
+pub spec fn is_in_reach(flight: Flight, earlier: Report, later: Report) -> Bool {
+  is_in_range(flight, metres_between(earlier.place, later.place), earlier.seen_at, later.seen_at)
+}
+
+// One bird could be `earlier`, and then `later`.
+pub spec fn could_lead_to(criteria: Criteria, earlier: Report, later: Report) -> Bool {
+  is_in_reach(criteria.flight, earlier, later)
+    and every feature in criteria.features { agree_on(feature, earlier, later) }
+}
+
+// ## Numbering them
+
+pub spec fn are_rules_of(rules: Rules, criteria: Criteria) -> Bool {
+  rules.flight == criteria.flight
+    and rules.kinds.size == criteria.features.size
+    and every at, feature in criteria.features { rules.kinds[at] == feature.kind }
+}
+
+pub spec fn stands_for(sighting: Sighting, report: Report, criteria: Criteria) -> Bool {
+  sighting.seen_at == report.seen_at
+    and identical(sighting.place, report.place)
+    and sighting.marks.size == criteria.features.size
+    and every at, feature in criteria.features {
+      features.is_position_of(sighting.marks[at], feature, report.features.value)
+    }
+}
+
+pub fn Criteria.rules(self) -> Rules {
+  claim are_rules_of(result, self)
+
+  Rules { flight: @flight, kinds: @features.map(feature => feature.kind) }
+}
+
+pub fn Criteria.sighting(self, report: Report) -> Sighting {
+  claim stands_for(result, report, self)
+
+  marks = @features.map(feature => feature.position_in(report.features.value))
+  Sighting { seen_at: report.seen_at, place: report.place, marks }
+}
+
+// The core decides of two sightings just what the rules say of their reports.
+pub proof fn numbering_loses_nothing(
+  criteria: Criteria,
+  rules: Rules,
+  earlier: Report,
+  later: Report,
+  first: Sighting,
+  second: Sighting,
+) {
+  require are_rules_of(rules, criteria)
+  require stands_for(first, earlier, criteria), stands_for(second, later, criteria)
+  claim every at, feature in criteria.features {
+    is_consistent(feature.kind, at, first, second) == agree_on(feature, earlier, later)
+  }
+
+  claim could_follow(rules, first, second) == could_lead_to(criteria, earlier, later)
+}
