@@ -6,11 +6,11 @@ import server/db { Tx }
 import server/http
 import server/verbs { Verbs }
 import ./access { Reviewer }
-import ./core/count
-import ./core/flight { Flight, Metres, Place, metres_between }
+import ./core/flight { Metres, metres_between }
 import ./core/sighting { Sighting, contradicts }
 import ./criteria { Criteria, read_criteria }
 import ./reports { Report, Status }
+import ./summary { summarize }
 
 pub fn add_routes(edit router: http.Router<Text>) {
   router.with(http.Options { slow: :finish }, group => {
@@ -18,62 +18,6 @@ pub fn add_routes(edit router: http.Router<Text>) {
   })
 
   router.query("GET /sightings/:id/versus/:other_id", show_comparison)
-}
-
-data Stop is Json {
-  id: Int,
-  seen_at: Moment,
-  place: Place,
-  features: Map<Text, Text>,
-  metres_from_previous: Metres?,
-}
-
-fn journey(accepted: [Report], chain: [Size]) -> List<Stop> {
-  claim result.size == chain.size
-  claim every i in 0..chain.size { result[i].id == accepted[chain[i]].id.value }
-
-  List.filled_by(chain.size, i => {
-    report = accepted[chain[i]]
-    Stop {
-      id: report.id.value,
-      seen_at: report.seen_at,
-      place: report.place,
-      features: report.features.value,
-      metres_from_previous: if i > 0 {
-        metres_between(accepted[chain[i - 1]].place, report.place)
-      } else {
-        none
-      },
-    }
-  })
-}
-
-data Summary is Json {
-  flight: Flight,
-  sightings: Int,
-  birds: Int,
-  at_least: Int,
-  is_minimum: Bool,
-  must_be_different: List<Int>,
-  chains: List<List<Stop>>,
-}
-
-fn summarize(criteria: Criteria, accepted: [Report]) -> Summary {
-  claim result.birds == result.chains.size and result.at_least == result.must_be_different.size
-  claim result.at_least <= result.birds
-  claim result.is_minimum == (result.must_be_different.size == result.birds)
-
-  counted = count.count_birds(criteria.rules(), accepted.map(report => criteria.sighting(report)))
-  found = counted.answer
-  Summary {
-    flight: criteria.flight,
-    sightings: accepted.size,
-    birds: found.chains.size,
-    at_least: found.distinct.size,
-    is_minimum: counted.is_minimum,
-    must_be_different: found.distinct.map(at => accepted[at].id.value),
-    chains: found.chains.map(chain => journey(accepted, chain)),
-  }
 }
 
 // The snapshot ends before the search starts, so that the search holds no connection. A full

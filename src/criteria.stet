@@ -44,6 +44,7 @@ pub spec fn is_in_reach(flight: Flight, earlier: Report, later: Report) -> Bool 
 
 // One bird could be `earlier`, and then `later`.
 pub spec fn could_lead_to(criteria: Criteria, earlier: Report, later: Report) -> Bool {
+  opaque
   is_in_reach(criteria.flight, earlier, later)
     and every feature in criteria.features { agree_on(feature, earlier, later) }
 }

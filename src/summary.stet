@@ -1,0 +1,159 @@
+// A count as the recorder gets it. The claims here are rules 1 to 5 of NOTES.md, and they're about
+// the ids in the reply and the reports that have those ids.
+part lemmas/summary
+
+import json { Json }
+import ./core/answer { are_distinct, explains, is_journey, stands_apart, times_used }
+import ./core/sighting { Rules, Sighting, could_follow }
+import ./core/count
+import ./core/flight { Flight, Metres, Place, metres_between }
+import ./criteria { Criteria, are_rules_of, could_lead_to, numbering_loses_nothing, stands_for }
+import ./reports { Report }
+
+pub data Stop is Json {
+  id: Int,
+  seen_at: Moment,
+  place: Place,
+  features: Map<Text, Text>,
+  metres_from_previous: Metres?,
+}
+
+pub data Summary is Json {
+  flight: Flight,
+  sightings: Int,
+  birds: Int,
+  at_least: Int,
+  is_minimum: Bool,
+  must_be_different: List<Int>,
+  chains: List<List<Stop>>,
+}
+
+// ## What makes a summary right
+
+spec fn have_unique_ids(reports: [Report]) -> Bool {
+  every j in 0..reports.size, i in 0..j { reports[i].id.value != reports[j].id.value }
+}
+
+spec fn shows(stop: Stop, report: Report) -> Bool {
+  stop.id == report.id.value
+    and stop.seen_at == report.seen_at
+    and identical(stop.place, report.place)
+    and identical(stop.features, report.features.value)
+}
+
+spec fn times_shown(chains: [List<Stop>], id: Int) -> Int {
+  chains.sum(chain => chain.count(stop => stop.id == id))
+}
+
+// Each accepted report is in exactly one chain, once, and the chains show nothing else.
+spec fn covers(chains: [List<Stop>], accepted: [Report]) -> Bool {
+  (every report in accepted { times_shown(chains, report.id.value) == 1 })
+    and every chain in chains {
+      chain.size > 0 and every stop in chain {
+        any report in accepted { shows(stop, report) }
+      }
+    }
+}
+
+// One bird could go from each stop to every later one, and not just to the next.
+spec fn is_possible(chain: [Stop], criteria: Criteria, accepted: [Report]) -> Bool {
+  every j in 0..chain.size, i in 0..j, earlier in accepted, later in accepted {
+    if earlier.id.value == chain[i].id and later.id.value == chain[j].id {
+      could_lead_to(criteria, earlier, later)
+    }
+  }
+}
+
+// These are different accepted reports, and no bird could be two of them, in either order.
+spec fn are_incompatible(ids: [Int], criteria: Criteria, accepted: [Report]) -> Bool {
+  (every id in ids {
+    any report in accepted { report.id.value == id }
+  })
+    and every i in 0..ids.size, j in 0..ids.size, one in accepted, other in accepted {
+      if i != j and one.id.value == ids[i] and other.id.value == ids[j] {
+        ids[i] != ids[j] and not could_lead_to(criteria, one, other)
+      }
+    }
+}
+
+spec fn is_explanation(chains: [List<Stop>], criteria: Criteria, accepted: [Report]) -> Bool {
+  covers(chains, accepted) and every chain in chains { is_possible(chain, criteria, accepted) }
+}
+
+// ## Making one
+
+spec fn shows_chain(stops: [Stop], chain: [Size], accepted: [Report]) -> Bool {
+  stops.size == chain.size
+    and every i, at in chain { at < accepted.size and shows(stops[i], accepted[at]) }
+}
+
+fn journey(accepted: [Report], chain: [Size]) -> List<Stop> {
+  claim shows_chain(result, chain, accepted)
+  claim every i, stop in result {
+    if i == 0 {
+      stop.metres_from_previous is none
+    } else {
+      stop.metres_from_previous == some(metres_between(result[i - 1].place, stop.place))
+    }
+  }
+
+  List.filled_by(chain.size, i => {
+    report = accepted[chain[i]]
+    Stop {
+      id: report.id.value,
+      seen_at: report.seen_at,
+      place: report.place,
+      features: report.features.value,
+      metres_from_previous: if i > 0 {
+        metres_between(accepted[chain[i - 1]].place, report.place)
+      } else {
+        none
+      },
+    }
+  })
+}
+
+pub fn summarize(criteria: Criteria, accepted: [Report]) -> Summary {
+  // A proof can't see which rows a query returns, so these are checked on every count.
+  require every report in accepted { report.status == :accepted }
+  require every j in 0..accepted.size, i in 0..j { accepted[i].id.value != accepted[j].id.value }
+
+  claim is_explanation(result.chains, criteria, accepted)
+  claim are_incompatible(result.must_be_different, criteria, accepted)
+
+  claim result.flight == criteria.flight and result.sightings == accepted.size
+  claim result.birds == result.chains.size and result.at_least == result.must_be_different.size
+  claim result.at_least <= result.birds
+  claim result.is_minimum == (result.must_be_different.size == result.birds)
+
+  // The recorder is never told of more birds than there have to be: no chains at all can explain
+  // the reports with fewer than `at_least`.
+  claim every other: List<List<Stop>> {
+    if is_explanation(other, criteria, accepted) { other.size >= result.at_least }
+  }
+
+  (rules, sightings) = (criteria.rules(), accepted.map(report => criteria.sighting(report)))
+  counted = count.count_birds(rules, sightings)
+  found = counted.answer
+  chains = found.chains.map(chain => journey(accepted, chain))
+  must_be_different = found.distinct.map(at => accepted[at].id.value)
+
+  proof all_are_numbered(rules, sightings, criteria, accepted)
+  proof chains_carry_over(rules, sightings, found.chains, criteria, accepted, chains)
+  proof distinct_carry_over(rules, sightings, found.distinct, criteria, accepted, must_be_different)
+  prove every other: List<List<Stop>> {
+    if is_explanation(other, criteria, accepted) { must_be_different.size <= other.size }
+  } by {
+    ids_need_a_bird_each(must_be_different, other, criteria, accepted)
+  }
+
+  Summary {
+    flight: criteria.flight,
+    sightings: accepted.size,
+    birds: chains.size,
+    at_least: must_be_different.size,
+    is_minimum: counted.is_minimum,
+    must_be_different,
+    chains,
+  }
+}
