@@ -6,8 +6,7 @@ import server/db { Tx }
 import server/http
 import server/verbs { Verbs }
 import ./access { Reviewer }
-import ./core/flight { Metres, metres_between }
-import ./core/sighting { Sighting, contradicts }
+import ./comparison { Comparison, compare }
 import ./criteria { Criteria, read_criteria }
 import ./reports { Report, Status }
 import ./summary { summarize }
@@ -37,30 +36,6 @@ fn show_count(reviewer: Reviewer, request: http.Request, season_id: Int) -> http
   http.json(200, request.compute(() => json.encode(summarize(criteria, accepted))))
 }
 
-data Comparison is Json {
-  could_be_one_bird: Bool,
-  metres: Metres,
-  seconds: Int,
-  is_too_far: Bool,
-  contradictory_features: List<Text>,
-}
-
-fn compare(criteria: Criteria, earlier: Sighting, later: Sighting) -> Comparison {
-  metres = metres_between(earlier.place, later.place)
-  var contradictory_features = List<Text>()
-  for at, feature in criteria.features {
-    if contradicts(feature.kind, at, earlier, later) { contradictory_features.push(feature.name) }
-  }
-
-  Comparison {
-    could_be_one_bird: criteria.rules().can_follow(earlier, later),
-    metres,
-    seconds: (later.seen_at - earlier.seen_at).seconds(),
-    is_too_far: not criteria.flight.allows(metres, earlier.seen_at, later.seen_at),
-    contradictory_features,
-  }
-}
-
 // The sightings needn't be accepted, so that a reviewer can look before deciding.
 fn show_comparison(reviewer: Reviewer, edit tx: Tx, id: Int, other_id: Int) -> Comparison {
   sightings = access.sightings_for_reviewer(reviewer)
@@ -68,7 +43,5 @@ fn show_comparison(reviewer: Reviewer, edit tx: Tx, id: Int, other_id: Int) -> C
   other = error.found(tx.find<Report>(sightings, other_id))
   error.check(one.season_id == other.season_id, "Those sightings are in different seasons.")
 
-  criteria = read_criteria(edit tx, one.season_id)
-  pair = [criteria.sighting(one), criteria.sighting(other)].sorted_by(seen => seen.seen_at)
-  compare(criteria, pair[0], pair[1])
+  compare(read_criteria(edit tx, one.season_id), one, other)
 }

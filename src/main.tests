@@ -369,6 +369,20 @@ test "a comparison says why two sightings must be different birds" {
   })
 }
 
+test "two sightings at one moment compare the same either way round" {
+  with_winter(() => {
+    set_flight(`{"max_speed_kmh":40,"slack_m":111}`)
+    _ = submit(recorder(), noon, 52.001, [("age", "first-winter")])
+    _ = submit(recorder(), noon, 52.0, [("age", "adult")])
+
+    apart = recorder().get("/sightings/1/versus/2")
+    expect apart.json_at("could_be_one_bird") == "false" and apart.json_at("is_too_far") == "false"
+    expect apart.json_at("contradictory_features") == `["age"]`
+    expect recorder().get("/sightings/2/versus/1").body == apart.body
+    expect recorder().get("/sightings/1/versus/1").json_at("could_be_one_bird") == "true"
+  })
+}
+
 fn set_up_watcher(name: Str) -> Customer {
   watcher = add_account(name, :watcher)
   body = sighting_body(noon, 52.0, [("age", "adult"), ("ring", "red")])

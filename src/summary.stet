@@ -30,7 +30,7 @@ pub data Summary is Json {
 
 // ## What makes a summary right
 
-spec fn have_unique_ids(reports: [Report]) -> Bool {
+pub spec fn have_unique_ids(reports: [Report]) -> Bool {
   every j in 0..reports.size, i in 0..j { reports[i].id.value != reports[j].id.value }
 }
 

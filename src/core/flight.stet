@@ -12,8 +12,19 @@ const earth_radius_m = 6_371_008.8
 // No two places are further apart than half of the way around the Earth.
 pub type Metres = Int where 0 <= it <= 20_100_000
 
-// The great-circle distance, to the nearest metre.
-pub fn metres_between(from: Place, to: Place) -> Metres {
+// The great-circle distance, to the nearest metre. It's always measured from the same one of the
+// two places, so that rounding can't let a bird fly one way and not the other.
+pub fn metres_between(one: Place, other: Place) -> Metres {
+  if one.sort_key() <= other.sort_key() { metres_from(one, other) } else { metres_from(other, one) }
+}
+
+pub proof fn is_as_far_both_ways(one: Place, other: Place) {
+  claim metres_between(one, other) == metres_between(other, one)
+}
+
+fn Place.sort_key(self) -> (u64, u64) { (@latitude.bits(), @longitude.bits()) }
+
+fn metres_from(from: Place, to: Place) -> Metres {
   north = ((to.latitude - from.latitude).to_radians() / 2.0).sin()
   east = ((to.longitude - from.longitude).to_radians() / 2.0).sin()
   narrowing = from.latitude.to_radians().cos() * to.latitude.to_radians().cos()
