@@ -1,5 +1,6 @@
 // The tables. `stet test` checks every statement in the program against them.
 import server/db
+import server/db_rules
 import server/idempotency_sql
 
 pub type Migrations {}
@@ -69,6 +70,19 @@ pub Migrations is db.Schema {
             check (status in ('pending', 'accepted', 'rejected')));
         create index sighting_by_watcher on sighting (watcher_id, season_id, id);
         create index sighting_by_status on sighting (season_id, status, id)
+        """,
+    ),
+
+    // The database checks these at each commit, whichever route or program made the change. The
+    // routes refuse first, with a better message, so a change that breaks one is a bug.
+    db_rules.always(
+      "reported_values_are_listed",
+      "sighting",
+      """
+        (select count(*) from jsonb_object_keys(sighting.features)) = (
+          select count(*) from feature
+          where feature.season_id = sighting.season_id
+            and sighting.features ->> feature.name = any(feature."values"))
         """,
     ),
   ]

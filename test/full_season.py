@@ -72,6 +72,12 @@ def run_season(species, birds, features, chance):
         return sighting, {"second": second, "features": body["features"], **body["place"]}
 
     sent = dict(map(add, invent(birds, features, chance)))
+    # The database checks this against every sighting in the season.
+    name, values = next(iter(features.items()))
+    began = time.monotonic()
+    call("PUT", f"{season}/features/{name}", {"kind": "fixed", "values": values[::-1]}, 204)
+    print(f"{species}: a feature was defined again in {time.monotonic() - began:.1f} s")
+
     began = time.monotonic()
     count = call("GET", f"{season}/count")
     took = time.monotonic() - began

@@ -1,0 +1,72 @@
+// These send plain statements, as a route that forgot its checks or its lock would.
+import error
+import fake_net
+import sql
+import tasks
+import server/db { Schema }
+import server/test_db
+
+with fake_net.Network = test_db.network(),
+  Net = fake_net.FakeNet {},
+  test_db.TestDb = test_db.new(Migrations.steps)
+
+// Returns false if the database refused the change.
+fn is_saved(statement: sql.Statement) -> Bool {
+  test_db.connect(db.all_read_committed(), connection => {
+    with db.Pool = db.new_pool(), db.Db = connection {
+      db.transaction(tx => {
+        expect tx.execute_and_count(statement) > 0
+      }) catch error.Error { status: 500, .. } {
+        return false
+      }
+
+      true
+    }
+  })
+}
+
+fn report(season_id: Int, features: Str) -> sql.Statement {
+  """
+    insert into sighting (season_id, watcher_id, seen_at, latitude, longitude, features, note)
+    values ({season_id}, 1, now(), 52, 1, {features}::text::jsonb, '')
+    """
+}
+
+// There are two seasons. Only the first has rings, and its sighting 1 has a red one.
+fn set_up() {
+  expect is_saved("""
+    insert into season (species, starts_on, ends_on)
+    values ('Gull', '2027-01-01', '2027-12-31'), ('Tern', '2027-01-01', '2027-12-31')
+    """)
+  expect is_saved("insert into feature values (1, 'ring', 'fixed', array['none', 'red', 'blue'])")
+  expect is_saved(report(1, `{"ring":"red"}`))
+}
+
+test "a sighting can't be saved with a value that its season doesn't list" {
+  set_up()
+  for features in [`{"ring":"green"}`, `{"ring":null}`, `{"ring":"red","age":"adult"}`] {
+    expect not is_saved(report(1, features))
+  }
+
+  expect not is_saved(report(2, `{"ring":"red"}`))
+  expect is_saved(report(2, `{}`))
+}
+
+test "a feature can't lose a value that's been reported" {
+  set_up()
+  expect not is_saved("update feature set \"values\" = array['none', 'blue']")
+  expect not is_saved("update feature set name = 'band'")
+  expect not is_saved("update feature set season_id = 2")
+  expect not is_saved("delete from feature")
+  expect is_saved("update feature set \"values\" = array['red']")
+}
+
+test "a value can't be reported and dropped at once, even with no lock" {
+  set_up()
+  saved = simulate(only: [], () => tasks.map_index(2, i => {
+    if i == 0 { return is_saved(report(1, `{"ring":"blue"}`)) }
+    is_saved("update feature set \"values\" = array['red']")
+  }))
+
+  expect saved[0] != saved[1]
+}
