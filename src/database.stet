@@ -85,5 +85,17 @@ pub Migrations is db.Schema {
             and sighting.features ->> feature.name = any(feature."values"))
         """,
     ),
+
+    // Only a sighting's status can change.
+    db_rules.on_update(
+      "report_is_final",
+      "sighting",
+      """
+        new.id = old.id and new.season_id = old.season_id and new.watcher_id = old.watcher_id
+          and new.seen_at = old.seen_at and new.latitude = old.latitude
+          and new.longitude = old.longitude and new.features = old.features and new.note = old.note
+        """,
+    ),
+    db_rules.on_delete("reviewed_sighting_stays", "sighting", "old.status = 'pending'"),
   ]
 }

@@ -70,3 +70,25 @@ test "a value can't be reported and dropped at once, even with no lock" {
 
   expect saved[0] != saved[1]
 }
+
+test "only a sighting's status can change, and one that's been reviewed can't be deleted" {
+  set_up()
+  expect is_saved("insert into account (name, role) values ('ann', 'watcher')")
+  expect is_saved(report(1, `{}`))
+  expect is_saved("update sighting set status = {each("accepted", "rejected")} where id = 2")
+
+  expect not is_saved("update sighting set id = 9 where id = 2")
+  expect not is_saved("update sighting set season_id = 2 where id = 2")
+  expect not is_saved("update sighting set watcher_id = 2 where id = 2")
+  expect not is_saved(
+    "update sighting set seen_at = seen_at + interval '1 microsecond' where id = 2"
+  )
+  expect not is_saved("update sighting set latitude = 52.00000000000001 where id = 2")
+  expect not is_saved("update sighting set longitude = 2, status = 'pending' where id = 2")
+  expect not is_saved(
+    "update sighting set features = jsonb_build_object('ring', 'red') where id = 2"
+  )
+  expect not is_saved("update sighting set note = 'edited' where id = 2")
+  expect not is_saved("delete from sighting where id = 2")
+  expect is_saved("delete from sighting where id = 1")
+}
