@@ -86,8 +86,8 @@ Features is tables.Shared { name = "feature" }
 
 pub fn features() -> sql.Rows<Features> { Features.rows().read_only() }
 
-pub fn features_for_reviewer(_: Reviewer) -> sql.Writable<Features, sql.Everyone> {
-  Features.rows()
+pub fn features_to_define(_: Reviewer, season_id: Int) -> sql.Writable<Features, sql.Everyone> {
+  Features.rows().restrict_to("season_id = {season_id}")
 }
 
 pub type Sightings {}
@@ -104,16 +104,42 @@ pub Sightings is row_ids.Table {
   fn column() -> row_ids.Column { Sightings.whole().ids_in("id") }
 }
 
-pub fn own_sightings(watcher: SignedIn<Text>) -> sql.Writable<Sightings> {
+fn own_sightings(watcher: SignedIn<Text>) -> sql.Writable<Sightings> {
   Sightings.writable(watcher.owner())
 }
 
-pub fn sightings_for_reviewer(reviewer: Reviewer) -> sql.Writable<Sightings, sql.Everyone> {
+pub fn sightings_for_watcher(watcher: SignedIn<Text>) -> sql.Rows<Sightings> {
+  own_sightings(watcher).read_only()
+}
+
+// These can only be added to, and what's added is pending.
+pub fn sightings_to_submit(watcher: SignedIn<Text>, season_id: Int) -> sql.Writable<Sightings> {
+  own_sightings(watcher)
+    .restrict_to("false", after_write: "season_id = {season_id} and status = 'pending'")
+}
+
+// These can only be deleted.
+pub fn sightings_to_withdraw(watcher: SignedIn<Text>) -> sql.Writable<Sightings> {
+  own_sightings(watcher).restrict_to("status = 'pending'", after_write: "false")
+}
+
+fn all_sightings(reviewer: Reviewer) -> sql.Writable<Sightings, sql.Everyone> {
   Sightings.whole().for_staff(reviewer)
+}
+
+pub fn sightings_for_reviewer(reviewer: Reviewer) -> sql.Rows<Sightings> {
+  all_sightings(reviewer).read_only()
+}
+
+pub fn sightings_to_review(
+  reviewer: Reviewer,
+  season_id: Int,
+) -> sql.Writable<Sightings, sql.Everyone> {
+  all_sightings(reviewer).restrict_to("season_id = {season_id}")
 }
 
 // Reviewers see everyone's sightings, and a birdwatcher only their own.
 pub fn visible_sightings(user: MaybeStaff<Text>) -> sql.Rows<Sightings> {
-  if user.staff is some(reviewer) { return sightings_for_reviewer(reviewer).read_only() }
-  Sightings.readable(user.caller.owner())
+  if user.staff is some(reviewer) { return sightings_for_reviewer(reviewer) }
+  sightings_for_watcher(user.caller)
 }

@@ -86,7 +86,7 @@ fn define_feature(reviewer: Reviewer, edit tx: Tx, season_id: Int, name: Str, ne
   }
 
   tx.execute("""
-    insert into {access.features_for_reviewer(reviewer)} (season_id, name, kind, "values")
+    insert into {access.features_to_define(reviewer, season_id)} (season_id, name, kind, "values")
     values ({season_id}, {name}, {new.kind}, {new.values}::text[])
     on conflict (season_id, name) do update set kind = excluded.kind, "values" = excluded."values"
     """)

@@ -57,7 +57,7 @@ fn submit(watcher: SignedIn<Text>, edit tx: Tx, season_id: Int, new: NewReport) 
   error.check(new.seen_at <= Clock.now() + clock_slack, "That time is in the future.")
   features.check_listed(features.of_season(edit tx, season_id), new.features)
 
-  own = access.own_sightings(watcher)
+  own = access.sightings_for_watcher(watcher)
   sent = row.required(tx.one<Int>("select count(*) from {own} where season_id = {season_id}"))
   if sent >= max_reports {
     fail error.conflict(
@@ -67,7 +67,8 @@ fn submit(watcher: SignedIn<Text>, edit tx: Tx, season_id: Int, new: NewReport) 
   }
 
   Created(row.required(tx.execute_one<Report>("""
-    insert into {own} (season_id, seen_at, latitude, longitude, features, note)
+    insert into {access.sightings_to_submit(watcher, season_id)}
+      (season_id, seen_at, latitude, longitude, features, note)
     values (
       {season_id}, {new.seen_at}, {new.place.latitude}, {new.place.longitude},
       {json.AsText(new.features)}, {new.note})
@@ -96,11 +97,9 @@ fn show_report(user: MaybeStaff<Text>, edit tx: Tx, id: Int) -> Report {
 
 // Someone else's report gets 404, as if it didn't exist.
 fn withdraw(watcher: SignedIn<Text>, edit tx: Tx, id: Int) {
-  own = access.own_sightings(watcher)
-  report = error.found(tx.find_for_update<Report>(own, id))
-  if report.status != :pending {
+  pending = access.sightings_to_withdraw(watcher)
+  if tx.execute_and_count("delete from {pending} where id = {id}") == 0 {
+    _ = error.found(tx.find<Report>(access.sightings_for_watcher(watcher), id))
     fail error.conflict("That sighting has been reviewed.", code: "already_reviewed")
   }
-
-  tx.must_change("delete from {own} where id = {id}")
 }

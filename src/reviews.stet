@@ -21,8 +21,8 @@ data Decision is Json { status: Status }
 fn review(reviewer: Reviewer, edit tx: Tx, id: Int, decision: Decision) {
   sightings = access.sightings_for_reviewer(reviewer)
   report = error.found(tx.find<Report>(sightings, id))
+  _ = seasons.lock(edit tx, report.season_id)
   if decision.status == :accepted {
-    _ = seasons.lock(edit tx, report.season_id)
     others = row.required(tx.one<Int>("""
       select count(*) from {sightings}
       where season_id = {report.season_id} and status = {Status.accepted} and id <> {id}
@@ -35,5 +35,6 @@ fn review(reviewer: Reviewer, edit tx: Tx, id: Int, decision: Decision) {
     }
   }
 
-  tx.must_change("update {sightings} set status = {decision.status} where id = {id}")
+  in_season = access.sightings_to_review(reviewer, report.season_id)
+  tx.must_change("update {in_season} set status = {decision.status} where id = {id}")
 }
