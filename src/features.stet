@@ -68,6 +68,10 @@ type Values = List<Value> where 1 <= it.size <= max_values, "must have 1 to 200 
 data Definition is Json { kind: Kind, values: Values }
 
 fn define_feature(reviewer: Reviewer, edit tx: Tx, season_id: Int, name: Str, new: Definition) {
+  // What it checks is read under the lock, so it's still true at the commit.
+  claim before Tx.all { seasons.lock(_, season_id) returned _ }
+  claim before Tx.one<Int> { seasons.lock(_, season_id) returned _ }
+
   _ = seasons.lock(edit tx, season_id)
   error.check(is_name(name), "A feature's name has 1 to 60 of a to z, 0 to 9 and _.")
   spellings = Set.of(new.values.map(value => unicode.name_key(value)))

@@ -18,6 +18,31 @@ import ./reports
 import ./reviews
 import ./seasons
 
+// Only these write to the database, so a new write has to be listed here.
+claim never uses Db.write except [
+  accounts.add_account,
+  accounts.replace_token,
+  seasons.open_season,
+  seasons.set_flight,
+  features.define_feature,
+  reports.submit,
+  reports.withdraw,
+  reviews.review,
+]
+
+// A request locks a season before it adds or reviews a sighting there, or defines a feature.
+claim before access.sightings_to_submit(_, season_id) inside http.run_route {
+  seasons.lock(_, season_id) returned _
+}
+
+claim before access.sightings_to_review(_, season_id) inside http.run_route {
+  seasons.lock(_, season_id) returned _
+}
+
+claim before access.features_to_define(_, season_id) inside http.run_route {
+  seasons.lock(_, season_id) returned _
+}
+
 fn add_routes(edit router: http.Router<Text>) {
   accounts.add_routes(edit router)
   seasons.add_routes(edit router)

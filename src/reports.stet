@@ -52,6 +52,10 @@ data NewReport is Json {
 }
 
 fn submit(watcher: SignedIn<Text>, edit tx: Tx, season_id: Int, new: NewReport) -> Created<Report> {
+  // What it checks is read under the lock, so it's still true at the commit.
+  claim before Tx.all { seasons.lock(_, season_id) returned _ }
+  claim before Tx.one<Int> { seasons.lock(_, season_id) returned _ }
+
   season = seasons.lock(edit tx, season_id)
   error.check(season.covers(new.seen_at), "That time is outside the season.")
   error.check(new.seen_at <= Clock.now() + clock_slack, "That time is in the future.")

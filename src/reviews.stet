@@ -19,6 +19,9 @@ const max_accepted = 2000
 data Decision is Json { status: Status }
 
 fn review(reviewer: Reviewer, edit tx: Tx, id: Int, decision: Decision) {
+  // The accepted sightings are counted under the lock, so there's still room at the commit.
+  claim before Tx.one<Int> { seasons.lock returned _ }
+
   sightings = access.sightings_for_reviewer(reviewer)
   report = error.found(tx.find<Report>(sightings, id))
   _ = seasons.lock(edit tx, report.season_id)

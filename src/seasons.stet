@@ -38,6 +38,8 @@ pub fn find(edit tx: Tx, id: Int) -> Season { error.found(tx.find<Season>(access
 // Like `find`, but other changes to the season, its features and its quotas wait until this
 // transaction ends. Call it before reading any of those.
 pub fn lock(edit tx: Tx, id: Int) -> Season {
+  claim if succeeds { Tx.find_for_update returned _ }
+
   error.found(tx.find_for_update<Season>(access.seasons_for_locking(), id))
 }
 
