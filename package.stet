@@ -8,4 +8,6 @@ limits src/main.stet
   // One file says which rows a statement can reach. Plain SQL can reach any (stet doc POSTGRES).
   only src/access may use server/tables
   only src/seasons may use src/access.seasons_for_locking
+  only src/access may use Whole.shared
   nobody may use db.unchecked
+  nobody may use other opt-outs

@@ -75,7 +75,9 @@ pub Seasons is row_ids.Table {
 pub fn seasons() -> sql.Rows<Seasons> { Seasons.rows().read_only() }
 
 // Anyone may wait their turn on a season. package.stet lets only seasons.stet call this.
-pub fn seasons_for_locking() -> sql.Writable<Seasons, sql.Everyone> { Seasons.rows() }
+pub fn seasons_for_locking() -> sql.Writable<Seasons, sql.Everyone> {
+  Seasons.rows().restrict_to("true", after_write: "false")
+}
 
 pub fn seasons_for_reviewer(_: Reviewer) -> sql.Writable<Seasons, sql.Everyone> { Seasons.rows() }
 
@@ -105,6 +107,12 @@ pub Sightings is row_ids.Table {
 }
 
 fn own_sightings(watcher: SignedIn<Text>) -> sql.Writable<Sightings> {
+  claim before tables.OfMember.writable(owner, _) {
+    any SignedIn<Text>.owner(caller) returned found {
+      identical(caller, watcher) and identical(found, owner)
+    }
+  }
+
   Sightings.writable(watcher.owner())
 }
 

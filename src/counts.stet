@@ -12,6 +12,9 @@ import ./reports { Report, Status }
 import ./summary { summarize }
 
 pub fn add_routes(edit router: http.Router<Text>) {
+  // These show everyone's sightings.
+  claim before http.Router.adds(_, route, _) { route.entry is :staff }
+
   router.with(http.Options { slow: :finish }, group => {
     group.read("GET /seasons/:season_id/count", show_count)
   })

@@ -9,6 +9,8 @@ import system
 import server/config
 import server/db { Db, Tx }
 import server/http
+import server/owned
+import server/tables
 import ./access { Role }
 import ./accounts
 import ./counts
@@ -30,6 +32,25 @@ claim never uses Db.write except [
   reviews.review,
 ]
 
+// There are two ways to a sighting. One gives the caller's own, and the other takes a reviewer.
+claim never uses tables.OfMember.writable except [access.own_sightings]
+claim never uses tables.OfMember.readable
+claim never uses tables.OfMember.as_parents
+claim never uses owned.Whole.for_staff except [access.all_sightings]
+claim never uses owned.Whole.shared except [access.accounts_for_recorder]
+
+// Of these, only the ones that take a reviewer or the recorder can change a row.
+claim never uses tables.Shared.rows except [
+  access.seasons,
+  access.seasons_for_locking,
+  access.seasons_for_reviewer,
+  access.seasons_for_recorder,
+  access.features,
+  access.features_to_define,
+]
+
+claim never uses access.seasons_for_locking except [seasons.lock]
+
 // A request locks a season before it adds or reviews a sighting there, or defines a feature.
 claim before access.sightings_to_submit(_, season_id) inside http.run_route {
   seasons.lock(_, season_id) returned _
@@ -44,6 +65,15 @@ claim before access.features_to_define(_, season_id) inside http.run_route {
 }
 
 fn add_routes(edit router: http.Router<Text>) {
+  // A route that writes is for reviewers and up, apart from a birdwatcher's two, and the
+  // recorder's, whose handlers test the role by taking a `Recorder`.
+  claim before http.Router.adds(_, route, _) {
+    not route.writes
+      or route.entry is :staff
+      or route.text is "POST /seasons/:season_id/sightings" | "DELETE /sightings/:id"
+      or route.text is "POST /seasons" | "POST /accounts" | "POST /accounts/:id/token"
+  }
+
   accounts.add_routes(edit router)
   seasons.add_routes(edit router)
   features.add_routes(edit router)
