@@ -7,7 +7,9 @@ import server/db { Schema }
 import server/scenarios {
   Reply, TestClient, anonymous, as_user, becomes_true, day, kill, start, wait,
 }
+import server/request_search
 import server/test_db
+import server/two_worlds
 
 with scenarios
 
@@ -383,11 +385,58 @@ test "two sightings at one moment compare the same either way round" {
   })
 }
 
+// Ids come from one counter, so the id of a new sighting does show how many came before it.
+test "a birdwatcher can't tell that someone else has a sighting, until they report one" {
+  set_time_limit(5m)
+  status = each("pending", "accepted")
+  two_worlds.run(
+    with_winter,
+    worlds => {
+      (ann, bo) = (add_account("ann", :watcher), add_account("bo", :watcher))
+      set_flight(`{"max_speed_kmh":40}`)
+      _ = submit(bo, noon)
+      _ = worlds.secretly(owner: ann, outsiders: [bo, anonymous()], () => {
+        sent = submit(ann, noon, 53.0, [("ring", "red")])
+        expect review(recorder(), 2, status).status() == 204
+        sent
+      })
+
+      worlds.also_get([
+        "/seasons/1/sightings?limit=1",
+        "/seasons/1/sightings?status={status}",
+        "/sightings/1/versus/2",
+      ])
+    },
+    except: ["POST /seasons/:season_id/sightings"],
+  )
+}
+
+test "nothing that a birdwatcher sends shows where, when or what someone else saw" {
+  set_time_limit(5m)
+  two_worlds.run(with_winter, worlds => {
+    (ann, bo) = (add_account("ann", :watcher), add_account("bo", :watcher))
+    set_flight(`{"max_speed_kmh":40}`)
+    _ = submit(bo, noon)
+    _ = worlds.secretly_either(
+      owner: ann,
+      outsiders: [bo, anonymous()],
+      () => submit(ann, noon, 52.0, [("ring", "red")]),
+      () => submit(ann, "2027-01-06T08:00:00Z", 57.0, [("age", "adult")]),
+    )
+
+    // This repeats one of the two, which a check for duplicates would give away.
+    _ = submit(bo, noon, 52.0, [("ring", "red")])
+    worlds.also_get(["/seasons/1/sightings?limit=1", "/sightings/1/versus/2"])
+  })
+}
+
 fn set_up_watcher(name: Str) -> Customer {
   watcher = add_account(name, :watcher)
   body = sighting_body(noon, 52.0, [("age", "adult"), ("ring", "red")])
     .replace(`"features"`, "\"note\":\"by {name}\",\"features\"")
   for _ in 0..2 { _ = watcher.post("/seasons/1/sightings", body) }
+  _ = review(recorder(), watcher.post("/seasons/1/sightings", body).int_at("id"))
+  set_flight(`{"max_speed_kmh":40}`)
   next = watcher.get("/seasons/1/sightings?limit=1").text_at("next")
   _ = watcher.get("/seasons/1/sightings?after={next}")
   Customer {
@@ -401,16 +450,39 @@ fn set_up_watcher(name: Str) -> Customer {
       "GET /seasons/:season_id/count",
       "GET /sightings/:id/versus/:other_id",
     ],
+    never_changes: [
+      ([watcher], "select * from sighting where status <> 'pending' order by id"),
+      ([watcher], "select * from season order by id"),
+      ([watcher], "select * from feature order by season_id, name"),
+      ([watcher], "select id, role, token_hash::text from account order by id"),
+    ],
   }
 }
 
 // This finds each route by itself, and fails if one birdwatcher can see or change another's data.
 test "each route keeps birdwatchers apart" {
   set_time_limit(5m)
-  access_test.run(with_winter, set_up_watcher, [
-    :shared("GET /seasons"),
-    :shared("GET /seasons/:id"),
-    :shared("GET /seasons/:season_id/features"),
-    :shared_input("/seasons/:season_id/sightings", "season_id"),
-  ])
+  access_test.run(
+    with_winter,
+    set_up_watcher,
+    [
+      :shared("GET /seasons"),
+      :shared("GET /seasons/:id"),
+      :shared("GET /seasons/:season_id/features"),
+      :shared_input("/seasons/:season_id/sightings", "season_id"),
+    ],
+    read_rows: test_db.rows,
+  )
+}
+
+fn set_up_watcher_and_reviewer(name: Str) -> Customer {
+  Customer {
+    people: [recorder(), add_account("{name}'s reviewer", :reviewer)] + set_up_watcher(name).people,
+  }
+}
+
+// A request that broke one of the database's rules, or that a count panicked on, would get a 500.
+test "no run of requests gets a 500" (seed: request_search.Seed) {
+  set_time_limit(5m)
+  request_search.run(with_winter, seed, set_up_watcher_and_reviewer, requests: 250)
 }
