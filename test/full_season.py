@@ -14,12 +14,12 @@ from datetime import datetime, timedelta, timezone
 
 TOKEN = secrets.token_hex(16)
 START = datetime(2020, 1, 1, tzinfo=timezone.utc)
-SIGHTINGS, SPEED_KMH = 2000, 20
+SIGHTINGS = 2000
 
 
-def call(method, path, body=None, status=200):
+def call(method, path, body=None, status=200, token=TOKEN):
     connection = http.client.HTTPConnection("127.0.0.1", int(os.environ["PORT"]), timeout=60)
-    headers = {"authorization": f"Bearer {TOKEN}", "content-type": "application/json"}
+    headers = {"authorization": f"Bearer {token}", "content-type": "application/json"}
     connection.request(method, path, body and json.dumps(body, ensure_ascii=False).encode(), headers)
     reply = connection.getresponse()
     text = reply.read()
@@ -40,7 +40,7 @@ def wait_until_up():
 def invent(birds, features, chance):
     """Sightings of birds that wander along one meridian, at under 10 km/h."""
     rng = random.Random(1)
-    looks = [{name: rng.choice(values) for name, values in features.items()} for _ in range(birds)]
+    looks = [{name: rng.choice(f["values"]) for name, f in features.items()} for _ in range(birds)]
     homes = [50 + 3 * rng.random() for _ in range(birds)]
     for _ in range(SIGHTINGS):
         bird, second = rng.randrange(birds), rng.randrange(90 * 86400)
@@ -52,30 +52,128 @@ def invent(birds, features, chance):
         }
 
 
-def could_be_one(a, b):
-    metres = round(math.radians(abs(a["latitude"] - b["latitude"])) * 6_371_008.8)
-    in_range = metres * 3600 <= SPEED_KMH * 1000 * abs(a["second"] - b["second"])
-    return in_range and all(b["features"].get(name, v) == v for name, v in a["features"].items())
+def fixed(values):
+    return {"kind": "fixed", "values": values}
 
 
-def run_season(species, birds, features, chance):
+# The ages aren't in alphabetical order, and nor are the features.
+ROAMING_FEATURES = {
+    "ring": fixed(["none", "red", "blue"]),
+    "age": {"kind": "one_way", "values": ["juvenile", "first-winter", "adult"]},
+    "oiled": {"kind": "unreliable", "values": ["yes", "no"]},
+}
+
+
+def invent_roaming(birds, size, seed):
+    """Sightings of birds that circle about the date line at 65° north, at under 20 km/h, and age.
+
+    Each place is up to 400 m out. They're all seen on the hour, so many share a moment.
+    """
+    rng = random.Random(seed)
+    for _ in range(size):
+        bird, hour = rng.randrange(birds), rng.randrange(240)
+        turn = hour * 0.4 + bird
+        north_km = 45 * math.sin(turn) + rng.uniform(-0.25, 0.25)
+        east_km = 45 * math.cos(turn) + 10 * (bird % 4) + rng.uniform(-0.25, 0.25)
+        features = {
+            "ring": ROAMING_FEATURES["ring"]["values"][bird % 3],
+            "age": ROAMING_FEATURES["age"]["values"][min((hour + 17 * bird) // 160, 2)],
+            "oiled": rng.choice(["yes", "no"]),
+        }
+        yield {
+            "seen_at": (START + timedelta(hours=hour)).isoformat(),
+            "place": {"latitude": 65 + north_km / 111.2, "longitude": east_km / 47 % 360 - 180},
+            "features": {name: value for name, value in features.items() if rng.random() < 0.7},
+        }
+
+
+class Sighting:
+    def __init__(self, body):
+        self.second = int(datetime.fromisoformat(body["seen_at"].replace("Z", "+00:00")).timestamp())
+        self.place, self.features = body["place"], body["features"]
+        north, east = math.radians(self.place["latitude"]), math.radians(self.place["longitude"])
+        from_axis = math.cos(north)
+        self.point = (from_axis * math.cos(east), from_axis * math.sin(east), math.sin(north))
+
+
+def metres_between(a, b):
+    """This goes by the chord through the Earth, where the server uses haversines."""
+    return round(2 * math.asin(math.dist(a.point, b.point) / 2) * 6_371_008.8)
+
+
+def contradicts(feature, before, after, seconds):
+    if before is None or after is None or before == after or feature["kind"] == "unreliable":
+        return False
+    order = feature["values"].index
+    return feature["kind"] == "fixed" or seconds == 0 or order(after) < order(before)
+
+
+def compare(flight, features, a, b):
+    """What the server should say of two sightings."""
+    a, b = sorted([a, b], key=lambda sighting: sighting.second)
+    metres, seconds = metres_between(a, b), b.second - a.second
+    is_too_far = (metres - flight["slack_m"]) * 3600 > flight["max_speed_kmh"] * 1000 * seconds
+    contradictory = sorted(
+        name for name, value in a.features.items()
+        if contradicts(features[name], value, b.features.get(name), seconds)
+    )
+    return {
+        "could_be_one_bird": not is_too_far and not contradictory,
+        "metres": metres,
+        "seconds": seconds,
+        "is_too_far": is_too_far,
+        "contradictory_features": contradictory,
+    }
+
+
+def check_count(count, flight, features, accepted):
+    def could_be_one(a, b):
+        return compare(flight, features, accepted[a], accepted[b])["could_be_one_bird"]
+
+    chains = [[stop["id"] for stop in chain] for chain in count["chains"]]
+    assert sorted(itertools.chain(*chains)) == sorted(accepted)
+    for chain in chains:
+        for a, b in itertools.combinations(chain, 2):
+            assert accepted[a].second <= accepted[b].second and could_be_one(a, b)
+
+    for chain in count["chains"]:
+        stops = [accepted[stop["id"]] for stop in chain]
+        assert [vars(Sighting(stop)) for stop in chain] == [vars(stop) for stop in stops]
+        legs = [metres_between(a, b) for a, b in zip(stops, stops[1:])]
+        assert [stop.get("metres_from_previous") for stop in chain] == [None] + legs
+
+    different = count["must_be_different"]
+    assert set(different) <= set(accepted)
+    assert not any(could_be_one(a, b) for a, b in itertools.combinations(different, 2))
+    assert (count["birds"], count["at_least"]) == (len(chains), len(different))
+    assert count["is_minimum"] == (len(different) == len(chains))
+    assert (count["flight"], count["sightings"]) == (flight, len(accepted))
+
+
+def run_season(species, flight, features, reports, unaccepted=()):
     dates = {"starts_on": "2020-01-01", "ends_on": "2020-12-31"}
     season = "/seasons/%d" % call("POST", "/seasons", {"species": species, **dates}, 201)["id"]
-    call("PUT", f"{season}/flight", {"max_speed_kmh": SPEED_KMH}, 204)
-    for name, values in features.items():
-        call("PUT", f"{season}/features/{name}", {"kind": "fixed", "values": values}, 204)
+    call("PUT", f"{season}/flight", flight, 204)
+    for name, feature in features.items():
+        call("PUT", f"{season}/features/{name}", feature, 204)
 
-    def add(body):
-        sighting = call("POST", f"{season}/sightings", body, 201)["id"]
-        call("PUT", f"/sightings/{sighting}/status", {"status": "accepted"}, 204)
-        second = datetime.fromisoformat(body["seen_at"]).timestamp()
-        return sighting, {"second": second, "features": body["features"], **body["place"]}
+    def add(body, decisions, token=TOKEN):
+        sighting = call("POST", f"{season}/sightings", body, 201, token)["id"]
+        for status in decisions:
+            call("PUT", f"/sightings/{sighting}/status", {"status": status}, 204)
+        return sighting, Sighting(body)
 
-    sent = dict(map(add, invent(birds, features, chance)))
+    # These come from someone else, since the accepted ones use up the recorder's quota.
+    account = call("POST", "/accounts", {"name": species, "role": "watcher"}, 201)["id"]
+    token = call("POST", f"/accounts/{account}/token", status=201)["token"]
+    histories = itertools.cycle([[], ["rejected"], ["accepted", "rejected"], ["accepted", "pending"]])
+    left_out = dict(add(body, history, token) for body, history in zip(unaccepted, histories))
+    accepted = dict(add(body, ["accepted"]) for body in reports)
+
     # The database checks this against every sighting in the season.
-    name, values = next(iter(features.items()))
+    name, feature = next(iter(features.items()))
     began = time.monotonic()
-    call("PUT", f"{season}/features/{name}", {"kind": "fixed", "values": values[::-1]}, 204)
+    call("PUT", f"{season}/features/{name}", {**feature, "values": feature["values"][::-1]}, 204)
     print(f"{species}: a feature was defined again in {time.monotonic() - began:.1f} s")
 
     began = time.monotonic()
@@ -84,35 +182,49 @@ def run_season(species, birds, features, chance):
     print(f"{species}: {count['at_least']} to {count['birds']} birds, counted in {took:.1f} s")
     assert call("GET", f"{season}/count") == count
     assert len(call("GET", f"{season}/sightings")["items"]) == 100
+    check_count(count, flight, features, accepted)
 
-    chains = [[stop["id"] for stop in chain] for chain in count["chains"]]
-    assert sorted(itertools.chain(*chains)) == sorted(sent)
-    for chain in chains:
-        for a, b in itertools.combinations([sent[at] for at in chain], 2):
-            assert a["second"] <= b["second"] and could_be_one(a, b)
-
-    different = count["must_be_different"]
-    assert not any(could_be_one(sent[a], sent[b]) for a, b in itertools.combinations(different, 2))
-    assert count["birds"] == len(chains) <= birds
-    assert count["is_minimum"] == (len(different) == len(chains))
+    # Sightings that are close in time are the ones whose flights are in doubt.
+    sent = {**accepted, **left_out}
+    by_time = sorted(sent, key=lambda sighting: sent[sighting].second)
+    for a, b in list(zip(by_time[5:], by_time))[::8]:
+        assert call("GET", f"/sightings/{a}/versus/{b}") == compare(flight, features, sent[a], sent[b])
     return count
+
+
+def run_meridian(species, birds, features, chance):
+    flight = {"max_speed_kmh": 20, "slack_m": 0}
+    count = run_season(species, flight, features, invent(birds, features, chance))
+    assert count["birds"] <= birds
+    return count
+
+
+def run_roaming(species, birds):
+    flight = {"max_speed_kmh": 20.5, "slack_m": 800}
+    reports, unaccepted = invent_roaming(birds, SIGHTINGS, seed=1), invent_roaming(40, 400, seed=2)
+    return run_season(species, flight, ROAMING_FEATURES, reports, unaccepted)
 
 
 def main():
     server = subprocess.Popen([os.environ["PROGRAM"]], env={**os.environ, "ADMIN_TOKEN": TOKEN})
     try:
         wait_until_up()
-        plain = {f"mark_{n}": ["a", "b", "c"] for n in range(6)}
-        many = {f"mark_{n}": ["a", "b", "c"] for n in range(30)}
-        longest = {f"{n:060}": ["🐦" * 57 + f"{v:03}" for v in range(200)] for n in range(30)}
+        plain = {f"mark_{n}": fixed(["a", "b", "c"]) for n in range(6)}
+        many = {f"mark_{n}": fixed(["a", "b", "c"]) for n in range(30)}
+        longest = {f"{n:060}": fixed(["🐦" * 57 + f"{v:03}" for v in range(200)]) for n in range(30)}
         with ThreadPoolExecutor() as pool:
-            few = pool.submit(run_season, "A few birds", 12, plain, chance=0.3)
-            full = pool.submit(run_season, "The longest reports", 2000, longest, chance=1)
+            few = pool.submit(run_meridian, "A few birds", 12, plain, chance=0.3)
+            full = pool.submit(run_meridian, "The longest reports", 2000, longest, chance=1)
             # There are so many birds, seen so poorly, that the searches run out of steps.
-            vague = pool.submit(run_season, "Vague reports", 2000, many, chance=0.15)
+            vague = pool.submit(run_meridian, "Vague reports", 2000, many, chance=0.15)
+            roaming = pool.submit(run_roaming, "Roaming birds", 12)
 
         assert few.result()["is_minimum"] and full.result()["is_minimum"]
         assert not vague.result()["is_minimum"]
+
+        # Twelve birds made these, but the searches find no fewer than 15 chains. They may do better
+        # one day, but mustn't do worse.
+        assert roaming.result()["at_least"] == 12 and roaming.result()["birds"] <= 15
     finally:
         server.terminate()
         server.wait()
