@@ -1,6 +1,7 @@
 // These tests run the real server beside an empty database, on a simulated network and clock.
 import json
 import keys { FakeKeys }
+import sim
 import tasks
 import server/access_test { Customer }
 import server/db { Schema }
@@ -485,4 +486,154 @@ fn set_up_watcher_and_reviewer(name: Str) -> Customer {
 test "no run of requests gets a 500" (seed: request_search.Seed) {
   set_time_limit(5m)
   request_search.run(with_winter, seed, set_up_watcher_and_reviewer, requests: 250)
+}
+
+// ## A plain model of a season, which shares no code with the server
+
+table Site | latitude: F64 | longitude: F64 {
+  harbour  | 60.0          | 0.0
+  point    | 60.0          | 0.6
+  lake     | 60.4          | 0.0
+}
+
+// No speed and slack below give a range that's within a kilometre of one of these.
+table km_between(a: Site, b: Site) -> Int {
+  :harbour | :point   => 33
+  :point   | :harbour => 33
+  :harbour | :lake    => 44
+  :lake    | :harbour => 44
+  :point   | :lake    => 55
+  :lake    | :point   => 55
+  _        | _        => 0
+}
+
+data Seen { owner: Int, hour: Int, site: Site, age: Text?, status: Text }
+
+data Model {
+  seen: Map<Int, Seen> = Map(),
+  last_id: Int = 0,
+  kmh: Int = 40,
+  slack_km: Int = 0,
+  kind: Text = "one_way",
+  ages: List<Text> = ["first-winter", "adult"],
+}
+
+fn Model.could_be_one(self, one: Int, other: Int) -> Bool {
+  (a, b) = (@seen.get(one) else panic("no such id"), @seen.get(other) else panic("no such id"))
+  if km_between(a.site, b.site) > @slack_km + @kmh * (a.hour - b.hour).abs() { return false }
+  (a_age, b_age) = (a.age else return true, b.age else return true)
+  aged =
+    (@ages.find(b_age) else panic("it's listed")) - (@ages.find(a_age) else panic("it's listed"))
+  aged == 0 or @kind == "unreliable" or (@kind == "one_way" and aged * (b.hour - a.hour) > 0)
+}
+
+// Tries each sighting with each bird so far, and as a new one.
+fn Model.fewest_birds(self, ids: [Int], birds: [List<Int>]) -> Int {
+  id = ids.first() else return birds.size
+  var fewest = Int.max_value()
+  for at in 0..=birds.size {
+    var next = copy birds
+    if at == birds.size { next.push([]) }
+    if not next[at].all(other => @could_be_one(id, other)) { continue }
+    next[at].push(id)
+    fewest = min(fewest, @fewest_birds(ids[1..], next))
+  }
+
+  fewest
+}
+
+fn Model.ids_where(self, is_wanted: fn(Seen) -> Bool) -> List<Int> {
+  @seen.filter_map((id, seen) => if is_wanted(seen) { id } else { none }).sorted()
+}
+
+fn Model.expect_count(self) {
+  accepted = @ids_where(seen => seen.status == "accepted")
+  (reply, found) = (count(), chains())
+  expect found.flat_map(chain => chain).sorted() == accepted
+  expect found.all(chain => chain.all(a => chain.all(b => @could_be_one(a, b))))
+  expect reply.int_at("birds") == found.size and found.size == @fewest_birds(accepted, [])
+
+  different = json.decode<List<Int>>(reply.json_at("must_be_different"))
+  expect different.all(id => accepted.has(id)) and Set.of(different).size == different.size
+  expect different.all(a => different.all(b => a == b or not @could_be_one(a, b)))
+  expect reply.json_at("is_minimum") == "{different.size == found.size}"
+}
+
+fn Model.report(edit self, client: TestClient, owner: Int) {
+  age = sim.one_of<Text?>([none, "first-winter", "adult", "second-winter"])
+  seen = Seen { owner, hour: Sim.below(3), site: sim.one_of(Site.all), age, status: "pending" }
+  marks: List<(Text, Text)> = if age is some(value) { [("age", value)] } else { [] }
+  body = sighting_body("2027-01-05T1{seen.hour}:00:00Z", seen.site.latitude, marks)
+    .replace("1.25", "{seen.site.longitude}")
+  is_listed = age is not some(value) or @ages.has(value)
+  expect client.post("/seasons/1/sightings", body).status() == if is_listed { 201 } else { 400 }
+  if is_listed {
+    @last_id += 1
+    @seen[@last_id] = seen
+  }
+}
+
+fn Model.review(edit self, client: TestClient, is_reviewer: Bool, id: Int) {
+  status = sim.one_of(["accepted", "accepted", "accepted", "rejected", "pending"])
+  expected = if not is_reviewer { 403 } else if @seen.has(id) { 204 } else { 404 }
+  expect review(client, id, status).status() == expected
+  if is_reviewer and edit @seen.get(id) is some(seen) { seen.status = status }
+}
+
+fn Model.withdraw(edit self, client: TestClient, caller: Int, id: Int) {
+  expected = match @seen.get(id) {
+    some(seen) if seen.owner == caller => if seen.status == "pending" { 204 } else { 409 }
+    else => 404
+  }
+
+  expect client.delete("/sightings/{id}").status() == expected
+  if expected == 204 { _ = @seen.swap_remove(id) }
+}
+
+fn Model.change_criteria(edit self) {
+  (@kmh, @slack_km) = (sim.one_of([20, 40, 50]), sim.one_of([0, 37]))
+  set_flight("\{\"max_speed_kmh\":{@kmh},\"slack_m\":{@slack_km * 1000}}")
+
+  kind = sim.one_of(["fixed", "one_way", "unreliable"])
+  ages = sim.one_of<List<Text>>([
+    ["adult"],
+    ["adult", "first-winter"],
+    ["first-winter", "second-winter", "adult"],
+  ])
+  is_in_use = @seen.any((_, seen) => seen.age is some(age) and not ages.has(age))
+  expect define("age", kind, ages).status() == if is_in_use { 409 } else { 204 }
+  if not is_in_use { (@kind, @ages) = (kind, ages) }
+}
+
+test "the server agrees with a plain model, whoever does what" (_seed: sim.Seed) {
+  set_time_limit(2m)
+  with_winter(() => {
+    set_flight(`{"max_speed_kmh":40}`)
+    clients = [
+      add_account("ann", :watcher),
+      add_account("bo", :watcher),
+      add_account("rae", :reviewer),
+    ]
+    var model = Model {}
+    for step in 0..32 {
+      (caller, id) = (Sim.below(3), 1 + Sim.below(model.last_id + 1))
+      match step % 4 {
+        0 => model.report(clients[caller], caller)
+        1 => model.review(clients[2], true, model.last_id)
+        2 => model.review(clients[caller], caller == 2, id)
+        else => if Sim.below(2) == 0 {
+          model.withdraw(clients[caller], caller, id)
+        } else {
+          model.change_criteria()
+        }
+      }
+
+      if step % 4 < 3 { continue }
+      model.expect_count()
+      visible = model.ids_where(seen => caller == 2 or seen.owner == caller)
+      listed = clients[caller].get("/seasons/1/sightings")
+      expect List.filled_by(listed.int_at("items.size"), i => listed.int_at("items.{i}.id"))
+        == visible
+    }
+  })
 }
