@@ -49,6 +49,10 @@ test "only the recorder hands out tokens, and a new token ends the last one" {
 
     expect recorder().post("/accounts/2/token", "").status() == 201
     expect ann.post("/accounts/2/token", "").status() == 401
+
+    // ADMIN_TOKEN is a setting, so no request ends it.
+    expect recorder().post("/accounts/1/token", "").status() == 201
+    expect recorder().get("/seasons").status() == 200
   })
 }
 
@@ -90,6 +94,8 @@ test "reviewers set the speed, and birdwatchers can only read it" {
     expect rae.put("/seasons/2/flight", `{"max_speed_kmh":40}`).status() == 404
     expect ann.get("/seasons").json_at("items.0.max_speed_kmh") == "42.5"
     expect ann.get("/seasons/1").int_at("slack_m") == 300
+    expect rae.put("/seasons/1/flight", `{"max_speed_kmh":42.5}`).status() == 204
+    expect ann.get("/seasons/1").int_at("slack_m") == 0
   })
 }
 
@@ -162,6 +168,8 @@ test "a sighting is in its season, in the past, on Earth, and has only listed fe
     expect submit(ann, "2026-11-01T00:00:00Z").status() == 201
     expect submit(ann, "2026-10-31T23:59:59Z").status() == 400
     expect submit(ann, "2027-03-01T10:00:00Z").status() == 400
+    expect submit(ann, "{Clock.now() + 5m}").status() == 201
+    expect submit(ann, "{Clock.now() + 5m + 1s}").status() == 400
     expect submit(ann, noon, 90.1).status() == 400
     expect submit(ann, noon, 52.0, [("age", "ad.")]).text_at("field") == "features.age"
     expect submit(ann, noon, 52.0, [("sex", "adult")]).status() == 400
@@ -171,6 +179,17 @@ test "a sighting is in its season, in the past, on Earth, and has only listed fe
     for (at, status) in [("2027-01-05T23:59:59Z", 201), ("2027-01-06T00:00:00Z", 400)] {
       expect ann.post("/seasons/2/sightings", sighting_body(at, 52.0)).status() == status
     }
+  })
+}
+
+test "values that look like SQL's or JSON's own syntax are kept exactly" {
+  with_winter(() => {
+    set_flight(`{"max_speed_kmh":40}`)
+    values: List<Text> = ["NULL", "a,b", `"q"`, `{x}`, `b\s`, " pad ", "1"]
+    expect define("tag", "fixed", values).status() == 204
+    for value in values { add_accepted(noon, 52.0, [("tag", value)]) }
+    expect count().int_at("birds") == values.size
+    expect define("tag", "fixed", values.filter(value => value != "NULL")).status() == 409
   })
 }
 
