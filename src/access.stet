@@ -75,6 +75,7 @@ pub Seasons is row_ids.Table {
 pub fn seasons() -> sql.Rows<Seasons> { Seasons.rows().read_only() }
 
 // Anyone may wait their turn on a season. package.stet lets only seasons.stet call this.
+// No update to these rows is allowed.
 pub fn seasons_for_locking() -> sql.Writable<Seasons, sql.Everyone> {
   Seasons.rows().restrict_to("true", after_write: "false")
 }

@@ -28,6 +28,7 @@ pub fn compare(criteria: Criteria, one: Report, other: Report) -> Comparison {
     has_reasons(result, criteria, other, one)
   }
 
+  // Two reports of one moment could come in either order, and only one order is tried.
   proof flight.is_as_far_both_ways(one.place, other.place)
   if one.seen_at <= other.seen_at {
     compare_in_order(criteria, one, other)

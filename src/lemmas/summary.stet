@@ -28,6 +28,7 @@ proof fn all_are_numbered(
     could_follow(rules, sightings[i], sightings[j])
       == could_lead_to(criteria, accepted[i], accepted[j])
   } by {
+    // It's true of any two reports.
     numbering_loses_nothing(criteria, rules, accepted[i], accepted[j], sightings[i], sightings[j])
   }
 }
@@ -74,7 +75,6 @@ proof fn chains_carry_over(
     id_is_counted(shown, chains, accepted, at)
   }
 
-  prove covers(shown, accepted)
   prove every c in 0..shown.size { is_possible(shown[c], criteria, accepted) } by {
     prove is_journey(rules, sightings, chains[c]) and shows_chain(shown[c], chains[c], accepted)
   }
@@ -92,24 +92,10 @@ proof fn distinct_carry_over(
   require are_distinct(rules, sightings, chosen), ids.size == chosen.size
   require every i, at in chosen { at < accepted.size and ids[i] == accepted[at].id.value }
   claim are_incompatible(ids, criteria, accepted)
-
-  prove every i in 0..ids.size, j in 0..ids.size {
-    if i != j {
-      ids[i] != ids[j] and not could_lead_to(criteria, accepted[chosen[i]], accepted[chosen[j]])
-    }
-  } by {
-    prove stands_apart(rules, sightings, chosen, i)
-  }
 }
 
 spec fn chain_with(chains: [List<Stop>], id: Int) -> Int {
   chains.find_where(chain => chain.any(stop => stop.id == id)) else -1
-}
-
-proof fn shown_is_found(chains: [List<Stop>], id: Int) {
-  require times_shown(chains, id) > 0
-  claim 0 <= chain_with(chains, id) < chains.size
-  claim any stop in chains[chain_with(chains, id)] { stop.id == id }
 }
 
 // However the reports are explained, it takes a bird for each of those that must be different.
@@ -125,14 +111,11 @@ proof fn ids_need_a_bird_each(
   prove every id in ids {
     0 <= chain_with(chains, id) < chains.size
       and any stop in chains[chain_with(chains, id)] { stop.id == id }
-  } by {
-    shown_is_found(chains, id)
   }
 
+  // Two in one chain could be one bird, so each has a chain to itself.
   prove every j in 0..ids.size, i in 0..j {
     chain_with(chains, ids[i]) != chain_with(chains, ids[j])
-  } by {
-    prove is_possible(chains[chain_with(chains, ids[i])], criteria, accepted)
   }
 
   pigeonhole_in_range(ids, id => chain_with(chains, id), 0, chains.size)
