@@ -9,6 +9,9 @@
   be apart for free. It's 0 unless they do.
 - **Who sees the sightings?** A rare bird's place can be sensitive, so a birdwatcher sees only their
   own. Reviewers see them all, and the count too, so that they can judge a speed.
+- **Is it a secret that others have reported something?** Sightings get their ids from one counter, so
+  a birdwatcher can tell from their own ids how many were reported in between, in all seasons
+  together. That shows nothing of who, where or what, so it's allowed.
 - **May a reviewer accept their own sighting?** The spec doesn't forbid it, so they may.
 
 ## Rules that must always hold
@@ -20,6 +23,8 @@
 6. Only a reviewer or the recorder accepts a sighting or sets a speed, and what they accepted can't
    be changed behind their backs.
 7. A birdwatcher never sees or withdraws someone else's sighting.
+8. A value that a sighting has stays in its feature's list.
+9. A comparison of two sightings agrees with the count, and with the reasons that it gives.
 
 ## Other rules
 - A season's dates are whole days in UTC, and both are included. They and its species can't be changed.
@@ -39,4 +44,5 @@
   200 values each. Past those, the write is refused.
 - A feature's name has up to 60 of a to z, 0 to 9 and _. A value has up to 60 characters, a species
   200 and a note 1,000.
-- An account's role can't be changed. To shut someone out, replace their token.
+- An account's role can't be changed. To shut someone out, replace their token. That doesn't end
+  ADMIN_TOKEN, which works until the server is started with another.

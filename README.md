@@ -54,22 +54,36 @@ Send a token as `Authorization: Bearer …`. A `reviewer` may do all that a `wat
 
 ## How it counts
 
-A maximum matching (src/core/matching.stet) gives the fewest chains when only flights tell birds apart, and there's no slack. Vague features make the problem as hard as graph colouring, so searches of a limited number of steps then look for fewer chains and more distinct sightings. A full season takes up to about two seconds. Some seasons need more birds than any set of mutually incompatible sightings can show, and their count is never called the minimum.
+A maximum matching (src/core/matching.stet) gives the fewest chains when only flights tell birds apart, and there's no slack. Vague features make the problem as hard as graph colouring, so searches of a limited number of steps then look for fewer chains and more distinct sightings. A full season takes up to about two seconds. The searches can miss the fewest: for one test's 2,000 sightings of 12 birds, the count is from 12 to 15. Some seasons need more birds than any set of mutually incompatible sightings can show, and their count is never called the minimum.
 
 ## What's proved, checked and tested
 
-**Checked on every count.** The searches aren't proved. Their answer goes through a check, and a wrong one would get a 500 and never be shown. That check is proved to pass exactly the answers in which:
-- Each sighting that it's given is in exactly one chain.
+A proof sees the Stet code, and not what a SQL statement does. So the proofs about a count or a comparison start from the sightings, speed and features that were read, and end at the reply before it's written as JSON. They take the distance between two places as given.
+
+**Checked on every count.** The searches aren't proved. Their answer goes through a check, and a wrong one would get a 500 and never be shown. So would a sighting that was read twice, or isn't accepted. It's proved (src/summary.stet) that in any count that's shown:
+- Each sighting that was read is in exactly one chain, with its own id, time, place and features, and the chains have nothing else.
 - No two sightings in a chain, neighbours or not, need too fast a flight or have contradictory features.
-- No two of the sightings that must be different could be one bird.
+- The ids in `must_be_different` are of different sightings that were read, and no two could be one bird.
+- No set of possible journeys explains those sightings with fewer than `at_least` birds, and a count is called the minimum exactly when it has that many chains.
 
 **Proved.**
-- A count is called the minimum exactly when it has as many distinct sightings as chains, and then no set of possible journeys explains the sightings with fewer birds.
-- A flight is allowed exactly when it doesn't go back in time, and its distance is within the slack plus what the speed covers in that time.
+- A flight is allowed exactly when it doesn't go back in time, and its distance is within the slack plus what the speed covers in that time. A distance is the same both ways.
+- A comparison lists exactly the features that contradict, says whether the flight is too far, and says `could_be_one_bird` exactly when it has neither reason. Under the same speed and features, it says yes of any two sightings in a chain, and no of any two that must be different.
+- A request has called `seasons.lock` on a season before it adds or reviews a sighting there, or defines a feature. Those three handlers read the features and the quotas only after that. That the lock makes others wait is only tested.
+- The routes that accept a sighting, set a speed, define a feature, count or compare are for staff alone. That the library's staff are our reviewers and recorders is only tested.
+
+**Checked by the compiler** (the claims in src/main.stet, and package.stet).
+- Only eight named handlers write to the database.
+- There are two ways to a sighting. One takes a reviewer, and the other is proved to ask the library for the caller's own rows. That the library then gives only those is only tested.
+
+**Checked by the database,** at each write.
+- A sighting's values stay in its season's lists, even if a write forgets the lock.
+- Nothing about a sighting can change but its status, and one that's accepted or rejected can't be deleted. This and the last bind other programs too.
+- With the rows that a birdwatcher is given, a route can only add a pending sighting or delete one.
 
 **Only tested.**
-- The distance between two places, which the proofs take as given.
-- That the searches find good answers. Seasons of up to nine sightings are compared with trying every subset.
-- Reading the accepted sightings and their features from the database, and turning the answer into a reply. test/full_season.py checks the replies for full seasons with code of its own.
-- The comparison of two sightings.
-- Who may do what, the limits, retries, and requests that race.
+- The distance between two places.
+- That the searches find good answers, or any. Seasons of up to nine sightings are compared with trying every subset.
+- That a count reads all of its season's accepted sightings and no other season's, with the current speed and features, and writes its JSON correctly. A plain model checks generated runs of small seasons. test/full_season.py checks four full ones with code of its own.
+- That no reply to a birdwatcher depends on someone else's sighting. The same requests are sent with and without it, and with another in its place. The one exception is a new sighting's id, which shows how many came before.
+- Signing in, the recorder's own routes, the limits, retries, and requests that race.
