@@ -73,13 +73,14 @@ A proof sees the Stet code, and not what a SQL statement does. So the proofs abo
 - The routes that accept a sighting, set a speed, define a feature, count or compare are for staff alone. That the library's staff are our reviewers and recorders is only tested.
 
 **Checked by the compiler** (the claims in src/main.stet, and package.stet).
-- Only eight named handlers write to the database.
+- Only eight named handlers write to the database, apart from the library's migrations and its records of retries.
 - There are two ways to a sighting. One takes a reviewer, and the other is proved to ask the library for the caller's own rows. That the library then gives only those is only tested.
 
-**Checked by the database,** at each write.
+**Checked by the database,** at each commit, whichever program made the change.
 - A sighting's values stay in its season's lists, even if a write forgets the lock.
-- Nothing about a sighting can change but its status, and one that's accepted or rejected can't be deleted. This and the last bind other programs too.
-- With the rows that a birdwatcher is given, a route can only add a pending sighting or delete one.
+- Nothing about a sighting can change but its status, and one that's accepted or rejected can't be deleted.
+
+**Checked on every write.** With the rows that a birdwatcher is given, a route can only add a pending sighting or delete one.
 
 **Only tested.**
 - The distance between two places.
