@@ -222,9 +222,7 @@ def main():
         assert few.result()["is_minimum"] and full.result()["is_minimum"]
         assert not vague.result()["is_minimum"]
 
-        # Twelve birds made these, but the searches find no fewer than 15 chains. They may do better
-        # one day, but mustn't do worse.
-        assert roaming.result()["at_least"] == 12 and roaming.result()["birds"] <= 15
+        assert roaming.result()["birds"] == 12 and roaming.result()["is_minimum"]
     finally:
         server.terminate()
         server.wait()
