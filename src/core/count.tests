@@ -112,3 +112,29 @@ test "the exhaustive searches get the model's sizes, for any conflicts" (seed: u
   expect different.size == most
   expect chains.backtrack(graph, List.filled_by(size, at => [at]), different).size == fewest
 }
+
+// ## Seasons that are too large for the model, made by a known number of birds
+
+// Each bird keeps within 20 km of its home, on 300 km of coast, and has four marks that are often
+// missed.
+fn invent(seed: Int, birds: Size, size: Size) -> List<Sighting> {
+  var rng = random.new(seed), sightings = List<Sighting>()
+  homes = List.filled_by(birds, _ => rng.below(300))
+  looks = List.filled_by(birds, _ => List.filled_by(4, _ => rng.below(3)))
+  for _ in 0..size {
+    (bird, hour) = (rng.below(birds), rng.below(100))
+    km = homes[bird] + (hour * 5 % 40 - 20).abs()
+    marks = looks[bird].map(mark => if rng.chance(0.35) { some(mark) } else { none })
+    sightings.push(seen(hour, km, marks))
+  }
+
+  sightings
+}
+
+// No search of limited length can promise this of every season, so the seeds are fixed.
+test "a count has no more birds than made the season's sightings" {
+  set_time_limit(2m)
+  (birds, size) = each((6, 100), (10, 300), (15, 500), (20, 600))
+  rules = Rules { flight: Flight { max_speed_kmh: 10 }, kinds: List.filled(4, :fixed) }
+  expect count_birds(rules, invent(each(0..8), birds, size)).answer.chains.size <= birds
+}
