@@ -54,7 +54,7 @@ Send a token as `Authorization: Bearer …`. A `reviewer` may do all that a `wat
 
 ## How it counts
 
-A maximum matching (src/core/matching.stet) gives the fewest chains when only flights tell birds apart, and there's no slack. Vague features make the problem as hard as graph colouring, so searches of a limited number of steps then look for fewer chains and more distinct sightings. A full season takes up to about two seconds. The searches can miss the fewest: for one test's 2,000 sightings of 12 birds, the count is from 12 to 15. Some seasons need more birds than any set of mutually incompatible sightings can show, and their count is never called the minimum.
+A maximum matching (src/core/matching.stet) gives the fewest chains when only flights tell birds apart, and there's no slack. Vague features make the problem as hard as graph colouring, so searches of a limited number of steps then look for fewer chains and more distinct sightings. A full season takes up to about three seconds. The searches can still miss the fewest, and `at_least` then shows how far off the count could be. Some seasons need more birds than any set of mutually incompatible sightings can show, and their count is never called the minimum.
 
 ## What's proved, checked and tested
 
@@ -84,7 +84,7 @@ A proof sees the Stet code, and not what a SQL statement does. So the proofs abo
 
 **Only tested.**
 - The distance between two places.
-- That the searches find good answers, or any. Seasons of up to nine sightings are compared with trying every subset.
+- That the searches find good answers, or any. Seasons of up to nine sightings are compared with trying every subset. Invented seasons of up to 2,000 get no more birds than made them.
 - That a count reads all of its season's accepted sightings and no other season's, with the current speed and features, and writes its JSON correctly. A plain model checks generated runs of small seasons. test/full_season.py checks four full ones with code of its own.
 - That no reply to a birdwatcher depends on someone else's sighting. The same requests are sent with and without it, and with another in its place. The one exception is a new sighting's id, which shows how many came before.
 - Signing in, the recorder's own routes, the limits, retries, and requests that race.

@@ -13,7 +13,7 @@ pub fn add_routes(edit router: http.Router<Text>) {
   router.change("PUT /sightings/:id/status", review)
 }
 
-// In each season. A count compares every pair, so this keeps it to about a second.
+// In each season. A count compares every pair, so this keeps it to a few seconds.
 const max_accepted = 2000
 
 data Decision is Json { status: Status }

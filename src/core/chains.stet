@@ -5,6 +5,7 @@ import ./conflicts { Conflicts }
 
 // The searches count steps and not time, so the same sightings always get the same answer.
 const max_rounds = 300
+const max_moves_per_sighting = 50
 const max_steps = 100_000_000
 
 // Deals the sightings out again, a chain at a time in a new order (Culberson's iterated greedy).
@@ -24,6 +25,43 @@ pub fn regroup(
     }
 
     chains = conflicts.first_fit(chains.flat_map(chain => chain))
+  }
+
+  chains
+}
+
+// Breaks up the shortest chain, and moves each of its sightings into another. Whatever conflicts
+// with it there is pushed out, and has to move in turn. A sighting gets heavier with each move, and
+// goes where it pushes out the least weight, so the ones that are hard to place come to stay put.
+// It goes on until there are only `enough` chains, or it's out of moves.
+pub fn squeeze(
+  conflicts: Conflicts,
+  take chains: List<List<Size>>,
+  enough: Size,
+) -> List<List<Size>> {
+  var rng = random.new(1), weights = List.filled(conflicts.size(), 1)
+  var fewer = copy chains, waiting = List<Size>()
+  for _ in 0..max_moves_per_sighting * conflicts.size() {
+    if chains.size <= max(enough, 1) { break }
+    if waiting.is_empty() {
+      shortest = fewer.find_min_by(chain => chain.size) else panic("there are two chains or more")
+      waiting = fewer.swap_remove(shortest)
+    }
+
+    sighting = waiting.swap_remove(rng.below(waiting.size))
+    rivals = conflicts.of(sighting)
+
+    // The random number breaks ties. Multiplying is faster than an `if`, which is hard to predict.
+    lightest = fewer.find_min_by(
+      chain => (chain.sum(other => weights[other] * Int(rivals.has(other))), rng.next())
+    ) else panic("a chain is left")
+
+    edit chain = fewer[lightest]
+    waiting.append(chain.filter(other => rivals.has(other)))
+    chain.retain(other => not rivals.has(other))
+    chain.push(sighting)
+    weights[sighting] += 1
+    if waiting.is_empty() { chains = fewer }
   }
 
   chains

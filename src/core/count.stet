@@ -59,5 +59,6 @@ fn search(conflicts: Conflicts) -> Answer {
   first = conflicts.first_fit(start.paths.flat_map(path => path))
   regrouped = chains.regroup(conflicts, first, enough: start.distinct.size)
   different = distinct.branch_and_bound(conflicts, start.distinct, enough: regrouped.size)
-  Answer { chains: chains.backtrack(conflicts, regrouped, different), distinct: different }
+  squeezed = chains.squeeze(conflicts, regrouped, enough: different.size)
+  Answer { chains: chains.backtrack(conflicts, squeezed, different), distinct: different }
 }

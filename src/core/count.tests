@@ -113,6 +113,20 @@ test "the exhaustive searches get the model's sizes, for any conflicts" (seed: u
   expect chains.backtrack(graph, List.filled_by(size, at => [at]), different).size == fewest
 }
 
+test "squeezing loses no sighting and joins none that conflict, even if it's asked for too few" (
+  seed: u32,
+) {
+  var rng = random.new(seed)
+  (size, density) = (rng.between(0, 30), rng.float())
+  graph = Conflicts.new(size, (_, _) => rng.chance(density))
+
+  found = chains.squeeze(graph, List.filled_by(size, at => [at]), enough: 0)
+  expect found.flat_map(chain => chain).sorted() == graph.everyone().list()
+  for chain in found {
+    expect not chain.is_empty() and chain.all(a => chain.all(b => not graph.of(a).has(b)))
+  }
+}
+
 // ## Seasons that are too large for the model, made by a known number of birds
 
 // Each bird keeps within 20 km of its home, on 300 km of coast, and has four marks that are often
