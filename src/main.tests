@@ -123,6 +123,20 @@ test "a season has at most 30 features" {
   })
 }
 
+// Many JSON libraries escape all but ASCII, which takes up to 12 bytes for a character.
+const escaped_bird: Str = `\ud83d\udc26`
+
+fn longest_value(n: Int) -> Text { "\"{escaped_bird.repeat(57)}{n.zero_pad(3)}\"" }
+
+fn define_longest(name: Str) -> Reply {
+  values = List.filled_by(200, n => longest_value(n)).join(", ")
+  recorder().put("/seasons/1/features/{name}", "\{\"kind\": \"fixed\", \"values\": [{values}]}")
+}
+
+test "a feature can have 200 values of 60 characters, even if they're escaped" {
+  with_winter(() => { expect define_longest("tag").status() == 204 })
+}
+
 // A tenth of a degree of latitude is 11.1 km.
 fn sighting_body(seen_at: Str, latitude: F64, marks: [(Text, Text)] = []) -> Text {
   place = json.object().put("latitude", latitude).put("longitude", 1.25)
