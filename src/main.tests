@@ -133,8 +133,24 @@ fn define_longest(name: Str) -> Reply {
   recorder().put("/seasons/1/features/{name}", "\{\"kind\": \"fixed\", \"values\": [{values}]}")
 }
 
-test "a feature can have 200 values of 60 characters, even if they're escaped" {
-  with_winter(() => { expect define_longest("tag").status() == 204 })
+test "each body is taken with all of its fields at their limits, even if they're escaped" {
+  with_server(() => {
+    account = `{"name": "NAME", "role": "recorder"}`.replace("NAME", escaped_bird.repeat(100))
+    expect recorder().post("/accounts", account).status() == 201
+    season = winter.replace("Ross's Gull", escaped_bird.repeat(200))
+    expect recorder().post("/seasons", season).status() == 201
+
+    names = List.filled_by(30, n => n.zero_pad(60))
+    for name in names { expect define_longest(name).status() == 204 }
+
+    marks = names.map(name => "\"{name}\": {longest_value(0)}").join(", ")
+    report = sighting_body(noon, 52.0).replace(
+      `"features":{}`,
+      "\"features\": \{{marks}}, \"note\": \"{escaped_bird.repeat(1000)}\"",
+    )
+    sent = recorder().post("/seasons/1/sightings", report)
+    expect sent.status() == 201 and sent.text_at("note") == "🐦".repeat(1000)
+  })
 }
 
 // A tenth of a degree of latitude is 11.1 km.
