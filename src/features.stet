@@ -13,7 +13,11 @@ import ./seasons
 
 pub fn add_routes(edit router: http.Router<Text>) {
   router.query("GET /seasons/:season_id/features", list_features)
-  router.change("PUT /seasons/:season_id/features/:name", define_feature)
+
+  // The longest list of values takes 145 KB if every character is escaped.
+  router.with(http.Options { max_body: 256 << 10 }, group => {
+    group.change("PUT /seasons/:season_id/features/:name", define_feature)
+  })
 }
 
 const max_features = 30
