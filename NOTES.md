@@ -25,6 +25,7 @@
 7. A birdwatcher never sees or withdraws someone else's sighting.
 8. A value that a sighting has stays in its feature's list.
 9. A comparison of two sightings agrees with the count, and with the reasons that it gives.
+10. A birdwatcher can't write without limit, even by undoing each write.
 
 ## Other rules
 - A season's dates are whole days in UTC, and both are included. They and its species can't be changed.
@@ -42,6 +43,8 @@
 - A count always uses the current decisions, speed and features, and the same ones give the same count.
 - A season has at most 2,000 accepted sightings, 2,000 reports from each person, and 30 features of
   200 values each. Past those, the write is refused.
+- An account can send 10,000 reports and withdrawals in any 24 hours, counting retries and refused
+  ones. Past that, they get 429. Each copy of the server counts by itself, and a restart forgets.
 - A feature's name has up to 60 of a to z, 0 to 9 and _. A value has up to 60 characters, a species
   200 and a note 1,000.
 - An account's role can't be changed. To shut someone out, replace their token. That doesn't end

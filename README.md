@@ -72,9 +72,10 @@ A proof sees the Stet code, and not what a SQL statement does. So the proofs abo
 - A request has called `seasons.lock` on a season before it adds or reviews a sighting there, or defines a feature. Those three handlers read the features and the quotas only after that. That the lock makes others wait is only tested.
 - The routes that accept a sighting, set a speed, define a feature, count or compare are for staff alone. That the library's staff are our reviewers and recorders is only tested.
 
-**Checked by the compiler** (the claims in src/main.stet, and package.stet).
+**Checked by the compiler** (types, the claims in src/main.stet, and package.stet).
 - Only eight named handlers write to the database, apart from the library's migrations and its records of retries.
 - There are two ways to a sighting. One takes a reviewer, and the other is proved to ask the library for the caller's own rows. That the library then gives only those is only tested.
+- The rows that a birdwatcher can change take a `Reporter` (src/access.stet). That the library only gives a route one after charging the account's daily allowance is only tested, by test/flood.py.
 
 **Checked by the database,** at each commit, whichever program made the change.
 - A sighting's values stay in its season's lists, even if a write forgets the lock.

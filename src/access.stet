@@ -6,6 +6,7 @@ import keys
 import sql { Row }
 import server/auth
 import server/http { MaybeStaff, SignedIn, Staff }
+import server/rate
 import server/row_ids { Id }
 import server/tables
 import server/verbs
@@ -24,6 +25,24 @@ pub type Reviewer = Staff<Text>
 pub type Recorder = verbs.HasRole<Text, 2>
 
 expect Int(Role.recorder) == 2
+
+// Anyone who's signed in, once this request has been charged to their daily allowance. A write
+// that's open to birdwatchers needs one. Quotas on rows aren't enough, since even a write that's
+// been undone leaves a record for a day, in case it's retried.
+pub check Reporter { pub readonly watcher: SignedIn<Text> }
+
+// That's enough to use up the quotas of five seasons.
+const daily_writes = rate.Rate { name: "daily_writes", n: 10_000, per: 24h }
+
+pub Reporter is verbs.Caller<Text> {
+  checks = []
+  never_refuses = true
+  fn enter(by: SignedIn<Text>, _request: http.Request) { rate.enforce(daily_writes, by.id) }
+
+  fn admit(take by: SignedIn<Text>, _given: (), edit _tx: verbs.NoDatabase) -> Reporter {
+    Reporter { watcher: by }
+  }
+}
 
 // The first migration adds this account, which is a recorder.
 const admin_id: Str = "1"
@@ -122,14 +141,14 @@ pub fn sightings_for_watcher(watcher: SignedIn<Text>) -> sql.Rows<Sightings> {
 }
 
 // These can only be added to, and what's added is pending.
-pub fn sightings_to_submit(watcher: SignedIn<Text>, season_id: Int) -> sql.Writable<Sightings> {
-  own_sightings(watcher)
+pub fn sightings_to_submit(reporter: Reporter, season_id: Int) -> sql.Writable<Sightings> {
+  own_sightings(reporter.watcher)
     .restrict_to("false", after_write: "season_id = {season_id} and status = 'pending'")
 }
 
 // These can only be deleted.
-pub fn sightings_to_withdraw(watcher: SignedIn<Text>) -> sql.Writable<Sightings> {
-  own_sightings(watcher).restrict_to("status = 'pending'", after_write: "false")
+pub fn sightings_to_withdraw(reporter: Reporter) -> sql.Writable<Sightings> {
+  own_sightings(reporter.watcher).restrict_to("status = 'pending'", after_write: "false")
 }
 
 fn all_sightings(reviewer: Reviewer) -> sql.Writable<Sightings, sql.Everyone> {

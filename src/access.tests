@@ -13,20 +13,20 @@ with scenarios
 with Keys, KeyChecks =
   FakeKeys.with_keys([("DATABASE_URL", "".bytes), ("ADMIN_TOKEN", token.bytes)])
 
-fn add(watcher: SignedIn<Text>, edit tx: Tx, season_id: Int, status: Str) {
+fn add(reporter: Reporter, edit tx: Tx, season_id: Int, status: Str) {
   tx.execute("""
-    insert into {sightings_to_submit(watcher, 1)}
+    insert into {sightings_to_submit(reporter, 1)}
       (season_id, seen_at, latitude, longitude, features, note, status)
     values ({season_id}, now(), 52, 1, jsonb_build_object(), '', {status})
     """)
 }
 
-fn set_as_submitted(watcher: SignedIn<Text>, edit tx: Tx, id: Int, status: Str) {
-  tx.must_change("update {sightings_to_submit(watcher, 1)} set status = {status} where id = {id}")
+fn set_as_submitted(reporter: Reporter, edit tx: Tx, id: Int, status: Str) {
+  tx.must_change("update {sightings_to_submit(reporter, 1)} set status = {status} where id = {id}")
 }
 
-fn set_as_withdrawn(watcher: SignedIn<Text>, edit tx: Tx, id: Int, status: Str) {
-  tx.must_change("update {sightings_to_withdraw(watcher)} set status = {status} where id = {id}")
+fn set_as_withdrawn(reporter: Reporter, edit tx: Tx, id: Int, status: Str) {
+  tx.must_change("update {sightings_to_withdraw(reporter)} set status = {status} where id = {id}")
 }
 
 fn set_speed(_: SignedIn<Text>, edit tx: Tx) {

@@ -10,7 +10,6 @@ import server/config
 import server/db { Db, Tx }
 import server/http
 import server/owned
-import server/rate
 import server/tables
 import ./access { Role }
 import ./accounts
@@ -63,16 +62,6 @@ claim before access.sightings_to_review(_, season_id) inside http.run_route {
 
 claim before access.features_to_define(_, season_id) inside http.run_route {
   seasons.lock(_, season_id) returned _
-}
-
-// A birdwatcher's write is first charged to a limit on their account. Quotas on rows aren't enough,
-// since even a write that's been undone leaves a record, in case it's retried.
-claim before access.sightings_to_submit(watcher, _) inside http.run_route {
-  any rate.enforce(_, account, n) returned _ { account == watcher.id and n == 1 }
-}
-
-claim before access.sightings_to_withdraw(watcher) inside http.run_route {
-  any rate.enforce(_, account, n) returned _ { account == watcher.id and n == 1 }
 }
 
 fn add_routes(edit router: http.Router<Text>) {

@@ -3,12 +3,12 @@ import error
 import json { Json }
 import sql { Row }
 import server/db { Page, Tx }
-import server/http { Created, MaybeStaff, SignedIn }
+import server/http { Created, MaybeStaff }
 import server/owned
 import server/row
 import server/row_ids { Id }
 import server/verbs { Verbs }
-import ./access { Sightings }
+import ./access { Reporter, Sightings }
 import ./core/flight { Place }
 import ./features
 import ./seasons
@@ -51,7 +51,7 @@ data NewReport is Json {
   note: Note = "",
 }
 
-fn submit(watcher: SignedIn<Text>, edit tx: Tx, season_id: Int, new: NewReport) -> Created<Report> {
+fn submit(reporter: Reporter, edit tx: Tx, season_id: Int, new: NewReport) -> Created<Report> {
   // What it checks is read under the lock, so it's still true at the commit.
   claim before Tx.all { seasons.lock(_, season_id) returned _ }
   claim before Tx.one<Int> { seasons.lock(_, season_id) returned _ }
@@ -61,7 +61,7 @@ fn submit(watcher: SignedIn<Text>, edit tx: Tx, season_id: Int, new: NewReport) 
   error.check(new.seen_at <= Clock.now() + clock_slack, "That time is in the future.")
   features.check_listed(features.of_season(edit tx, season_id), new.features)
 
-  own = access.sightings_for_watcher(watcher)
+  own = access.sightings_for_watcher(reporter.watcher)
   sent = row.required(tx.one<Int>("select count(*) from {own} where season_id = {season_id}"))
   if sent >= max_reports {
     fail error.conflict(
@@ -71,7 +71,7 @@ fn submit(watcher: SignedIn<Text>, edit tx: Tx, season_id: Int, new: NewReport) 
   }
 
   Created(row.required(tx.execute_one<Report>("""
-    insert into {access.sightings_to_submit(watcher, season_id)}
+    insert into {access.sightings_to_submit(reporter, season_id)}
       (season_id, seen_at, latitude, longitude, features, note)
     values (
       {season_id}, {new.seen_at}, {new.place.latitude}, {new.place.longitude},
@@ -100,10 +100,10 @@ fn show_report(user: MaybeStaff<Text>, edit tx: Tx, id: Int) -> Report {
 }
 
 // Someone else's report gets 404, as if it didn't exist.
-fn withdraw(watcher: SignedIn<Text>, edit tx: Tx, id: Int) {
-  pending = access.sightings_to_withdraw(watcher)
+fn withdraw(reporter: Reporter, edit tx: Tx, id: Int) {
+  pending = access.sightings_to_withdraw(reporter)
   if tx.execute_and_count("delete from {pending} where id = {id}") == 0 {
-    _ = error.found(tx.find<Report>(access.sightings_for_watcher(watcher), id))
+    _ = error.found(tx.find<Report>(access.sightings_for_watcher(reporter.watcher), id))
     fail error.conflict("That sighting has been reviewed.", code: "already_reviewed")
   }
 }
