@@ -37,6 +37,8 @@ claim never uses tables.OfMember.writable except [access.own_sightings]
 claim never uses tables.OfMember.readable
 claim never uses tables.OfMember.as_parents
 claim never uses owned.Whole.for_staff except [access.all_sightings]
+claim never uses owned.Whole.find_by_token except [access.sign_in]
+claim never uses owned.Whole.due_when
 claim never uses owned.Whole.shared except [access.accounts_for_recorder]
 
 // Of these, only the ones that take a reviewer or the recorder can change a row.
