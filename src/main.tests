@@ -6,7 +6,7 @@ import tasks
 import server/access_test { Customer }
 import server/db { Schema }
 import server/scenarios {
-  Reply, TestClient, anonymous, as_user, becomes_true, day, kill, start, wait,
+  Reply, TestClient, anonymous, as_user, becomes_true, day, kill, set_peer, start, wait,
 }
 import server/request_search
 import server/test_db
@@ -53,6 +53,36 @@ test "only the recorder hands out tokens, and a new token ends the last one" {
     // ADMIN_TOKEN is a setting, so no request ends it.
     expect recorder().post("/accounts/1/token", "").status() == 201
     expect recorder().get("/seasons").status() == 200
+  })
+}
+
+test "a write can't be held open until after its token has been replaced" {
+  with_winter(() => {
+    rae = add_account("rae", :reviewer).with_slow_body(20s)
+    for _ in 0..2 { _ = submit(recorder(), noon) }
+    expect review(rae, 1).status() == 204
+
+    _ = tasks.map_index(2, i => {
+      if i == 0 { return review(rae, 2).status() }
+      wait(5s)
+      recorder().post("/accounts/2/token", "").status()
+    })
+
+    expect recorder().get("/sightings/2").text_at("status") == "pending"
+  })
+}
+
+test "while the database is down, nobody is told that their token or their season is gone" {
+  with_winter(() => {
+    ann = add_account("ann", :watcher)
+    set_flight(`{"max_speed_kmh":40}`)
+    set_peer("sql", :down)
+    expect submit(ann, noon).status() == 503 and count().status() == 503
+    expect anonymous().get("/healthz").status() == 200
+
+    set_peer("sql", :ok)
+    expect becomes_true(1m, () => submit(ann, noon).status() == 201)
+    expect ann.get("/seasons/1/sightings").int_at("items.size") == 1
   })
 }
 
