@@ -11,7 +11,16 @@
   own. Reviewers see them all, and the count too, so that they can judge a speed.
 - **Is it a secret that others have reported something?** Sightings get their ids from one counter, so
   a birdwatcher can tell from their own ids how many were reported in between, in all seasons
-  together. That shows nothing of who, where or what, so it's allowed.
+  together. By reporting and withdrawing, they can also tell when. That shows nothing of who or where,
+  so it's allowed, but with one season open it does show that its species was reported. Random ids
+  would hide that, and be harder to quote.
+- **How is a recorder shut out?** Replacing their token ends only that one. They may have added other
+  accounts, or taken a token for someone else's, even account 1, and no route lists accounts or says
+  whose a `watcher_id` is. So recorders are trusted for good. The alternative is routes to list and
+  close accounts.
+- **Does replacing a token stop a write that's under way?** One that arrived just before, or is waiting
+  for its season, may still be saved, within its limit of 30 seconds. Stopping it would take a second
+  check of the token in every write's transaction.
 - **May a reviewer accept their own sighting?** The spec doesn't forbid it, so they may.
 
 ## Rules that must always hold
@@ -47,5 +56,6 @@
   ones. Past that, they get 429. Each copy of the server counts by itself, and a restart forgets.
 - A feature's name has up to 60 of a to z, 0 to 9 and _. A value has up to 60 characters, a species
   200 and a note 1,000.
+- `/healthz` says that the server is up, even while the database is down and other routes get 503.
 - An account's role can't be changed. To shut someone out, replace their token. That doesn't end
   ADMIN_TOKEN, which works until the server is started with another.

@@ -40,7 +40,7 @@ Send a token as `Authorization: Bearer …`. A `reviewer` may do all that a `wat
 | Route | Role | What it does |
 |-|-|-|
 | `POST /accounts` | recorder | Adds an account, from `name` and `role` |
-| `POST /accounts/:id/token` | recorder | Gives it a new token, and ends its last one |
+| `POST /accounts/:id/token` | recorder | Gives it a new token, and ends the last one that it was given here. ADMIN_TOKEN is unaffected |
 | `POST /seasons` | recorder | Opens a season for one species |
 | `GET /seasons`, `/seasons/:id`, `/seasons/:id/features` | watcher | Shows seasons, and what can be reported in one |
 | `PUT /seasons/:id/flight` | reviewer | Sets the top speed, and how far apart places may be with no flight |
@@ -69,7 +69,7 @@ A proof sees the Stet code, and not what a SQL statement does. So the proofs abo
 **Proved.**
 - A flight is allowed exactly when it doesn't go back in time, and its distance is within the slack plus what the speed covers in that time. A distance is the same both ways.
 - A comparison lists exactly the features that contradict, says whether the flight is too far, and says `could_be_one_bird` exactly when it has neither reason. Under the same speed and features, it says yes of any two sightings in a chain, and no of any two that must be different.
-- A request has called `seasons.lock` on a season before it adds or reviews a sighting there, or defines a feature. Those three handlers read the features and the quotas only after that. That the lock makes others wait is only tested.
+- A request has called `seasons.lock` on a season before it adds or reviews a sighting there, or defines a feature. Those three handlers read the features and the quotas only after that. That it locks that season's row, and makes others wait, is only tested.
 - The routes that accept a sighting, set a speed, define a feature, count or compare are for staff alone. That the library's staff are our reviewers and recorders is only tested.
 
 **Checked by the compiler** (types, the claims in src/main.stet, and package.stet).
@@ -88,4 +88,4 @@ A proof sees the Stet code, and not what a SQL statement does. So the proofs abo
 - That the searches find good answers, or any. Seasons of up to nine sightings are compared with trying every subset. Invented seasons of up to 2,000 get no more birds than made them.
 - That a count reads all of its season's accepted sightings and no other season's, with the current speed and features, and writes its JSON correctly. A plain model checks generated runs of small seasons. test/full_season.py checks four full ones with code of its own.
 - That no reply to a birdwatcher depends on someone else's sighting. The same requests are sent with and without it, and with another in its place. The one exception is a new sighting's id, which shows how many came before.
-- Signing in, the recorder's own routes, the limits, retries, and requests that race.
+- Signing in, the recorder's own routes, the limits, retries, outages, and requests that race.
