@@ -171,3 +171,24 @@ pub fn visible_sightings(user: MaybeStaff<Text>) -> sql.Rows<Sightings> {
   if user.staff is some(reviewer) { return sightings_for_reviewer(reviewer) }
   sightings_for_watcher(user.caller)
 }
+
+pub type Rulings {}
+Rulings is tables.Shared { name = "ruling" }
+
+pub Rulings is row_ids.Table {
+  Key = Int
+  fn column() -> row_ids.Column { Rulings.whole().ids_in("id") }
+}
+
+// Every way to a ruling takes a reviewer, so nothing that a birdwatcher sees can come from one.
+pub fn rulings(_: Reviewer) -> sql.Rows<Rulings> { Rulings.rows().read_only() }
+
+// These can only be added to.
+pub fn rulings_to_add(_: Reviewer, season_id: Int) -> sql.Writable<Rulings, sql.Everyone> {
+  Rulings.rows().restrict_to("false", after_write: "season_id = {season_id}")
+}
+
+// These can only be deleted.
+pub fn rulings_to_remove(_: Reviewer) -> sql.Writable<Rulings, sql.Everyone> {
+  Rulings.rows().restrict_to("true", after_write: "false")
+}

@@ -97,5 +97,20 @@ pub Migrations is db.Schema {
         """,
     ),
     db_rules.on_delete("reviewed_sighting_stays", "sighting", "old.status = 'pending'"),
+
+    // An older build would count against the rulings, and save a speed that they don't allow.
+    db.step(
+      "create_ruling",
+      """
+        create table ruling (
+          id bigserial primary key,
+          season_id bigint not null references season,
+          reviewer_id bigint not null references account,
+          verdict text not null check (verdict in ('same', 'different')),
+          sightings bigint[] not null,
+          reason text not null);
+        create index ruling_by_season on ruling (season_id, id)
+        """,
+    ).block_rollback(),
   ]
 }

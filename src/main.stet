@@ -18,6 +18,7 @@ import ./database
 import ./features
 import ./reports
 import ./reviews
+import ./rulings
 import ./seasons
 
 // Only these write to the database, so a new write has to be listed here.
@@ -30,6 +31,8 @@ claim never uses Db.write except [
   reports.submit,
   reports.withdraw,
   reviews.review,
+  rulings.add_ruling,
+  rulings.remove_ruling,
 ]
 
 // There are two ways to a sighting. One gives the caller's own, and the other takes a reviewer.
@@ -49,11 +52,15 @@ claim never uses tables.Shared.rows except [
   access.seasons_for_recorder,
   access.features,
   access.features_to_define,
+  access.rulings,
+  access.rulings_to_add,
+  access.rulings_to_remove,
 ]
 
 claim never uses access.seasons_for_locking except [seasons.lock]
 
-// A request locks a season before it adds or reviews a sighting there, or defines a feature.
+// A request locks a season before it adds or reviews a sighting there, defines a feature or adds
+// a ruling.
 claim before access.sightings_to_submit(_, season_id) inside http.run_route {
   seasons.lock(_, season_id) returned _
 }
@@ -63,6 +70,10 @@ claim before access.sightings_to_review(_, season_id) inside http.run_route {
 }
 
 claim before access.features_to_define(_, season_id) inside http.run_route {
+  seasons.lock(_, season_id) returned _
+}
+
+claim before access.rulings_to_add(_, season_id) inside http.run_route {
   seasons.lock(_, season_id) returned _
 }
 
@@ -81,6 +92,7 @@ fn add_routes(edit router: http.Router<Text>) {
   features.add_routes(edit router)
   reports.add_routes(edit router)
   reviews.add_routes(edit router)
+  rulings.add_routes(edit router)
   counts.add_routes(edit router)
   router.health("/healthz", () => true)
 }

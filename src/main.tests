@@ -465,6 +465,149 @@ test "two sightings at one moment compare the same either way round" {
   })
 }
 
+// ## Rulings
+
+fn ruling_body(verdict: Str, ids: List<Int>, reason: Str = "Photographs") -> Text {
+  json.object().put("verdict", verdict).put("sightings", ids).put("reason", reason).finish()
+}
+
+fn rule(verdict: Str, ids: List<Int>, reason: Str = "Photographs") -> Reply {
+  recorder().post("/seasons/1/rulings", ruling_body(verdict, ids, reason))
+}
+
+fn ruling_ids(query: Str = "") -> List<Int> {
+  listed = recorder().get("/seasons/1/rulings{query}")
+  List.filled_by(listed.int_at("items.size"), i => listed.int_at("items.{i}.id"))
+}
+
+// The code of a 409.
+fn conflict(reply: Reply) -> Text {
+  expect reply.status() == 409
+  reply.text_at("code")
+}
+
+// Runs a scene with four accepted sightings. 1 and 2 have different rings, and 3 is too far from 2
+// and from 4. It's 55,598 m from 1, four hours later.
+fn with_four_sightings(scene: fn()) {
+  with_winter(() => {
+    set_flight(`{"max_speed_kmh":40}`)
+    add_accepted("2027-01-05T09:00:00Z", 52.0, [("ring", "red")])
+    add_accepted("2027-01-05T13:00:00Z", 52.0, [("ring", "none")])
+    add_accepted("2027-01-05T13:00:00Z", 52.5)
+    add_accepted("2027-01-05T13:30:00Z", 52.0)
+    scene()
+  })
+}
+
+test "a reviewer makes a ruling, which is listed until any reviewer removes it" {
+  with_four_sightings(() => {
+    (rae, sam) = (add_account("rae", :reviewer), add_account("sam", :reviewer))
+    made = rae.post("/seasons/1/rulings", ruling_body("same", [4, 1], "Same notch in the bill"))
+    expect made.status() == 201
+    expect made.body
+      == `{"id":1,"season_id":1,"reviewer_id":2,"verdict":"same",`
+        + `"sightings":[1,4],"reason":"Same notch in the bill"}`
+    expect sam.get("/seasons/1/rulings").json_at("items") == "[{made.body}]"
+
+    expect sam.delete("/rulings/1").status() == 204 and ruling_ids().is_empty()
+    expect sam.delete("/rulings/1").status() == 404
+  })
+}
+
+test "a season's rulings are listed oldest first, in pages" {
+  with_four_sightings(() => {
+    for verdict in ["same", "different", "same"] {
+      expect rule(verdict, if verdict == "same" { [1, 4] } else { [1, 3] }).status() == 201
+    }
+
+    next = recorder().get("/seasons/1/rulings?limit=2").text_at("next")
+    expect ruling_ids("?limit=2") == [1, 2] and ruling_ids("?after={next}") == [3]
+    expect recorder().get("/seasons/2/rulings").status() == 404
+    _ = recorder().post("/seasons", winter)
+    expect recorder().get("/seasons/2/rulings").int_at("items.size") == 0
+  })
+}
+
+test "a birdwatcher can't make, see or remove a ruling" {
+  with_four_sightings(() => {
+    ann = add_account("ann", :watcher)
+    _ = rule("same", [1, 4])
+    expect ann.post("/seasons/1/rulings", ruling_body("same", [1, 4])).status() == 403
+    expect ann.get("/seasons/1/rulings").status() == 403
+    expect ann.delete("/rulings/1").status() == 403 and ann.delete("/rulings/2").status() == 403
+  })
+}
+
+test "a ruling needs a verdict, a reason, a speed, and two of its season's accepted sightings" {
+  with_four_sightings(() => {
+    _ = recorder().post("/seasons", winter)
+    for id in [5, 6] {
+      _ = recorder().post("/seasons/2/sightings", sighting_body(noon, 52.0))
+      expect review(recorder(), id).status() == 204
+    }
+
+    expect submit(recorder(), noon).int_at("id") == 7
+    wrong: List<List<Int>> = [[], [1], [1, 1], [1, 4, 1], [1, 99], [1, -4], [1, 5], [7, 99]]
+    for ids in wrong { expect rule("same", ids).status() == 400 }
+    expect rule("maybe", [1, 4]).status() == 400
+    for reason in ["", "   ", "\u{3000}", "a\u{0}", "🐦".repeat(1001)] {
+      expect rule("same", [1, 4], reason).status() == 400
+    }
+
+    expect conflict(rule("different", [1, 7])) == "not_accepted"
+    body = ruling_body("same", [5, 6])
+    expect conflict(recorder().post("/seasons/2/rulings", body)) == "no_speed"
+    expect recorder().post("/seasons/3/rulings", body).status() == 404
+    expect ruling_ids().is_empty()
+  })
+}
+
+test "a ruling lists at most 200, and two reviewers can't both make a season's thousandth" {
+  test_db.run(
+    main,
+    database.Migrations.steps,
+    inserts: [
+      """
+        insert into season (species, starts_on, ends_on, max_speed_kmh)
+        values ('Gull', '2027-01-01', '2027-12-31', 40)
+        """,
+      """
+        insert into sighting (season_id, watcher_id, seen_at, latitude, longitude, features, note, status)
+        select 1, 1, now(), 52, 1, jsonb_build_object(), '', 'accepted' from generate_series(1, 201)
+        """,
+      """
+        insert into ruling (season_id, reviewer_id, verdict, sightings, reason)
+        select 1, 1, 'same', array[1, 2], 'Photographs' from generate_series(1, 998)
+        """,
+    ],
+    () => {
+      expect rule("same", List.filled_by(201, i => i + 1)).status() == 400
+      longest = ruling_body("same", List.filled_by(200, i => i + 1), "REASON")
+        .replace("REASON", escaped_bird.repeat(1000))
+      expect recorder().post("/seasons/1/rulings", longest).status() == 201
+
+      statuses = tasks.map_index(2, _ => rule("same", [1, 2]).status())
+      expect statuses.sorted() == [201, 409]
+      expect conflict(rule("same", [1, 2])) == "too_many_rulings"
+      expect recorder().delete("/rulings/1").status() == 204
+        and rule("same", [1, 2]).status() == 201
+    },
+  )
+}
+
+test "a retry doesn't make a ruling twice" {
+  with_four_sightings(() => {
+    rae = add_account("rae", :reviewer).with_header("idempotency-key", "k")
+    for _ in 0..2 {
+      expect rae.post("/seasons/1/rulings", ruling_body("same", [1, 4])).int_at("id") == 1
+    }
+
+    expect ruling_ids() == [1]
+  })
+}
+
+// ## Who can see what
+
 // Ids come from one counter, so the id of a new sighting does show how many came before it.
 test "a birdwatcher can't tell that someone else has a sighting, until they report one" {
   set_time_limit(5m)
@@ -515,8 +658,13 @@ fn set_up_watcher(name: Str) -> Customer {
   body = sighting_body(noon, 52.0, [("age", "adult"), ("ring", "red")])
     .replace(`"features"`, "\"note\":\"by {name}\",\"features\"")
   for _ in 0..2 { _ = watcher.post("/seasons/1/sightings", body) }
-  _ = review(recorder(), watcher.post("/seasons/1/sightings", body).int_at("id"))
+  accepted = List.filled_by(3, _ => watcher.post("/seasons/1/sightings", body).int_at("id"))
+  for id in accepted { _ = review(recorder(), id) }
   set_flight(`{"max_speed_kmh":40}`)
+  expect rule("same", accepted[..2]).status() == 201
+  expect rule("different", accepted[1..]).status() == 201
+  next_ruling = recorder().get("/seasons/1/rulings?limit=1").text_at("next")
+  _ = recorder().get("/seasons/1/rulings?after={next_ruling}")
   next = watcher.get("/seasons/1/sightings?limit=1").text_at("next")
   _ = watcher.get("/seasons/1/sightings?after={next}")
   Customer {
@@ -529,11 +677,14 @@ fn set_up_watcher(name: Str) -> Customer {
       "PUT /sightings/:id/status",
       "GET /seasons/:season_id/count",
       "GET /sightings/:id/versus/:other_id",
+      "/seasons/:season_id/rulings",
+      "DELETE /rulings/:id",
     ],
     never_changes: [
       ([watcher], "select * from sighting where status <> 'pending' order by id"),
       ([watcher], "select * from season order by id"),
       ([watcher], "select * from feature order by season_id, name"),
+      ([watcher], "select * from ruling order by id"),
       ([watcher], "select id, role, token_hash::text from account order by id"),
     ],
   }
