@@ -112,5 +112,23 @@ pub Migrations is db.Schema {
         create index ruling_by_season on ruling (season_id, id)
         """,
     ).block_rollback(),
+    db_rules.on_insert(
+      "ruling_lists_accepted_sightings",
+      "ruling",
+      """
+        cardinality(new.sightings) = (
+          select count(*) from sighting
+          where season_id = new.season_id and status = 'accepted' and id = any(new.sightings))
+        """,
+    ),
+    db_rules.on_update("ruling_is_final", "ruling", "false"),
+    db_rules.on_update(
+      "ruled_sighting_stays_accepted",
+      "sighting",
+      """
+        new.status = 'accepted' or not exists (
+          select 1 from ruling where season_id = new.season_id and new.id = any(sightings))
+        """,
+    ),
   ]
 }

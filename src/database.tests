@@ -92,3 +92,39 @@ test "only a sighting's status can change, and one that's been reviewed can't be
   expect not is_saved("delete from sighting where id = 2")
   expect is_saved("delete from sighting where id = 1")
 }
+
+fn rule(season_id: Int, ids: [Int]) -> sql.Statement {
+  """
+    insert into ruling (season_id, reviewer_id, verdict, sightings, reason)
+    values ({season_id}, 1, 'same', {ids}::bigint[], 'Photographs')
+    """
+}
+
+// Sightings 1 and 2 are accepted, and 3 is pending.
+fn set_up_accepted() {
+  set_up()
+  for _ in 0..2 { expect is_saved(report(1, `{}`)) }
+  expect is_saved("update sighting set status = 'accepted' where id <= 2")
+}
+
+test "a ruling lists only its season's accepted sightings, and can't be edited" {
+  set_up_accepted()
+  for other in [1, 3, 4] { expect not is_saved(rule(1, [1, other])) }
+  expect not is_saved(rule(2, [1, 2]))
+  expect is_saved(rule(1, [1, 2]))
+
+  expect not is_saved("update ruling set verdict = 'different'")
+  expect not is_saved("update sighting set status = {each("pending", "rejected")} where id = 2")
+  expect is_saved("delete from ruling")
+  expect is_saved("update sighting set status = 'rejected' where id = 2")
+}
+
+test "a sighting can't be ruled on and rejected at once, even with no lock" {
+  set_up_accepted()
+  saved = simulate(only: [], () => tasks.map_index(2, i => {
+    if i == 0 { return is_saved(rule(1, [1, 2])) }
+    is_saved("update sighting set status = 'rejected' where id = 2")
+  }))
+
+  expect saved[0] != saved[1]
+}

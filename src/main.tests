@@ -595,6 +595,36 @@ test "a ruling lists at most 200, and two reviewers can't both make a season's t
   )
 }
 
+test "a sighting stays accepted while a ruling lists it" {
+  with_four_sightings(() => {
+    expect rule(each("same", "different"), [2, 4]).status() == 201
+    for status in ["rejected", "pending"] {
+      refused = review(recorder(), 4, status)
+      expect conflict(refused) == "has_ruling" and refused.contains("Ruling 1 ")
+      expect review(recorder(), 3, status).status() == 204
+    }
+
+    expect review(recorder(), 4).status() == 204
+    expect recorder().delete("/rulings/1").status() == 204
+    expect review(recorder(), 4, "rejected").status() == 204
+    expect conflict(rule("same", [2, 4])) == "not_accepted"
+  })
+}
+
+// Sends two requests at once, in many orders, and returns their statuses.
+fn race(send: concurrent fn(Int) -> Reply) -> List<Int> {
+  _ = tasks.map_index(2, _ => count().status())  // so that two connections are open
+  simulate(only: [], () => tasks.map_index(2, i => send(i).status()))
+}
+
+test "a sighting that's ruled on and rejected at once is only one of those" {
+  with_four_sightings(() => {
+    statuses =
+      race(i => if i == 0 { rule("same", [2, 4]) } else { review(recorder(), 4, "rejected") })
+    expect statuses == [201, 409] or statuses == [409, 204]
+  })
+}
+
 test "a retry doesn't make a ruling twice" {
   with_four_sightings(() => {
     rae = add_account("rae", :reviewer).with_header("idempotency-key", "k")
@@ -658,6 +688,7 @@ fn set_up_watcher(name: Str) -> Customer {
   body = sighting_body(noon, 52.0, [("age", "adult"), ("ring", "red")])
     .replace(`"features"`, "\"note\":\"by {name}\",\"features\"")
   for _ in 0..2 { _ = watcher.post("/seasons/1/sightings", body) }
+  _ = review(recorder(), watcher.post("/seasons/1/sightings", body).int_at("id"), "rejected")
   accepted = List.filled_by(3, _ => watcher.post("/seasons/1/sightings", body).int_at("id"))
   for id in accepted { _ = review(recorder(), id) }
   set_flight(`{"max_speed_kmh":40}`)

@@ -19,7 +19,8 @@ const max_accepted = 2000
 data Decision is Json { status: Status }
 
 fn review(reviewer: Reviewer, edit tx: Tx, id: Int, decision: Decision) {
-  // The accepted sightings are counted under the lock, so there's still room at the commit.
+  // The accepted sightings and the rulings are read under the lock, so at the commit there's still
+  // room, or still no ruling.
   claim before Tx.one<Int> { seasons.lock returned _ }
 
   sightings = access.sightings_for_reviewer(reviewer)
@@ -35,6 +36,15 @@ fn review(reviewer: Reviewer, edit tx: Tx, id: Int, decision: Decision) {
         "A season can have {max_accepted} accepted sightings.",
         code: "season_full",
       )
+    }
+  } else {
+    listed_by = tx.one<Int>("""
+      select id from {access.rulings(reviewer)}
+      where season_id = {report.season_id} and {id} = any(sightings)
+      order by id limit 1
+      """)
+    if listed_by is some(ruling_id) {
+      fail error.conflict("Ruling {ruling_id} lists that sighting.", code: "has_ruling")
     }
   }
 
