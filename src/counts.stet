@@ -27,7 +27,7 @@ pub fn add_routes(edit router: http.Router<Text>) {
 fn show_count(reviewer: Reviewer, request: http.Request, season_id: Int) -> http.Response {
   (criteria, accepted) = db.snapshot(
     tx => (
-      read_criteria(edit tx, season_id),
+      read_criteria(reviewer, edit tx, season_id),
       tx.all<Report>("""
         select * from {access.sightings_for_reviewer(reviewer)}
         where season_id = {season_id} and status = {Status.accepted}
@@ -46,5 +46,5 @@ fn show_comparison(reviewer: Reviewer, edit tx: Tx, id: Int, other_id: Int) -> C
   other = error.found(tx.find<Report>(sightings, other_id))
   error.check(one.season_id == other.season_id, "Those sightings are in different seasons.")
 
-  compare(read_criteria(edit tx, one.season_id), one, other)
+  compare(read_criteria(reviewer, edit tx, one.season_id), one, other)
 }

@@ -1,18 +1,22 @@
 // What a season's reports are judged by. The core knows features and values only by number, so this
 // says what the rules mean for reports as they were sent, and proves that numbering loses nothing.
 import server/db { Tx }
+import ./access { Reviewer }
 import ./core/flight { Flight, is_in_range, metres_between }
 import ./core/sighting { Rules, Sighting, could_follow, is_consistent }
+import ./core/ties { Ties, are_joined, are_ruled_apart }
 import ./features { Feature }
 import ./reports { Report }
+import ./rulings
 import ./seasons
 
-pub data Criteria { flight: Flight, features: List<Feature> }
+pub data Criteria { flight: Flight, features: List<Feature>, ties: Ties }
 
-pub fn read_criteria(edit tx: Tx, season_id: Int) -> Criteria {
+pub fn read_criteria(reviewer: Reviewer, edit tx: Tx, season_id: Int) -> Criteria {
   Criteria {
     flight: seasons.find(edit tx, season_id).flight(),
     features: features.of_season(edit tx, season_id),
+    ties: rulings.of_season(reviewer, edit tx, season_id),
   }
 }
 
@@ -38,11 +42,20 @@ pub spec fn is_in_reach(flight: Flight, earlier: Report, later: Report) -> Bool 
   is_in_range(flight, metres_between(earlier.place, later.place), earlier.seen_at, later.seen_at)
 }
 
-// One bird could be `earlier`, and then `later`.
+// One bird could be `earlier`, and then `later`, leaving aside the rest of their groups.
 pub spec fn could_lead_to(criteria: Criteria, earlier: Report, later: Report) -> Bool {
   opaque
   is_in_reach(criteria.flight, earlier, later)
     and every feature in criteria.features { agree_on(feature, earlier, later) }
+    and not are_ruled_apart(criteria.ties.rulings, earlier.id.value, later.id.value)
+}
+
+pub spec fn do_clash(criteria: Criteria, one: Report, other: Report) -> Bool {
+  not could_lead_to(criteria, one, other) and not could_lead_to(criteria, other, one)
+}
+
+pub spec fn in_one_group(criteria: Criteria, one: Int, other: Int) -> Bool {
+  are_joined(criteria.ties.rulings, one, other)
 }
 
 // ## Numbering them
@@ -54,7 +67,10 @@ pub spec fn are_rules_of(rules: Rules, criteria: Criteria) -> Bool {
 }
 
 pub spec fn stands_for(sighting: Sighting, report: Report, criteria: Criteria) -> Bool {
-  sighting.seen_at == report.seen_at
+  sighting.id == report.id.value
+    and sighting.group == criteria.ties.group_of(sighting.id)
+    and identical(sighting.listings, criteria.ties.listings_of(sighting.id))
+    and sighting.seen_at == report.seen_at
     and identical(sighting.place, report.place)
     and sighting.marks.size == criteria.features.size
     and every at, feature in criteria.features {
@@ -71,8 +87,15 @@ pub fn Criteria.rules(self) -> Rules {
 pub fn Criteria.sighting(self, report: Report) -> Sighting {
   claim stands_for(result, report, self)
 
-  marks = @features.map(feature => feature.position_in(report.features.value))
-  Sighting { seen_at: report.seen_at, place: report.place, marks }
+  id = report.id.value
+  Sighting {
+    id,
+    seen_at: report.seen_at,
+    place: report.place,
+    marks: @features.map(feature => feature.position_in(report.features.value)),
+    group: @ties.group_of(id),
+    listings: @ties.listings_of(id),
+  }
 }
 
 // The core decides of two sightings just what the rules say of their reports.

@@ -636,6 +636,19 @@ test "a retry doesn't make a ruling twice" {
   })
 }
 
+test "sightings that are ruled different are in different chains" {
+  with_four_sightings(() => {
+    expect chains() == [[1, 3], [2, 4]] and count().int_at("rulings") == 0
+    expect rule("different", [1, 3, 4]).status() == 201
+    expect chains() == [[1], [2, 4], [3]] and count().json_at("is_minimum") == "true"
+    expect count().int_at("birds") == 3 and count().int_at("rulings") == 1
+
+    _ = recorder().post("/seasons", winter)
+    _ = recorder().put("/seasons/2/flight", `{"max_speed_kmh":40}`)
+    expect recorder().get("/seasons/2/count").int_at("rulings") == 0
+  })
+}
+
 // ## Who can see what
 
 // Ids come from one counter, so the id of a new sighting does show how many came before it.

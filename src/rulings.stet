@@ -10,7 +10,7 @@ import server/row
 import server/row_ids { Id }
 import server/verbs { Verbs }
 import ./access { Reviewer, Rulings }
-import ./core/ties { Verdict }
+import ./core/ties { Ruling, Ties, Verdict }
 import ./reports { Status }
 import ./seasons
 
@@ -25,13 +25,22 @@ pub fn add_routes(edit router: http.Router<Text>) {
 // In each season.
 const max_rulings = 1000
 
-data Ruling is Json, Row {
+// A ruling as it's stored and shown.
+data Entry is Json, Row {
   id: Id<Rulings>,
   season_id: Int,
   reviewer_id: Int,
   verdict: Verdict,
   sightings: List<Int>,  // In ascending order.
   reason: Text,
+}
+
+pub fn of_season(reviewer: Reviewer, edit tx: Tx, season_id: Int) -> Ties {
+  Ties(tx.all<Ruling>("""
+    select verdict, sightings from {access.rulings(reviewer)}
+    where season_id = {season_id}
+    order by id
+    """))
 }
 
 type Listed = List<Int> where 2 <= it.size <= 200, "must have 2 to 200 sightings"
@@ -41,7 +50,7 @@ type Reason = Text
 
 data NewRuling is Json { verdict: Verdict, sightings: Listed, reason: Reason }
 
-fn add_ruling(reviewer: Reviewer, edit tx: Tx, season_id: Int, new: NewRuling) -> Created<Ruling> {
+fn add_ruling(reviewer: Reviewer, edit tx: Tx, season_id: Int, new: NewRuling) -> Created<Entry> {
   // What it checks is read under the lock, so it's still true at the commit.
   claim before Tx.all { seasons.lock(_, season_id) returned _ }
   claim before Tx.one<Int> { seasons.lock(_, season_id) returned _ }
@@ -57,7 +66,7 @@ fn add_ruling(reviewer: Reviewer, edit tx: Tx, season_id: Int, new: NewRuling) -
     fail error.conflict("A season can have {max_rulings} rulings.", code: "too_many_rulings")
   }
 
-  Created(row.required(tx.execute_one<Ruling>("""
+  Created(row.required(tx.execute_one<Entry>("""
     insert into {access.rulings_to_add(reviewer, season_id)}
       (season_id, reviewer_id, verdict, sightings, reason)
     values ({season_id}, {reviewer.id}::text::bigint, {new.verdict}, {ids}::bigint[], {new.reason})
@@ -86,9 +95,9 @@ fn list_rulings(
   edit tx: Tx,
   season_id: Int,
   paging: owned.Wanted<100>,
-) -> Page<Ruling> {
+) -> Page<Entry> {
   _ = seasons.find(edit tx, season_id)
-  tx.page<Ruling>(access.rulings(reviewer).where("season_id = {season_id}"), "id", paging.page())
+  tx.page<Entry>(access.rulings(reviewer).where("season_id = {season_id}"), "id", paging.page())
 }
 
 // This needs no lock, since whatever a season allows with a ruling, it allows without.

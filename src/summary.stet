@@ -21,6 +21,7 @@ pub data Stop is Json {
 pub data Summary is Json {
   flight: Flight,
   sightings: Int,
+  rulings: Int,
   birds: Int,
   at_least: Int,
   is_minimum: Bool,
@@ -122,6 +123,7 @@ pub fn summarize(criteria: Criteria, accepted: [Report]) -> Summary {
   claim are_incompatible(result.must_be_different, criteria, accepted)
 
   claim result.flight == criteria.flight and result.sightings == accepted.size
+  claim result.rulings == criteria.ties.rulings.size
   claim result.birds == result.chains.size and result.at_least == result.must_be_different.size
   claim result.at_least <= result.birds
   claim result.is_minimum == (result.must_be_different.size == result.birds)
@@ -150,6 +152,7 @@ pub fn summarize(criteria: Criteria, accepted: [Report]) -> Summary {
   Summary {
     flight: criteria.flight,
     sightings: accepted.size,
+    rulings: criteria.ties.rulings.size,
     birds: chains.size,
     at_least: must_be_different.size,
     is_minimum: counted.is_minimum,

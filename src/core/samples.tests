@@ -1,6 +1,8 @@
 // Rules and sightings for the tests of this folder.
+import bitset { BitSet }
 import ./flight { Flight, Place }
 import ./sighting { Rules, Sighting }
+import ./ties { Ruling, Ties }
 
 // The features are a ring, an age and the state of the plumage.
 pub fn gull_rules() -> Rules {
@@ -10,5 +12,21 @@ pub fn gull_rules() -> Rules {
 // A sighting on a straight coast that runs north from the equator.
 pub fn seen(hour: Int, km: Int, take marks: List<Int?> = []) -> Sighting {
   place = Place { latitude: F64(km) / 111.195_080, longitude: 0.0 }
-  Sighting { seen_at: Moment.from_seconds(hour * 3600), place, marks }
+  seen_at = Moment.from_seconds(hour * 3600)
+  Sighting { id: 0, seen_at, place, marks, group: 0, listings: BitSet.new() }
 }
+
+// Gives each sighting its position as its id, and applies the rulings.
+pub fn ruled(sightings: [Sighting], take rulings: List<Ruling> = []) -> List<Sighting> {
+  ties = Ties(rulings)
+  List.filled_by(sightings.size, id => Sighting {
+    ..sightings[id],
+    id,
+    group: ties.group_of(id),
+    listings: ties.listings_of(id),
+  })
+}
+
+pub fn same(take sightings: List<Int>) -> Ruling { Ruling { verdict: :same, sightings } }
+
+pub fn different(take sightings: List<Int>) -> Ruling { Ruling { verdict: :different, sightings } }

@@ -1,4 +1,5 @@
 // Whether two sightings could be of one bird.
+import bitset { BitSet }
 import json { Json }
 import sql { Row }
 import ./flight { Flight, Place, is_in_range, metres_between }
@@ -15,8 +16,14 @@ pub Kind is Row
 // A season's features are numbered, and so are each feature's values, in their order.
 pub data Rules { flight: Flight, kinds: List<Kind> }
 
-// `marks` has the value of each feature, or none for one that wasn't seen.
-pub data Sighting { seen_at: Moment, place: Place, marks: List<Int?> }
+pub data Sighting {
+  id: Int,
+  seen_at: Moment,
+  place: Place,
+  marks: List<Int?>,  // The value of each feature, or none for one that wasn't seen.
+  group: Int,         // Those with the same number have been ruled to be one bird.
+  listings: BitSet,   // The numbers of the `different` rulings that list it.
+}
 
 pub fn Sighting.mark(self, feature: Int) -> Int? {
   claim result == if 0 <= feature < @marks.size { @marks[feature] } else { none }
@@ -35,11 +42,21 @@ pub spec fn is_consistent(kind: Kind, feature: Int, earlier: Sighting, later: Si
   }
 }
 
-// One bird could be `earlier`, and then `later`.
+// A `different` ruling lists both.
+pub fn is_ruled_apart(one: Sighting, other: Sighting) -> Bool {
+  one.id != other.id and one.listings.has_any(other.listings)
+}
+
+// One bird could be `earlier`, and then `later`, leaving aside the rest of their groups.
 pub spec fn could_follow(rules: Rules, earlier: Sighting, later: Sighting) -> Bool {
   metres = metres_between(earlier.place, later.place)
   is_in_range(rules.flight, metres, earlier.seen_at, later.seen_at)
     and every feature, kind in rules.kinds { is_consistent(kind, feature, earlier, later) }
+    and not is_ruled_apart(earlier, later)
+}
+
+pub spec fn clash(rules: Rules, one: Sighting, other: Sighting) -> Bool {
+  not could_follow(rules, one, other) and not could_follow(rules, other, one)
 }
 
 pub fn contradicts(kind: Kind, feature: Int, earlier: Sighting, later: Sighting) -> Bool {
@@ -59,4 +76,13 @@ pub fn Rules.can_follow(self, earlier: Sighting, later: Sighting) -> Bool {
   }
 
   @flight.allows(metres_between(earlier.place, later.place), earlier.seen_at, later.seen_at)
+    and not is_ruled_apart(earlier, later)
+}
+
+pub fn Rules.is_clash(self, one: Sighting, other: Sighting) -> Bool {
+  claim result == clash(self, one, other)
+
+  // Two sightings of one moment could come in either order, and only one order is tried.
+  proof flight.is_as_far_both_ways(one.place, other.place)
+  not if one.seen_at <= other.seen_at { @can_follow(one, other) } else { @can_follow(other, one) }
 }

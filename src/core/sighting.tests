@@ -1,4 +1,4 @@
-import ./samples { gull_rules, seen }
+import ./samples { different, gull_rules, ruled, seen }
 
 test "a sighting follows another that's in range, and never one that's later" {
   expect gull_rules().can_follow(seen(0, 0), seen(2, 80))
@@ -21,4 +21,11 @@ test "a bird gets older, but not younger, and isn't two ages at once" {
 
 test "an unreliable feature tells nothing apart" {
   expect gull_rules().can_follow(seen(0, 0, [none, none, 1]), seen(0, 0, [none, none, 0]))
+}
+
+test "two sightings clash if one `different` ruling lists both, but none clashes with itself" {
+  sightings = ruled([seen(0, 0), seen(1, 0), seen(2, 0)], [different([0, 1]), different([1, 2])])
+  for (one, other, is_clash) in [(0, 1, true), (2, 1, true), (2, 0, false), (1, 1, false)] {
+    expect gull_rules().is_clash(sightings[one], sightings[other]) == is_clash
+  }
 }
