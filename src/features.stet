@@ -9,13 +9,14 @@ import server/http
 import server/verbs { Verbs }
 import ./access { Reviewer }
 import ./core/sighting { Kind }
+import ./groups
 import ./seasons
 
 pub fn add_routes(edit router: http.Router<Text>) {
   router.query("GET /seasons/:season_id/features", list_features)
 
   // The longest list of values takes 145 KB if every character is escaped.
-  router.with(http.Options { max_body: 256 << 10 }, group => {
+  router.with(http.Options { ..groups.options, max_body: 256 << 10 }, group => {
     group.change("PUT /seasons/:season_id/features/:name", define_feature)
   })
 }
@@ -76,7 +77,7 @@ fn define_feature(reviewer: Reviewer, edit tx: Tx, season_id: Int, name: Str, ne
   claim before Tx.all { seasons.lock(_, season_id) returned _ }
   claim before Tx.one<Int> { seasons.lock(_, season_id) returned _ }
 
-  _ = seasons.lock(edit tx, season_id)
+  season = seasons.lock(edit tx, season_id)
   error.check(is_name(name), "A feature's name has 1 to 60 of a to z, 0 to 9 and _.")
   spellings = Set.of(new.values.map(value => unicode.name_key(value)))
   error.check(spellings.size == new.values.size, "A feature can't list a value twice.")
@@ -98,4 +99,7 @@ fn define_feature(reviewer: Reviewer, edit tx: Tx, season_id: Int, name: Str, ne
     values ({season_id}, {name}, {new.kind}, {new.values}::text[])
     on conflict (season_id, name) do update set kind = excluded.kind, "values" = excluded."values"
     """)
+
+  // A season has no rulings until it has a speed.
+  if season.max_speed_kmh is not none { groups.check_all(reviewer, edit tx, season_id) }
 }

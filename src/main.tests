@@ -339,9 +339,9 @@ test "two reviewers can't both take a season's last place" {
   )
 }
 
-fn set_flight(body: Str) {
-  expect recorder().put("/seasons/1/flight", body).status() == 204
-}
+fn put_flight(body: Str) -> Reply { recorder().put("/seasons/1/flight", body) }
+
+fn set_flight(body: Str) { expect put_flight(body).status() == 204 }
 
 fn add_accepted(seen_at: Str, latitude: F64, marks: [(Text, Text)] = []) {
   expect review(recorder(), submit(recorder(), seen_at, latitude, marks).int_at("id")).status()
@@ -622,6 +622,75 @@ test "a sighting that's ruled on and rejected at once is only one of those" {
     statuses =
       race(i => if i == 0 { rule("same", [2, 4]) } else { review(recorder(), 4, "rejected") })
     expect statuses == [201, 409] or statuses == [409, 204]
+  })
+}
+
+fn is_clash(reply: Reply, one: Int, other: Int) -> Bool {
+  conflict(reply) == "ruling_conflict" and reply.contains("Sightings {one} and {other} ")
+}
+
+test "a ruling can't leave a clash inside a group" {
+  with_four_sightings(() => {
+    expect is_clash(rule("same", [1, 2]), 1, 2) and is_clash(rule("same", [4, 3]), 3, 4)
+    expect rule("same", [1, 4]).status() == 201
+    expect is_clash(rule("same", [2, 4]), 1, 2) and is_clash(rule("same", [1, 3]), 3, 4)
+    expect is_clash(rule("different", [1, 3, 4]), 1, 4)
+    expect ruling_ids().size == 1
+  })
+}
+
+test "rulings can't contradict each other through a third sighting, in any order" {
+  with_four_sightings(() => {
+    _ = define("ring", "unreliable", ["none", "red"])
+    made: List<(Text, List<Int>)> = [("same", [1, 4]), ("same", [2, 4]), ("different", [1, 2])]
+    last = each(0..3)
+    for at, (verdict, ids) in made {
+      if at != last { expect rule(verdict, ids).status() == 201 }
+    }
+
+    expect is_clash(rule(made[last].0, made[last].1), 1, 2)
+  })
+}
+
+test "a speed or a slack can't leave a clash inside a group" {
+  with_four_sightings(() => {
+    expect rule("same", [1, 3]).status() == 201
+    set_flight(`{"max_speed_kmh":13.9}`)
+    expect is_clash(put_flight(`{"max_speed_kmh":13.8,"slack_m":397}`), 1, 3)
+    expect count().json_at("flight") == `{"max_speed_kmh":13.9,"slack_m":0}`
+    set_flight(`{"max_speed_kmh":13.8,"slack_m":398}`)
+    expect is_clash(put_flight(`{"max_speed_kmh":13.8}`), 1, 3)
+  })
+}
+
+test "a feature's definition can't leave a clash inside a group" {
+  with_four_sightings(() => {
+    _ = define("ring", "unreliable", ["none", "red"])
+    expect rule("same", [1, 4]).status() == 201 and rule("same", [2, 4]).status() == 201
+    for kind in ["fixed", "one_way"] {
+      expect is_clash(define("ring", kind, ["none", "red"]), 1, 2)
+    }
+
+    expect conflict(define("ring", "fixed", ["red"])) == "value_in_use"
+    expect recorder().get("/seasons/1/features").text_at("items.1.kind") == "unreliable"
+    expect define("ring", "one_way", ["red", "none"]).status() == 204
+  })
+}
+
+test "of two changes that would leave a clash together, only one is saved, even at once" {
+  with_four_sightings(() => {
+    _ = define("ring", "unreliable", ["none", "red"])
+    rival = each(0..4)
+    statuses = race(i => match (i, rival) {
+      (0, _) => rule("same", if rival == 3 { [1, 2] } else { [1, 3] })
+      (_, 0) => rule("same", [1, 4])
+      (_, 1) => rule("different", [1, 3])
+      (_, 2) => put_flight(`{"max_speed_kmh":10}`)
+      else => define("ring", "fixed", ["none", "red"])
+    })
+
+    expect statuses == [201, 409] or statuses == [409, if rival < 2 { 201 } else { 204 }]
+    expect count().status() == 200
   })
 }
 

@@ -8,7 +8,7 @@ import server/owned
 import server/row
 import server/row_ids { Id }
 import server/verbs { Verbs }
-import ./access { Reporter, Sightings }
+import ./access { Reporter, Reviewer, Sightings }
 import ./core/flight { Place }
 import ./features
 import ./seasons
@@ -40,6 +40,12 @@ pub data Report is Json, Row {
   features: json.AsText<Map<Text, Text>>,
   note: Text,
   status: Status,
+}
+
+pub fn with_ids(reviewer: Reviewer, edit tx: Tx, ids: [Int]) -> List<Report> {
+  tx.all<Report>(
+    "select * from {access.sightings_for_reviewer(reviewer)} where id = any({ids}) order by id"
+  )
 }
 
 type Note = Text where it.char_count() <= 1000, "must have at most 1000 characters"

@@ -11,13 +11,14 @@ import server/row_ids { Id }
 import server/verbs { Verbs }
 import ./access { Reviewer, Rulings }
 import ./core/ties { Ruling, Ties, Verdict }
+import ./groups
 import ./reports { Status }
 import ./seasons
 
 pub fn add_routes(edit router: http.Router<Text>) {
   claim before http.Router.adds(_, route, _) { route.entry is :staff }
 
-  router.change("POST /seasons/:season_id/rulings", add_ruling)
+  router.with(groups.options, group => group.change("POST /seasons/:season_id/rulings", add_ruling))
   router.query("GET /seasons/:season_id/rulings", list_rulings)
   router.change("DELETE /rulings/:id", remove_ruling)
 }
@@ -66,12 +67,14 @@ fn add_ruling(reviewer: Reviewer, edit tx: Tx, season_id: Int, new: NewRuling) -
     fail error.conflict("A season can have {max_rulings} rulings.", code: "too_many_rulings")
   }
 
-  Created(row.required(tx.execute_one<Entry>("""
+  added = row.required(tx.execute_one<Entry>("""
     insert into {access.rulings_to_add(reviewer, season_id)}
       (season_id, reviewer_id, verdict, sightings, reason)
     values ({season_id}, {reviewer.id}::text::bigint, {new.verdict}, {ids}::bigint[], {new.reason})
     returning *
-    """)))
+    """))
+  groups.check_ruling(reviewer, edit tx, season_id, Ruling { verdict: new.verdict, sightings: ids })
+  Created(added)
 }
 
 data Standing is Row { id: Int, status: Status }

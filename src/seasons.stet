@@ -11,12 +11,13 @@ import server/row_ids { Id }
 import server/verbs { Verbs }
 import ./access { Recorder, Reviewer, Seasons }
 import ./core/flight { Flight, KmPerHour, Metres }
+import ./groups
 
 pub fn add_routes(edit router: http.Router<Text>) {
   router.read("GET /seasons", list_seasons)
   router.query("GET /seasons/:id", show_season)
   router.change("POST /seasons", open_season)
-  router.change("PUT /seasons/:id/flight", set_flight)
+  router.with(groups.options, group => group.change("PUT /seasons/:id/flight", set_flight))
 }
 
 pub data Season is Json, Row {
@@ -41,8 +42,8 @@ pub fn Season.flight(self) -> Flight {
 
 pub fn find(edit tx: Tx, id: Int) -> Season { error.found(tx.find<Season>(access.seasons(), id)) }
 
-// Like `find`, but other changes to the season, its features and its quotas wait until this
-// transaction ends. Call it before reading any of those.
+// Like `find`, but other changes to the season, its features, its rulings and its quotas wait until
+// this transaction ends. Call it before reading any of those.
 pub fn lock(edit tx: Tx, id: Int) -> Season {
   claim if succeeds { Tx.find_for_update returned _ }
 
@@ -70,9 +71,11 @@ fn open_season(recorder: Recorder, edit tx: Tx, new: NewSeason) -> Created<Seaso
 }
 
 fn set_flight(reviewer: Reviewer, edit tx: Tx, id: Int, new: Flight) {
+  _ = lock(edit tx, id)
   tx.must_change("""
     update {access.seasons_for_reviewer(reviewer)}
     set max_speed_kmh = {new.max_speed_kmh}, slack_m = {new.slack_m}
     where id = {id}
     """)
+  groups.check_all(reviewer, edit tx, id)
 }

@@ -1,0 +1,48 @@
+// No group may hold a clash, or its season couldn't be counted. A change that could cause one is
+// made under the season's lock and then checked here, and a refusal rolls it back.
+import error
+import server/db { Tx }
+import server/http
+import ./access { Reviewer }
+import ./core/ties { Ruling }
+import ./criteria { Criteria, do_clash, in_one_group, read_criteria }
+import ./reports { Report }
+
+// For the routes that check. One group of a full season has two million pairs.
+pub const options = http.Options { cpu: 3s }
+
+// Fails with 409 if any of the season's groups holds a clash.
+pub fn check_all(reviewer: Reviewer, edit tx: Tx, season_id: Int) {
+  criteria = read_criteria(reviewer, edit tx, season_id)
+  refuse_clash(criteria, reports.with_ids(reviewer, edit tx, criteria.ties.joined()))
+}
+
+// Like `check_all`, but only looks where this new ruling could have caused one.
+pub fn check_ruling(reviewer: Reviewer, edit tx: Tx, season_id: Int, ruling: Ruling) {
+  criteria = read_criteria(reviewer, edit tx, season_id)
+  affected = match ruling.verdict {
+    :same => criteria.ties.with_groups(ruling.sightings)
+    :different => ruling.sightings
+  }
+
+  refuse_clash(criteria, reports.with_ids(reviewer, edit tx, affected))
+}
+
+fn refuse_clash(criteria: Criteria, members: [Report]) {
+  claim succeeds == every j in 0..members.size, i in 0..j {
+    not (in_one_group(criteria, members[i].id.value, members[j].id.value)
+      and do_clash(criteria, members[i], members[j]))
+  }
+
+  (rules, sightings) = (criteria.rules(), members.map(report => criteria.sighting(report)))
+  for at, other in sightings {
+    for one in sightings[..at] {
+      if one.group == other.group and rules.is_clash(one, other) {
+        fail error.conflict(
+          "Sightings {one.id} and {other.id} would be ruled one bird, and yet clash.",
+          code: "ruling_conflict",
+        )
+      }
+    }
+  }
+}
