@@ -718,6 +718,28 @@ test "sightings that are ruled different are in different chains" {
   })
 }
 
+test "sightings that are ruled the same are in one chain, until the ruling is removed" {
+  with_four_sightings(() => {
+    unruled = count()
+    expect unruled.int_at("birds") == 2 and unruled.json_at("is_minimum") == "true"
+    expect rule("same", [4, 1]).status() == 201
+    counted = count()
+    expect chains() == [[1, 4], [2], [3]] and counted.json_at("must_be_different") == "[1,2,3]"
+    expect counted.json_at("is_minimum") == "true" and counted.int_at("rulings") == 1
+
+    expect add_account("rae", :reviewer).delete("/rulings/1").status() == 204
+    expect count().body == unruled.body
+  })
+}
+
+test "sightings that are ruled the same through another are in one chain" {
+  with_four_sightings(() => {
+    _ = define("ring", "unreliable", ["none", "red"])
+    expect rule("same", [1, 4]).status() == 201 and rule("same", [2, 4]).status() == 201
+    expect chains() == [[1, 2, 4], [3]] and count().json_at("is_minimum") == "true"
+  })
+}
+
 // ## Who can see what
 
 // Ids come from one counter, so the id of a new sighting does show how many came before it.

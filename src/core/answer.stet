@@ -1,5 +1,5 @@
 // What makes an answer right, and a check of that. Finding one is left to other modules.
-import ./sighting { Rules, Sighting, could_follow }
+import ./sighting { Rules, Sighting, clash, could_follow }
 
 // Each number is a position in the season's list of sightings.
 pub data Answer {
@@ -22,24 +22,45 @@ pub spec fn times_used(chains: [List<Size>], at: Int) -> Int {
   chains.sum(chain => chain.count(member => member == at))
 }
 
-// The chains are possible journeys, and each sighting is in exactly one of them, once.
+// No group has a member in this chain and another in that one.
+pub spec fn share_no_group(sightings: [Sighting], chain: [Size], other: [Size]) -> Bool {
+  every a in chain, b in other {
+    a < sightings.size and b < sightings.size and sightings[a].group != sightings[b].group
+  }
+}
+
+// The chains are possible journeys, each sighting is in exactly one of them, once, and no group is
+// split between two.
 pub spec fn explains(rules: Rules, sightings: [Sighting], chains: [List<Size>]) -> Bool {
   (every chain in chains { is_journey(rules, sightings, chain) })
     and every at in 0..sightings.size { times_used(chains, at) == 1 }
+    and every d in 0..chains.size, c in 0..d { share_no_group(sightings, chains[c], chains[d]) }
 }
 
-// The `i`th that's chosen isn't any of the others, and no bird could go on from it to one of them.
+// A member of one group clashes with a member of the other.
+pub spec fn groups_clash(rules: Rules, sightings: [Sighting], group: Int, other: Int) -> Bool {
+  any a in sightings, b in sightings {
+    a.group == group and b.group == other and clash(rules, a, b)
+  }
+}
+
+// The `i`th that's chosen isn't any of the others, and its group clashes with each of theirs.
 pub spec fn stands_apart(rules: Rules, sightings: [Sighting], chosen: [Size], i: Int) -> Bool {
   0 <= i < chosen.size
     and (every at in chosen { at < sightings.size })
     and every j in 0..chosen.size {
       i == j
         or (chosen[i] != chosen[j]
-          and not could_follow(rules, sightings[chosen[i]], sightings[chosen[j]]))
+          and groups_clash(
+            rules,
+            sightings,
+            sightings[chosen[i]].group,
+            sightings[chosen[j]].group,
+          ))
     }
 }
 
-// No bird could be two of these, in either order.
+// No two of these could be one bird.
 pub spec fn are_distinct(rules: Rules, sightings: [Sighting], chosen: [Size]) -> Bool {
   every i in 0..chosen.size { stands_apart(rules, sightings, chosen, i) }
 }
@@ -63,18 +84,25 @@ fn check_journey(rules: Rules, sightings: [Sighting], chain: [Size]) -> Bool {
   true
 }
 
+fn check_unsplit(sightings: [Sighting], chain: [Size], other: [Size]) -> Bool {
+  claim result == share_no_group(sightings, chain, other)
+
+  chain.all(a => other.all(b => {
+    a < sightings.size and b < sightings.size and sightings[a].group != sightings[b].group
+  }))
+}
+
 fn check_distinct(rules: Rules, sightings: [Sighting], chosen: [Size]) -> Bool {
   claim result == are_distinct(rules, sightings, chosen)
 
   if chosen.any(at => at >= sightings.size) { return false }
+  groups = chosen.map(at => sightings.filter(member => member.group == sightings[at].group))
   for i in 0..chosen.size {
     invariant every done in 0..i { stands_apart(rules, sightings, chosen, done) }
 
     for j in 0..chosen.size {
       if i == j { continue }
-      if chosen[i] == chosen[j] or rules.can_follow(sightings[chosen[i]], sightings[chosen[j]]) {
-        return false
-      }
+      if chosen[i] == chosen[j] or not rules.has_clash(groups[i], groups[j]) { return false }
     }
   }
 
@@ -93,6 +121,12 @@ pub fn Answer.is_right(self, rules: Rules, sightings: [Sighting]) -> Bool {
 
   for chain in @chains {
     if not check_journey(rules, sightings, chain) { return false }
+  }
+
+  for d in 0..@chains.size {
+    for c in 0..d {
+      if not check_unsplit(sightings, @chains[c], @chains[d]) { return false }
+    }
   }
 
   check_distinct(rules, sightings, @distinct)

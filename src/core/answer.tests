@@ -1,8 +1,14 @@
-import ./samples { gull_rules, seen }
+import ./samples { different, gull_rules, ruled, same, seen }
+import ./ties { Ruling }
 
 // Two birds with different rings, and between them one whose ring wasn't seen.
-fn is_right(take chains: List<List<Size>>, take distinct: List<Size> = []) -> Bool {
-  Answer { chains, distinct }.is_right(gull_rules(), [seen(0, 0, [0]), seen(1, 0), seen(2, 0, [1])])
+fn is_right(
+  take chains: List<List<Size>>,
+  take distinct: List<Size> = [],
+  rulings: List<Ruling> = [],
+) -> Bool {
+  sightings = ruled([seen(0, 0, [0]), seen(1, 0), seen(2, 0, [1])], rulings)
+  Answer { chains, distinct }.is_right(gull_rules(), sightings)
 }
 
 test "a vague sighting may go with either bird" {
@@ -26,8 +32,18 @@ test "sightings that could be one bird aren't distinct" {
 }
 
 test "a chain can't need an impossible flight" {
-  expect not Answer { chains: [[0, 1]], distinct: [] }.is_right(gull_rules(), [
-    seen(0, 0),
-    seen(1, 41),
-  ])
+  sightings = ruled([seen(0, 0), seen(1, 41)])
+  expect not Answer { chains: [[0, 1]], distinct: [] }.is_right(gull_rules(), sightings)
+}
+
+test "a group can't be split, and a chain can't join what's ruled different" {
+  expect is_right([[0, 1], [2]], [], [same([0, 1])])
+  expect not is_right([[0], [1, 2]], [], [same([0, 1])])
+  expect not is_right([[0, 1], [2]], [], [different([0, 1])])
+}
+
+test "sightings are distinct if their groups clash" {
+  expect is_right([[0, 1], [2]], [1, 2], [same([0, 1])])
+  expect not is_right([[0, 1], [2]], [0, 1], [same([0, 1])])
+  expect is_right([[0], [1, 2]], [0, 1], [different([0, 1])])
 }

@@ -1,5 +1,5 @@
 // Which pairs of sightings can't be one bird. The searches see only this, and know a sighting by
-// its position in order of time.
+// its position in order of time. To them, a group that's been ruled one bird is one sighting.
 import bitset { BitSet }
 
 pub type Conflicts { sets: List<BitSet> }

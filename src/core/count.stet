@@ -33,23 +33,29 @@ pub fn count_birds(rules: Rules, sightings: [Sighting]) -> Count {
   Count { answer: found, is_minimum }
 }
 
-// Chains come in order of their first sightings, and every list is in order of time.
+// The searches take each group for one sighting, at the time of its earliest, which also stands for
+// it among the distinct ones. Chains come in order of their first sightings, and every list is in
+// order of time.
 fn propose(rules: Rules, sightings: [Sighting]) -> Answer {
-  by_time = List.filled_by(sightings.size, at => Size(at)).sorted_by(at => sightings[at].seen_at)
+  positions = List.filled_by(sightings.size, at => Size(at))
+  by_time = positions.sorted_by(at => sightings[at].seen_at)
+
+  // Each has its members' positions in `by_time`.
+  groups = positions.group_by(at => sightings[by_time[at]].group).values()
+  members = groups.map(group => group.map(at => sightings[by_time[at]]))
   found = search(
     Conflicts.new(
-      by_time.size,
-      (earlier, later) => not rules.can_follow(
-        sightings[by_time[earlier]],
-        sightings[by_time[later]],
-      ),
+      groups.size,
+      (earlier, later) => rules.has_clash(members[earlier], members[later]),
     )
   )
 
-  journeys = found.chains.map(chain => chain.sorted()).sorted_by(chain => chain[0])
+  journeys = found.chains
+    .map(chain => chain.flat_map(group => groups[group]).sorted())
+    .sorted_by(chain => chain[0])
   Answer {
     chains: journeys.map(chain => chain.map(at => by_time[at])),
-    distinct: found.distinct.sorted().map(at => by_time[at]),
+    distinct: found.distinct.sorted().map(group => by_time[groups[group][0]]),
   }
 }
 

@@ -1,8 +1,11 @@
 import random
 import ./flight { Flight }
-import ./samples { gull_rules, seen }
+import ./samples { different, gull_rules, ruled, same, seen }
+import ./ties { Ruling }
 
-fn count_gulls(sightings: [Sighting]) -> Count { count_birds(gull_rules(), sightings) }
+fn count_gulls(sightings: [Sighting], rulings: List<Ruling> = []) -> Count {
+  count_birds(gull_rules(), ruled(sightings, rulings))
+}
 
 test "no sightings need no birds" {
   expect count_gulls([]) == Count { answer: Answer { chains: [], distinct: [] }, is_minimum: true }
@@ -24,6 +27,11 @@ test "a vague sighting doesn't make one bird of two" {
   expect count.answer.chains.size == 2 and count.answer.distinct == [0, 2] and count.is_minimum
 }
 
+test "groups whose sightings alternate can share a chain, which is in order of time" {
+  sightings = [seen(3, 0), seen(0, 0), seen(2, 0), seen(1, 0), seen(1, 0)]
+  expect count_gulls(sightings, [same([0, 4]), same([1, 2])]).answer.chains == [[1, 3, 4, 2, 0]]
+}
+
 type Hour = Int where 0 <= it <= 5
 type Step = Int where 0 <= it <= 6
 
@@ -35,12 +43,12 @@ test "if only flights tell birds apart, the count is the minimum" (reports: [(Ho
 // and yet no three sightings are mutually incompatible.
 test "a count isn't called the minimum without that many distinct sightings" {
   rules = Rules { flight: Flight { max_speed_kmh: 40 }, kinds: List.filled(5, :fixed) }
-  count = count_birds(rules, List.filled_by(5, hour => {
+  count = count_birds(rules, ruled(List.filled_by(5, hour => {
     var marks = List<Int?>.filled(5, none)
     marks[hour] = 0
     marks[(hour + 1) % 5] = 1
     seen(hour, 0, marks)
-  }))
+  })))
 
   expect count.answer.chains.size == 3 and count.answer.distinct.size == 2 and not count.is_minimum
 }
@@ -101,6 +109,39 @@ test "a small season gets the model's count" (seed: u32) {
   expect count.answer.chains.size == fewest and count.answer.distinct.size == most
 }
 
+test "a small season with rulings gets the model's count" (seed: u32) {
+  var rng = random.new(seed), reports = List<Report>(), groups = List<List<Int>>()
+  var rulings = List<Ruling>()
+
+  // Each report may be ruled the same as a member of a group that it fits.
+  for id in 0..rng.between(2, 9) {
+    (hour, km) = (rng.below(6), 25 * rng.below(5))
+    reports.push(Report { hour, km, ring: maybe_seen(edit rng), age: maybe_seen(edit rng) })
+    at = rng.below(groups.size + 1)
+    if at < groups.size
+        and groups[at].all(other => not model_conflict(reports[id], reports[other])) {
+      rulings.push(same([id, groups[at][rng.below(groups[at].size)]]))
+      groups[at].push(id)
+    } else {
+      groups.push([id])
+    }
+  }
+
+  apart = List.filled_by(rng.below(3), _ => {
+    groups.filter(_ => rng.chance(0.4)).map(group => group[rng.below(group.size)])
+  })
+
+  (fewest, most) = model(groups.size, (g, h) => groups[g].any(a => groups[h].any(b => {
+    model_conflict(reports[a], reports[b]) or apart.any(ids => ids.has(a) and ids.has(b))
+  })))
+
+  count = count_gulls(
+    reports.map(report => seen(report.hour, report.km, [report.ring, report.age])),
+    rulings + apart.map(ids => different(ids)),
+  )
+  expect count.answer.chains.size == fewest and count.answer.distinct.size == most
+}
+
 // The earlier stages seldom leave anything to do in a case that's this small, so these start cold.
 test "the exhaustive searches get the model's sizes, for any conflicts" (seed: u32) {
   var rng = random.new(seed)
@@ -108,9 +149,9 @@ test "the exhaustive searches get the model's sizes, for any conflicts" (seed: u
   graph = Conflicts.new(size, (_, _) => rng.chance(density))
   (fewest, most) = model(size, (a, b) => graph.of(a).has(b))
 
-  different = distinct.branch_and_bound(graph, [], enough: size)
-  expect different.size == most
-  expect chains.backtrack(graph, List.filled_by(size, at => [at]), different).size == fewest
+  apart = distinct.branch_and_bound(graph, [], enough: size)
+  expect apart.size == most
+  expect chains.backtrack(graph, List.filled_by(size, at => [at]), apart).size == fewest
 }
 
 test "squeezing loses no sighting and joins none that conflict, even if it's asked for too few" (
@@ -130,9 +171,9 @@ test "squeezing loses no sighting and joins none that conflict, even if it's ask
 // ## Seasons that are too large for the model, made by a known number of birds
 
 // Each bird keeps within 20 km of its home, on 300 km of coast, and has four marks that are often
-// missed.
-fn invent(seed: Int, birds: Size, size: Size) -> List<Sighting> {
-  var rng = random.new(seed), sightings = List<Sighting>()
+// missed. Each ruling is about two sightings, and is true.
+fn invent(seed: Int, birds: Size, size: Size, rulings: Size) -> List<Sighting> {
+  var rng = random.new(seed), sightings = List<Sighting>(), made_by = List<Int>()
   homes = List.filled_by(birds, _ => rng.below(300))
   looks = List.filled_by(birds, _ => List.filled_by(4, _ => rng.below(3)))
   for _ in 0..size {
@@ -140,9 +181,16 @@ fn invent(seed: Int, birds: Size, size: Size) -> List<Sighting> {
     km = homes[bird] + (hour * 5 % 40 - 20).abs()
     marks = looks[bird].map(mark => if rng.chance(0.35) { some(mark) } else { none })
     sightings.push(seen(hour, km, marks))
+    made_by.push(bird)
   }
 
-  sightings
+  ruled(sightings, List.filled_by(rulings, n => {
+    one = rng.below(size)
+    is_same = n % 2 == 0
+    others = List.filled_by(size, id => id).filter(id => (made_by[id] == made_by[one]) == is_same)
+    other = others[rng.below(others.size)]
+    if is_same { same([one, other]) } else { different([one, other]) }
+  }))
 }
 
 // No search of limited length can promise this of every season, so the seeds are fixed.
@@ -150,5 +198,6 @@ test "a count has no more birds than made the season's sightings" {
   set_time_limit(2m)
   (birds, size) = each((6, 100), (10, 300), (15, 500), (20, 600))
   rules = Rules { flight: Flight { max_speed_kmh: 10 }, kinds: List.filled(4, :fixed) }
-  expect count_birds(rules, invent(each(0..8), birds, size)).answer.chains.size <= birds
+  sightings = invent(each(0..8), birds, size, rulings: each(0, size / 3))
+  expect count_birds(rules, sightings).answer.chains.size <= birds
 }

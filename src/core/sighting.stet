@@ -86,3 +86,9 @@ pub fn Rules.is_clash(self, one: Sighting, other: Sighting) -> Bool {
   proof flight.is_as_far_both_ways(one.place, other.place)
   not if one.seen_at <= other.seen_at { @can_follow(one, other) } else { @can_follow(other, one) }
 }
+
+pub fn Rules.has_clash(self, ones: [Sighting], others: [Sighting]) -> Bool {
+  claim result == any one in ones, other in others { clash(self, one, other) }
+
+  ones.any(one => others.any(other => @is_clash(one, other)))
+}
