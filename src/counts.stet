@@ -17,9 +17,8 @@ pub fn add_routes(edit router: http.Router<Text>) {
 
   router.with(http.Options { slow: :finish }, group => {
     group.read("GET /seasons/:season_id/count", show_count)
+    group.read("GET /sightings/:id/versus/:other_id", show_comparison)
   })
-
-  router.query("GET /sightings/:id/versus/:other_id", show_comparison)
 }
 
 // The snapshot ends before the search starts, so that the search holds no connection. A full
@@ -40,11 +39,26 @@ fn show_count(reviewer: Reviewer, request: http.Request, season_id: Int) -> http
 }
 
 // The sightings needn't be accepted, so that a reviewer can look before deciding.
-fn show_comparison(reviewer: Reviewer, edit tx: Tx, id: Int, other_id: Int) -> Comparison {
-  sightings = access.sightings_for_reviewer(reviewer)
-  one = error.found(tx.find<Report>(sightings, id))
-  other = error.found(tx.find<Report>(sightings, other_id))
-  error.check(one.season_id == other.season_id, "Those sightings are in different seasons.")
+fn show_comparison(
+  reviewer: Reviewer,
+  request: http.Request,
+  id: Int,
+  other_id: Int,
+) -> http.Response {
+  (criteria, members, one, other) = db.snapshot(tx => {
+    sightings = access.sightings_for_reviewer(reviewer)
+    asked = error.found(tx.find<Report>(sightings, id))
+    other_asked = error.found(tx.find<Report>(sightings, other_id))
+    error.check(
+      asked.season_id == other_asked.season_id,
+      "Those sightings are in different seasons.",
+    )
 
-  compare(read_criteria(reviewer, edit tx, one.season_id), one, other)
+    current = read_criteria(reviewer, edit tx, asked.season_id)
+    in_groups = reports.with_ids(reviewer, edit tx, current.ties.with_groups([id, other_id]))
+    (current, in_groups, asked, other_asked)
+  })
+
+  // Large groups have millions of pairs. Most are small, and shouldn't queue behind the counts.
+  request.run_time_sliced(() => http.json(200, json.encode(compare(criteria, members, one, other))))
 }

@@ -58,6 +58,24 @@ pub spec fn in_one_group(criteria: Criteria, one: Int, other: Int) -> Bool {
   are_joined(criteria.ties.rulings, one, other)
 }
 
+// `a` is in the group of the sighting `one`, `b` is in that of `other`, and they clash.
+pub spec fn is_clash_between(
+  criteria: Criteria,
+  one: Int,
+  other: Int,
+  a: Report,
+  b: Report,
+) -> Bool {
+  in_one_group(criteria, one, a.id.value)
+    and in_one_group(criteria, other, b.id.value)
+    and do_clash(criteria, a, b)
+}
+
+// Among these reports, no member of one's group clashes with a member of the other's.
+pub spec fn could_be_one(criteria: Criteria, reports: [Report], one: Int, other: Int) -> Bool {
+  every a in reports, b in reports { not is_clash_between(criteria, one, other, a, b) }
+}
+
 // ## Numbering them
 
 pub spec fn are_rules_of(rules: Rules, criteria: Criteria) -> Bool {

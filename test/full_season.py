@@ -188,7 +188,10 @@ def run_season(species, flight, features, reports, unaccepted=()):
     sent = {**accepted, **left_out}
     by_time = sorted(sent, key=lambda sighting: sent[sighting].second)
     for a, b in list(zip(by_time[5:], by_time))[::8]:
-        assert call("GET", f"/sightings/{a}/versus/{b}") == compare(flight, features, sent[a], sent[b])
+        expected = compare(flight, features, sent[a], sent[b])
+        if not expected["could_be_one_bird"]:
+            expected["clash"] = [a, b]
+        assert call("GET", f"/sightings/{a}/versus/{b}") == expected
     return count
 
 

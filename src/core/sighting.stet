@@ -92,3 +92,18 @@ pub fn Rules.has_clash(self, ones: [Sighting], others: [Sighting]) -> Bool {
 
   ones.any(one => others.any(other => @is_clash(one, other)))
 }
+
+// The ids of a member of each group that clash, with the lowest first id, and then the lowest
+// second.
+pub fn Rules.lowest_clash(self, sightings: [Sighting], group: Int, other: Int) -> (Int, Int)? {
+  var lowest: (Int, Int)? = none
+  for a in sightings {
+    if a.group != group { continue }
+    for b in sightings {
+      is_lower = lowest is not some(ids) or (a.id, b.id) < ids
+      if b.group == other and is_lower and @is_clash(a, b) { lowest = (a.id, b.id) }
+    }
+  }
+
+  lowest
+}

@@ -78,3 +78,26 @@ pub fn Ties.with_groups(self, ids: [Int]) -> List<Int> {
 
 // The positions of the `different` rulings that list this sighting.
 pub fn Ties.listings_of(self, id: Int) -> BitSet { @listings.get(id) else BitSet.new() }
+
+// What's been ruled of these two, or of their groups.
+pub fn Ties.verdict_on(self, one: Int, other: Int) -> Verdict? {
+  claim (result == some(:same)) == (one != other and are_joined(@rulings, one, other))
+  claim (result == some(:different))
+    == (not are_joined(@rulings, one, other) and any ruling in @rulings {
+      ruling.verdict == :different
+        and (any id in ruling.sightings { are_joined(@rulings, one, id) })
+        and any id in ruling.sightings { are_joined(@rulings, other, id) }
+    })
+
+  if one == other { return none }
+  (group, other_group) = (@group_of(one), @group_of(other))
+  if group == other_group { return :same }
+
+  is_apart = @rulings.any(ruling => {
+    ruling.verdict == :different
+      and ruling.sightings.any(id => @group_of(id) == group)
+      and ruling.sightings.any(id => @group_of(id) == other_group)
+  })
+
+  if is_apart { :different } else { none }
+}
