@@ -843,6 +843,25 @@ test "nothing that a birdwatcher sends shows where, when or what someone else sa
   })
 }
 
+test "a birdwatcher can't tell that there's a ruling on their own sightings" {
+  set_time_limit(5m)
+  verdict = each("same", "different")
+  two_worlds.run(with_winter, worlds => {
+    (bo, rae) = (add_account("bo", :watcher), add_account("rae", :reviewer))
+    set_flight(`{"max_speed_kmh":40}`)
+    for _ in 0..2 { _ = review(rae, submit(bo, noon).int_at("id")) }
+    _ = worlds.secretly(
+      owner: rae,
+      outsiders: [bo, anonymous()],
+      () => rae.post("/seasons/1/rulings", ruling_body(verdict, [1, 2])),
+    )
+
+    _ = bo.delete("/sightings/1")
+    _ = bo.delete("/rulings/1")
+    worlds.also_get(["/seasons/1/rulings", "/sightings/1", "/sightings/1/versus/2"])
+  })
+}
+
 fn set_up_watcher(name: Str) -> Customer {
   watcher = add_account(name, :watcher)
   body = sighting_body(noon, 52.0, [("age", "adult"), ("ring", "red")])
@@ -930,6 +949,8 @@ table km_between(a: Site, b: Site) -> Int {
 
 data Seen { owner: Int, hour: Int, site: Site, age: Text?, status: Text }
 
+data Ruled { is_same: Bool, ids: List<Int> }
+
 data Model {
   seen: Map<Int, Seen> = Map(),
   last_id: Int = 0,
@@ -937,9 +958,11 @@ data Model {
   slack_km: Int = 0,
   kind: Text = "one_way",
   ages: List<Text> = ["first-winter", "adult"],
+  rulings: Map<Int, Ruled> = Map(),
 }
 
-fn Model.could_be_one(self, one: Int, other: Int) -> Bool {
+// By their flight and their ages alone.
+fn Model.fit(self, one: Int, other: Int) -> Bool {
   (a, b) = (@seen.get(one) else panic("no such id"), @seen.get(other) else panic("no such id"))
   if km_between(a.site, b.site) > @slack_km + @kmh * (a.hour - b.hour).abs() { return false }
   (a_age, b_age) = (a.age else return true, b.age else return true)
@@ -947,6 +970,31 @@ fn Model.could_be_one(self, one: Int, other: Int) -> Bool {
     (@ages.find(b_age) else panic("it's listed")) - (@ages.find(a_age) else panic("it's listed"))
   aged == 0 or @kind == "unreliable" or (@kind == "one_way" and aged * (b.hour - a.hour) > 0)
 }
+
+fn Model.group(self, id: Int) -> List<Int> {
+  var members = Set.of([id])
+  for _ in 0..@rulings.size {
+    for _, ruling in @rulings {
+      if ruling.is_same and ruling.ids.any(a => members.has(a)) { members.extend(ruling.ids) }
+    }
+  }
+
+  members.keys().sorted()
+}
+
+fn Model.is_ruled_apart(self, a: Int, b: Int) -> Bool {
+  a != b
+    and @rulings.any((_, ruling) => not ruling.is_same and ruling.ids.has(a) and ruling.ids.has(b))
+}
+
+// All the clashes between two sightings' groups, lowest first.
+fn Model.clashes(self, one: Int, other: Int) -> List<(Int, Int)> {
+  others = @group(other)
+  @group(one)
+    .flat_map(a => others.filter(b => not @fit(a, b) or @is_ruled_apart(a, b)).map(b => (a, b)))
+}
+
+fn Model.could_be_one(self, one: Int, other: Int) -> Bool { @clashes(one, other).is_empty() }
 
 // Tries each sighting with each bird so far, and as a new one.
 fn Model.fewest_birds(self, ids: [Int], birds: [List<Int>]) -> Int {
@@ -956,8 +1004,9 @@ fn Model.fewest_birds(self, ids: [Int], birds: [List<Int>]) -> Int {
     var next = copy birds
     if at == birds.size { next.push([]) }
     if not next[at].all(other => @could_be_one(id, other)) { continue }
-    next[at].push(id)
-    fewest = min(fewest, @fewest_birds(ids[1..], next))
+    group = @group(id)
+    next[at].extend(group)
+    fewest = min(fewest, @fewest_birds(ids.filter(other => not group.has(other)), next))
   }
 
   fewest
@@ -972,12 +1021,66 @@ fn Model.expect_count(self) {
   (reply, found) = (count(), chains())
   expect found.flat_map(chain => chain).sorted() == accepted
   expect found.all(chain => chain.all(a => chain.all(b => @could_be_one(a, b))))
+  expect found.all(chain => chain.all(a => @group(a).all(b => chain.has(b))))
+  expect reply.int_at("rulings") == @rulings.size
   expect reply.int_at("birds") == found.size and found.size == @fewest_birds(accepted, [])
 
   different = json.decode<List<Int>>(reply.json_at("must_be_different"))
   expect different.all(id => accepted.has(id)) and Set.of(different).size == different.size
   expect different.all(a => different.all(b => a == b or not @could_be_one(a, b)))
   expect reply.json_at("is_minimum") == "{different.size == found.size}"
+}
+
+fn Model.expect_comparison(self, one: Int, other: Int) {
+  clashes = @clashes(one, other)
+  ruled = if one != other and @group(one).has(other) {
+    " same"
+  } else if clashes.any(((a, b)) => @is_ruled_apart(a, b)) {
+    " different"
+  } else {
+    ""
+  }
+
+  named = if clashes.has((one, other)) { some((one, other)) } else { clashes.min() }
+  expect versus(one, other)
+    == if named is some((a, b)) { "no{ruled} [{a},{b}]" } else { "yes{ruled}" }
+}
+
+// Returns true if a change that leads to this season is saved, which it is unless a group would
+// hold a clash.
+fn Model.expect_saved_unless_clash(self, reply: Reply, status: Int) -> Bool {
+  clashes = @seen.keys().flat_map(id => @clashes(id, id))
+  expect if clashes.is_empty() {
+    reply.status() == status
+  } else {
+    clashes.any(((a, b)) => is_clash(reply, a, b))
+  }
+
+  clashes.is_empty()
+}
+
+fn Model.rule(edit self) {
+  ids = Set.of(List.filled_by(2 + Sim.below(2), _ => 1 + Sim.below(@last_id))).keys()
+  is_same = Sim.below(3) > 0
+  reply = rule(if is_same { "same" } else { "different" }, ids)
+  accepted = @ids_where(seen => seen.status == "accepted")
+  if ids.size < 2 {
+    expect reply.status() == 400
+  } else if not ids.all(id => accepted.has(id)) {
+    expect conflict(reply) == "not_accepted"
+  } else {
+    var next = copy self
+    next.rulings[0] = Ruled { is_same, ids }
+    if next.expect_saved_unless_clash(reply, 201) {
+      @rulings[reply.int_at("id")] = Ruled { is_same, ids }
+    }
+  }
+}
+
+fn Model.remove_ruling(edit self) {
+  id = sim.one_of(@rulings.keys() + [99])
+  expect recorder().delete("/rulings/{id}").status() == if @rulings.has(id) { 204 } else { 404 }
+  _ = @rulings.swap_remove(id)
 }
 
 fn Model.report(edit self, client: TestClient, owner: Int) {
@@ -996,6 +1099,13 @@ fn Model.report(edit self, client: TestClient, owner: Int) {
 
 fn Model.review(edit self, client: TestClient, is_reviewer: Bool, id: Int) {
   status = sim.one_of(["accepted", "accepted", "accepted", "rejected", "pending"])
+  if is_reviewer and status != "accepted" and @rulings.any((_, ruling) => ruling.ids.has(id)) {
+    refused = review(client, id, status)
+    expect conflict(refused) == "has_ruling"
+    expect @rulings.any((by, ruling) => ruling.ids.has(id) and refused.contains("Ruling {by} "))
+    return
+  }
+
   expected = if not is_reviewer { 403 } else if @seen.has(id) { 204 } else { 404 }
   expect review(client, id, status).status() == expected
   if is_reviewer and edit @seen.get(id) is some(seen) { seen.status = status }
@@ -1012,8 +1122,11 @@ fn Model.withdraw(edit self, client: TestClient, caller: Int, id: Int) {
 }
 
 fn Model.change_criteria(edit self) {
-  (@kmh, @slack_km) = (sim.one_of([20, 40, 50]), sim.one_of([0, 37]))
-  set_flight("\{\"max_speed_kmh\":{@kmh},\"slack_m\":{@slack_km * 1000}}")
+  (kmh, slack_km) = (sim.one_of([20, 40, 50]), sim.one_of([0, 37]))
+  flown = put_flight("\{\"max_speed_kmh\":{kmh},\"slack_m\":{slack_km * 1000}}")
+  if Model { ..self, kmh, slack_km }.expect_saved_unless_clash(flown, 204) {
+    (@kmh, @slack_km) = (kmh, slack_km)
+  }
 
   kind = sim.one_of(["fixed", "one_way", "unreliable"])
   ages = sim.one_of<List<Text>>([
@@ -1022,8 +1135,13 @@ fn Model.change_criteria(edit self) {
     ["first-winter", "second-winter", "adult"],
   ])
   is_in_use = @seen.any((_, seen) => seen.age is some(age) and not ages.has(age))
-  expect define("age", kind, ages).status() == if is_in_use { 409 } else { 204 }
-  if not is_in_use { (@kind, @ages) = (kind, ages) }
+  defined = define("age", kind, ages)
+  next = Model { ..self, kind, ages }
+  if is_in_use {
+    expect conflict(defined) == "value_in_use"
+  } else if next.expect_saved_unless_clash(defined, 204) {
+    (@kind, @ages) = (kind, ages)
+  }
 }
 
 test "the server agrees with a plain model, whoever does what" (_seed: sim.Seed) {
@@ -1055,6 +1173,32 @@ test "the server agrees with a plain model, whoever does what" (_seed: sim.Seed)
       listed = clients[caller].get("/seasons/1/sightings")
       expect List.filled_by(listed.int_at("items.size"), i => listed.int_at("items.{i}.id"))
         == visible
+    }
+  })
+}
+
+test "the server agrees with a plain model, whatever is ruled and changed later" (_seed: sim.Seed) {
+  set_time_limit(2m)
+  with_winter(() => {
+    set_flight(`{"max_speed_kmh":40}`)
+    var model = Model {}
+    while model.last_id < 7 { model.report(recorder(), 0) }
+    for id in 1..=6 {
+      expect review(recorder(), id).status() == 204
+      model.seen[id].status = "accepted"
+    }
+
+    for _ in 0..12 {
+      model.rule()
+      match Sim.below(4) {
+        0 => model.remove_ruling()
+        1 => model.review(recorder(), true, 1 + Sim.below(7))
+        2 => model.change_criteria()
+        else => model.rule()
+      }
+
+      model.expect_count()
+      for _ in 0..3 { model.expect_comparison(1 + Sim.below(7), 1 + Sim.below(7)) }
     }
   })
 }
