@@ -1,5 +1,6 @@
 // What a season's reports are judged by. The core knows features and values only by number, so this
 // says what the rules mean for reports as they were sent, and proves that numbering loses nothing.
+import error
 import server/db { Tx }
 import ./access { Reviewer }
 import ./core/flight { Flight, is_in_range, metres_between }
@@ -13,8 +14,11 @@ import ./seasons
 pub data Criteria { flight: Flight, features: List<Feature>, ties: Ties }
 
 pub fn read_criteria(reviewer: Reviewer, edit tx: Tx, season_id: Int) -> Criteria {
+  season = seasons.find(edit tx, season_id)
+  max_speed_kmh = season.max_speed_kmh
+    else fail error.conflict("A reviewer has to set the flight speed first.", code: "no_speed")
   Criteria {
-    flight: seasons.find(edit tx, season_id).flight(),
+    flight: Flight { max_speed_kmh, slack_m: season.slack_m },
     features: features.of_season(edit tx, season_id),
     ties: rulings.of_season(reviewer, edit tx, season_id),
   }

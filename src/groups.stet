@@ -1,5 +1,5 @@
 // No group may hold a clash, or its season couldn't be counted. A change that could cause one is
-// made under the season's lock and then checked here, and a refusal rolls it back.
+// checked here, under the season's lock, and a refusal rolls it back.
 import error
 import server/db { Tx }
 import server/http
@@ -17,10 +17,12 @@ pub fn check_all(reviewer: Reviewer, edit tx: Tx, season_id: Int) {
   refuse_clash(criteria, reports.with_ids(reviewer, edit tx, criteria.ties.joined()))
 }
 
-// Like `check_all`, but only looks where this new ruling could have caused one.
-pub fn check_ruling(reviewer: Reviewer, edit tx: Tx, season_id: Int, ruling: Ruling) {
-  criteria = read_criteria(reviewer, edit tx, season_id)
+// Fails with 409 if adding this ruling would cause a clash. It only looks where one could be new.
+pub fn check_ruling(reviewer: Reviewer, edit tx: Tx, take criteria: Criteria, ruling: Ruling) {
+  is_one_group = Set.of(ruling.sightings.map(id => criteria.ties.group_of(id))).size == 1
+  criteria.ties.add(ruling)
   affected = match ruling.verdict {
+    :same if is_one_group => return
     :same => criteria.ties.with_groups(ruling.sightings)
     :different => ruling.sightings
   }

@@ -11,6 +11,7 @@ import server/row_ids { Id }
 import server/verbs { Verbs }
 import ./access { Reviewer, Rulings }
 import ./core/ties { Ruling, Ties, Verdict }
+import ./criteria { read_criteria }
 import ./groups
 import ./reports { Status }
 import ./seasons
@@ -54,27 +55,22 @@ data NewRuling is Json { verdict: Verdict, sightings: Listed, reason: Reason }
 fn add_ruling(reviewer: Reviewer, edit tx: Tx, season_id: Int, new: NewRuling) -> Created<Entry> {
   // What it checks is read under the lock, so it's still true at the commit.
   claim before Tx.all { seasons.lock(_, season_id) returned _ }
-  claim before Tx.one<Int> { seasons.lock(_, season_id) returned _ }
 
-  season = seasons.lock(edit tx, season_id)
+  _ = seasons.lock(edit tx, season_id)
   ids = new.sightings.sorted()
   check_accepted(reviewer, edit tx, season_id, ids)
-  _ = season.flight()
-  made = row.required(
-    tx.one<Int>("select count(*) from {access.rulings(reviewer)} where season_id = {season_id}")
-  )
-  if made >= max_rulings {
+  criteria = read_criteria(reviewer, edit tx, season_id)
+  if criteria.ties.rulings.size >= max_rulings {
     fail error.conflict("A season can have {max_rulings} rulings.", code: "too_many_rulings")
   }
 
-  added = row.required(tx.execute_one<Entry>("""
+  groups.check_ruling(reviewer, edit tx, criteria, Ruling { verdict: new.verdict, sightings: ids })
+  Created(row.required(tx.execute_one<Entry>("""
     insert into {access.rulings_to_add(reviewer, season_id)}
       (season_id, reviewer_id, verdict, sightings, reason)
     values ({season_id}, {reviewer.id}::text::bigint, {new.verdict}, {ids}::bigint[], {new.reason})
     returning *
-    """))
-  groups.check_ruling(reviewer, edit tx, season_id, Ruling { verdict: new.verdict, sightings: ids })
-  Created(added)
+    """)))
 }
 
 data Standing is Row { id: Int, status: Status }

@@ -34,12 +34,6 @@ pub fn Season.covers(self, moment: Moment) -> Bool {
   @starts_on.start_of_day() <= moment < @ends_on.start_of_day() + 24h
 }
 
-pub fn Season.flight(self) -> Flight {
-  max_speed_kmh = @max_speed_kmh
-    else fail error.conflict("A reviewer has to set the flight speed first.", code: "no_speed")
-  Flight { max_speed_kmh, slack_m: @slack_m }
-}
-
 pub fn find(edit tx: Tx, id: Int) -> Season { error.found(tx.find<Season>(access.seasons(), id)) }
 
 // Like `find`, but other changes to the season, its features, its rulings and its quotas wait until

@@ -38,15 +38,20 @@ pub type Ties {
 }
 
 pub fn Ties.new(take rulings: List<Ruling>) -> Ties {
-  var groups = Map<Int, Int>(), listings = Map<Int, BitSet>()
-  for at, ruling in rulings {
-    match ruling.verdict {
-      :same => join(edit groups, ruling.sightings)
-      :different => for id in ruling.sightings { listings.get_or_insert(id, BitSet.new()).add(at) }
+  var ties = Ties {}
+  for ruling in take rulings { ties.add(ruling) }
+  ties
+}
+
+pub fn Ties.add(edit self, take ruling: Ruling) {
+  match ruling.verdict {
+    :same => join(edit @groups, ruling.sightings)
+    :different => for id in ruling.sightings {
+      @listings.get_or_insert(id, BitSet.new()).add(@rulings.size)
     }
   }
 
-  Ties { rulings, groups, listings }
+  @rulings.push(ruling)
 }
 
 fn group_in(groups: Map<Int, Int>, id: Int) -> Int { groups.get(id) else id }
