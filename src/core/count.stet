@@ -43,12 +43,11 @@ fn propose(rules: Rules, sightings: [Sighting]) -> Answer {
   // Each has its members' positions in `by_time`.
   groups = positions.group_by(at => sightings[by_time[at]].group).values()
   members = groups.map(group => group.map(at => sightings[by_time[at]]))
-  found = search(
-    Conflicts.new(
-      groups.size,
-      (earlier, later) => rules.has_clash(members[earlier], members[later]),
-    )
+  conflicts = Conflicts.new(
+    groups.size,
+    (earlier, later) => rules.has_clash(members[earlier], members[later]),
   )
+  found = search(conflicts, most_ruled_apart(members))
 
   journeys = found.chains
     .map(chain => chain.flat_map(group => groups[group]).sorted())
@@ -59,12 +58,25 @@ fn propose(rules: Rules, sightings: [Sighting]) -> Answer {
   }
 }
 
+// The positions of the groups that the longest `different` ruling lists.
+fn most_ruled_apart(groups: [List<Sighting>]) -> List<Size> {
+  var listed = Map<Int, List<Size>>()
+  for at, group in groups {
+    for member in group {
+      for ruling in member.listings.iter() { listed.get_or_insert(ruling, []).push(at) }
+    }
+  }
+
+  listed.values().max_by(apart => apart.size) else []
+}
+
 // Each stage is skipped once there are as many distinct sightings as chains.
-fn search(conflicts: Conflicts) -> Answer {
+fn search(conflicts: Conflicts, ruled_apart: List<Size>) -> Answer {
   start = matching.fewest_paths(conflicts)
+  known = if ruled_apart.size > start.distinct.size { ruled_apart } else { start.distinct }
   first = conflicts.first_fit(start.paths.flat_map(path => path))
-  regrouped = chains.regroup(conflicts, first, enough: start.distinct.size)
-  different = distinct.branch_and_bound(conflicts, start.distinct, enough: regrouped.size)
+  regrouped = chains.regroup(conflicts, first, enough: known.size)
+  different = distinct.branch_and_bound(conflicts, known, enough: regrouped.size)
   squeezed = chains.squeeze(conflicts, regrouped, enough: different.size)
   Answer { chains: chains.backtrack(conflicts, squeezed, different), distinct: different }
 }

@@ -201,3 +201,20 @@ test "a count has no more birds than made the season's sightings" {
   sightings = invent(each(0..8), birds, size, rulings: each(0, size / 3))
   expect count_birds(rules, sightings).answer.chains.size <= birds
 }
+
+// The season is so large and vague that the search wouldn't come across such a set by itself.
+test "a count shows at least as many birds as one ruling says are different" {
+  set_time_limit(2m)
+  var rng = random.new(1), ids = List.filled_by(2000, id => id)
+  rulings = List.filled_by(1000, _ => {
+    rng.shuffle(edit ids)
+    different(ids[..50])
+  })
+
+  rules = Rules { flight: Flight { max_speed_kmh: 10 }, kinds: List.filled(30, :fixed) }
+  sightings = List.filled_by(2000, hour => {
+    seen(hour, 0, List.filled_by(30, _ => if rng.chance(0.15) { some(rng.below(3)) } else { none }))
+  })
+
+  expect count_birds(rules, ruled(sightings, rulings)).answer.distinct.size >= 50
+}
