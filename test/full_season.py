@@ -56,6 +56,10 @@ def fixed(values):
     return {"kind": "fixed", "values": values}
 
 
+LONGEST_FEATURES = {
+    f"{n:060}": fixed(["🐦" * 57 + f"{v:03}" for v in range(200)]) for n in range(30)
+}
+
 # The ages aren't in alphabetical order, and nor are the features.
 ROAMING_FEATURES = {
     "ring": fixed(["none", "red", "blue"]),
@@ -214,10 +218,9 @@ def main():
         wait_until_up()
         plain = {f"mark_{n}": fixed(["a", "b", "c"]) for n in range(6)}
         many = {f"mark_{n}": fixed(["a", "b", "c"]) for n in range(30)}
-        longest = {f"{n:060}": fixed(["🐦" * 57 + f"{v:03}" for v in range(200)]) for n in range(30)}
         with ThreadPoolExecutor() as pool:
             few = pool.submit(run_meridian, "A few birds", 12, plain, chance=0.3)
-            full = pool.submit(run_meridian, "The longest reports", 2000, longest, chance=1)
+            full = pool.submit(run_meridian, "The longest reports", 2000, LONGEST_FEATURES, chance=1)
             # There are so many birds, seen so poorly, that the searches run out of steps.
             vague = pool.submit(run_meridian, "Vague reports", 2000, many, chance=0.15)
             roaming = pool.submit(run_roaming, "Roaming birds", 12)
@@ -231,4 +234,5 @@ def main():
         server.wait()
 
 
-main()
+if __name__ == "__main__":
+    main()
