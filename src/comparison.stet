@@ -55,12 +55,14 @@ pub fn compare(criteria: Criteria, members: [Report], one: Report, other: Report
 
   claim result.ruled == criteria.ties.verdict_on(id, other_id)
 
-  clash = if criteria.rules().is_clash(criteria.sighting(one), criteria.sighting(other)) {
+  clash = if is_clash(criteria, one, other) {
     some((one.id.value, other.id.value))
   } else {
     lowest_clash(criteria, members, one.id.value, other.id.value)
   }
 
+  // Two reports of one moment could come in either order, and only one order is tried.
+  proof flight.is_as_far_both_ways(one.place, other.place)
   described = if one.seen_at <= other.seen_at {
     describe(criteria, one, other)
   } else {
@@ -75,6 +77,15 @@ pub fn compare(criteria: Criteria, members: [Report], one: Report, other: Report
   }
 }
 
+fn is_clash(criteria: Criteria, one: Report, other: Report) -> Bool {
+  claim result == do_clash(criteria, one, other)
+
+  (rules, first, second) = (criteria.rules(), criteria.sighting(one), criteria.sighting(other))
+  proof numbering_loses_nothing(criteria, rules, one, other, first, second)
+  proof numbering_loses_nothing(criteria, rules, other, one, second, first)
+  rules.is_clash(first, second)
+}
+
 // Of the clashes between the two groups, this has the lowest first id, and then the lowest second.
 spec fn is_lowest_clash(
   found: (Int, Int)?,
@@ -83,6 +94,7 @@ spec fn is_lowest_clash(
   one: Int,
   other: Int,
 ) -> Bool {
+  opaque
   ids = found else return could_be_one(criteria, members, one, other)
   (any a in members, b in members {
     is_clash_between(criteria, one, other, a, b) and ids == (a.id.value, b.id.value)
@@ -95,7 +107,7 @@ spec fn is_lowest_clash(
 fn lowest_clash(criteria: Criteria, members: [Report], one: Int, other: Int) -> (Int, Int)? {
   claim is_lowest_clash(result, criteria, members, one, other)
 
-  (rules, sightings) = (criteria.rules(), members.map(report => criteria.sighting(report)))
+  (rules, sightings) = criteria.number(members)
   rules.lowest_clash(sightings, criteria.ties.group_of(one), criteria.ties.group_of(other))
 }
 
@@ -175,5 +187,11 @@ pub proof fn agrees_with_count(
         }
       }
     }
+  }
+
+  prove could_be_one(criteria, members, id, other_id)
+    == could_be_one(criteria, accepted, id, other_id)
+  prove if do_clash(criteria, accepted[one], accepted[other]) {
+    not could_be_one(criteria, accepted, id, other_id)
   }
 }

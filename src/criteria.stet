@@ -5,7 +5,7 @@ import server/db { Tx }
 import ./access { Reviewer }
 import ./core/flight { Flight, is_in_range, metres_between }
 import ./core/sighting { Rules, Sighting, could_follow, is_consistent }
-import ./core/ties { Ties, are_joined, are_ruled_apart }
+import ./core/ties { Ties, are_joined, are_ruled_apart, is_listing }
 import ./features { Feature }
 import ./reports { Report }
 import ./rulings
@@ -91,7 +91,9 @@ pub spec fn are_rules_of(rules: Rules, criteria: Criteria) -> Bool {
 pub spec fn stands_for(sighting: Sighting, report: Report, criteria: Criteria) -> Bool {
   sighting.id == report.id.value
     and sighting.group == criteria.ties.group_of(sighting.id)
-    and identical(sighting.listings, criteria.ties.listings_of(sighting.id))
+    and (every at: Int {
+      sighting.listings.has(at) == is_listing(criteria.ties.rulings, at, sighting.id)
+    })
     and sighting.seen_at == report.seen_at
     and identical(sighting.place, report.place)
     and sighting.marks.size == criteria.features.size
@@ -136,4 +138,43 @@ pub proof fn numbering_loses_nothing(
   }
 
   claim could_follow(rules, first, second) == could_lead_to(criteria, earlier, later)
+  claim (first.group == second.group) == in_one_group(criteria, earlier.id.value, later.id.value)
+}
+
+// The core was given these reports, in this order, and judges each pair as the rules do.
+pub spec fn judges_alike(
+  rules: Rules,
+  sightings: [Sighting],
+  criteria: Criteria,
+  reports: [Report],
+) -> Bool {
+  sightings.size == reports.size
+    and (every at, report in reports {
+      sightings[at].id == report.id.value
+        and sightings[at].group == criteria.ties.group_of(report.id.value)
+    })
+    and every i in 0..reports.size, j in 0..reports.size {
+      could_follow(rules, sightings[i], sightings[j])
+        == could_lead_to(criteria, reports[i], reports[j])
+    }
+}
+
+pub fn Criteria.number(self, reports: [Report]) -> (Rules, List<Sighting>) {
+  claim judges_alike(result.0, result.1, self, reports)
+
+  (rules, sightings) = (@rules(), reports.map(report => @sighting(report)))
+  prove every i in 0..reports.size, j in 0..reports.size {
+    could_follow(rules, sightings[i], sightings[j]) == could_lead_to(self, reports[i], reports[j])
+  } by {
+    // It's true of any two reports.
+    numbering_loses_nothing(self, rules, reports[i], reports[j], sightings[i], sightings[j])
+  }
+
+  (rules, sightings)
+}
+
+pub proof fn leads_to_itself(criteria: Criteria, report: Report) {
+  claim could_lead_to(criteria, report, report)
+
+  flight.is_no_way_from_itself(report.place)
 }

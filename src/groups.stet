@@ -4,6 +4,7 @@ import error
 import server/db { Tx }
 import server/http
 import ./access { Reviewer }
+import ./core/sighting { clash }
 import ./core/ties { Ruling }
 import ./criteria { Criteria, do_clash, in_one_group, read_criteria }
 import ./reports { Report }
@@ -30,15 +31,29 @@ pub fn check_ruling(reviewer: Reviewer, edit tx: Tx, take criteria: Criteria, ru
   refuse_clash(criteria, reports.with_ids(reviewer, edit tx, affected))
 }
 
+spec fn is_inner_clash(criteria: Criteria, one: Report, other: Report) -> Bool {
+  in_one_group(criteria, one.id.value, other.id.value) and do_clash(criteria, one, other)
+}
+
 fn refuse_clash(criteria: Criteria, members: [Report]) {
   claim succeeds == every j in 0..members.size, i in 0..j {
-    not (in_one_group(criteria, members[i].id.value, members[j].id.value)
-      and do_clash(criteria, members[i], members[j]))
+    not is_inner_clash(criteria, members[i], members[j])
   }
 
-  (rules, sightings) = (criteria.rules(), members.map(report => criteria.sighting(report)))
-  for at, other in sightings {
-    for one in sightings[..at] {
+  (rules, sightings) = criteria.number(members)
+  prove every j in 0..members.size, i in 0..j {
+    (sightings[i].group == sightings[j].group and clash(rules, sightings[i], sightings[j]))
+      == is_inner_clash(criteria, members[i], members[j])
+  }
+
+  for j, other in sightings {
+    invariant every done in 0..j, i in 0..done {
+      not is_inner_clash(criteria, members[i], members[done])
+    }
+
+    for i, one in sightings[..j] {
+      invariant every done in 0..i { not is_inner_clash(criteria, members[done], members[j]) }
+
       if one.group == other.group and rules.is_clash(one, other) {
         fail error.conflict(
           "Sightings {one.id} and {other.id} would be ruled one bird, and yet clash.",

@@ -1,5 +1,5 @@
-// A count as the recorder gets it. The claims here are rules 1 to 5 of NOTES.md, and they're about
-// the ids in the reply and the reports that have those ids.
+// A count as the recorder gets it. The claims here are rules 1 to 5 and 11 of NOTES.md, and they're
+// about the ids in the reply and the reports that have those ids.
 part lemmas/summary
 
 import json { Json }
@@ -7,7 +7,10 @@ import ./core/answer { are_distinct, explains, is_journey, stands_apart, times_u
 import ./core/sighting { Rules, Sighting, could_follow }
 import ./core/count
 import ./core/flight { Flight, Metres, Place, metres_between }
-import ./criteria { Criteria, are_rules_of, could_lead_to, numbering_loses_nothing, stands_for }
+import ./core/ties { Ruling, are_ruled_apart }
+import ./criteria {
+  Criteria, could_be_one, could_lead_to, do_clash, in_one_group, judges_alike, leads_to_itself,
+}
 import ./reports { Report }
 
 pub data Stop is Json {
@@ -65,20 +68,37 @@ spec fn is_possible(chain: [Stop], criteria: Criteria, accepted: [Report]) -> Bo
   }
 }
 
-// These are different accepted reports, and no bird could be two of them, in either order.
+spec fn keeps_groups_whole(chains: [List<Stop>], criteria: Criteria) -> Bool {
+  every c in 0..chains.size, d in 0..chains.size, one in chains[c], other in chains[d] {
+    if in_one_group(criteria, one.id, other.id) { c == d }
+  }
+}
+
+// Any two that the ruling lists share a chain if it says `same`, and don't if it says `different`.
+spec fn obeys(chains: [List<Stop>], ruling: Ruling) -> Bool {
+  every c in 0..chains.size, d in 0..chains.size, one in chains[c], other in chains[d] {
+    if one.id != other.id and ruling.sightings.has(one.id) and ruling.sightings.has(other.id) {
+      (c == d) == (ruling.verdict == :same)
+    }
+  }
+}
+
+// These are different accepted reports, and no two of them could be one bird.
 spec fn are_incompatible(ids: [Int], criteria: Criteria, accepted: [Report]) -> Bool {
   (every id in ids {
     any report in accepted { report.id.value == id }
   })
-    and every i in 0..ids.size, j in 0..ids.size, one in accepted, other in accepted {
-      if i != j and one.id.value == ids[i] and other.id.value == ids[j] {
-        ids[i] != ids[j] and not could_lead_to(criteria, one, other)
+    and every i in 0..ids.size, j in 0..ids.size {
+      if i != j {
+        ids[i] != ids[j] and not could_be_one(criteria, accepted, ids[i], ids[j])
       }
     }
 }
 
 spec fn is_explanation(chains: [List<Stop>], criteria: Criteria, accepted: [Report]) -> Bool {
-  covers(chains, accepted) and every chain in chains { is_possible(chain, criteria, accepted) }
+  covers(chains, accepted)
+    and keeps_groups_whole(chains, criteria)
+    and every chain in chains { is_possible(chain, criteria, accepted) }
 }
 
 // ## Making one
@@ -121,6 +141,10 @@ pub fn summarize(criteria: Criteria, accepted: [Report]) -> Summary {
 
   claim is_explanation(result.chains, criteria, accepted)
   claim are_incompatible(result.must_be_different, criteria, accepted)
+  claim every ruling in criteria.ties.rulings { obeys(result.chains, ruling) }
+  claim every chain in result.chains, one in chain, other in chain {
+    could_be_one(criteria, accepted, one.id, other.id)
+  }
 
   claim result.flight == criteria.flight and result.sightings == accepted.size
   claim result.rulings == criteria.ties.rulings.size
@@ -134,15 +158,24 @@ pub fn summarize(criteria: Criteria, accepted: [Report]) -> Summary {
     if is_explanation(other, criteria, accepted) { other.size >= result.at_least }
   }
 
-  (rules, sightings) = (criteria.rules(), accepted.map(report => criteria.sighting(report)))
+  (rules, sightings) = criteria.number(accepted)
   counted = count.count_birds(rules, sightings)
   found = counted.answer
   chains = found.chains.map(chain => journey(accepted, chain))
   must_be_different = found.distinct.map(at => accepted[at].id.value)
 
-  proof all_are_numbered(rules, sightings, criteria, accepted)
   proof chains_carry_over(rules, sightings, found.chains, criteria, accepted, chains)
   proof distinct_carry_over(rules, sightings, found.distinct, criteria, accepted, must_be_different)
+  prove every at in 0..criteria.ties.rulings.size { obeys(chains, criteria.ties.rulings[at]) } by {
+    ruling_is_obeyed(chains, criteria, accepted, at)
+  }
+
+  prove every c in 0..chains.size, one in chains[c], other in chains[c] {
+    could_be_one(criteria, accepted, one.id, other.id)
+  } by {
+    chain_is_one_bird(chains, criteria, accepted, c, one.id, other.id)
+  }
+
   prove every other: List<List<Stop>> {
     if is_explanation(other, criteria, accepted) { must_be_different.size <= other.size }
   } by {

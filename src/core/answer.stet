@@ -39,6 +39,7 @@ pub spec fn explains(rules: Rules, sightings: [Sighting], chains: [List<Size>]) 
 
 // A member of one group clashes with a member of the other.
 pub spec fn groups_clash(rules: Rules, sightings: [Sighting], group: Int, other: Int) -> Bool {
+  opaque
   any a in sightings, b in sightings {
     a.group == group and b.group == other and clash(rules, a, b)
   }
@@ -92,6 +93,20 @@ fn check_unsplit(sightings: [Sighting], chain: [Size], other: [Size]) -> Bool {
   }))
 }
 
+proof fn members_clash(
+  rules: Rules,
+  sightings: [Sighting],
+  group: Int,
+  other: Int,
+  ones: [Sighting],
+  others: [Sighting],
+) {
+  require identical(ones, sightings.filter(member => member.group == group))
+  require identical(others, sightings.filter(member => member.group == other))
+  claim groups_clash(rules, sightings, group, other)
+    == any a in ones, b in others { clash(rules, a, b) }
+}
+
 fn check_distinct(rules: Rules, sightings: [Sighting], chosen: [Size]) -> Bool {
   claim result == are_distinct(rules, sightings, chosen)
 
@@ -101,8 +116,30 @@ fn check_distinct(rules: Rules, sightings: [Sighting], chosen: [Size]) -> Bool {
     invariant every done in 0..i { stands_apart(rules, sightings, chosen, done) }
 
     for j in 0..chosen.size {
+      invariant every done in 0..j {
+        i == done
+          or (chosen[i] != chosen[done]
+            and groups_clash(
+              rules,
+              sightings,
+              sightings[chosen[i]].group,
+              sightings[chosen[done]].group,
+            ))
+      }
+
       if i == j { continue }
-      if chosen[i] == chosen[j] or not rules.has_clash(groups[i], groups[j]) { return false }
+      proof members_clash(
+        rules,
+        sightings,
+        sightings[chosen[i]].group,
+        sightings[chosen[j]].group,
+        groups[i],
+        groups[j],
+      )
+      if chosen[i] == chosen[j] or not rules.has_clash(groups[i], groups[j]) {
+        prove not stands_apart(rules, sightings, chosen, i)
+        return false
+      }
     }
   }
 
@@ -119,13 +156,15 @@ pub fn Answer.is_right(self, rules: Rules, sightings: [Sighting]) -> Bool {
     if count_uses(@chains, at) != 1 { return false }
   }
 
-  for chain in @chains {
-    if not check_journey(rules, sightings, chain) { return false }
-  }
+  for d, chain in @chains {
+    invariant every done in 0..d { is_journey(rules, sightings, @chains[done]) }
+    invariant every done in 0..d, c in 0..done {
+      share_no_group(sightings, @chains[c], @chains[done])
+    }
 
-  for d in 0..@chains.size {
+    if not check_journey(rules, sightings, chain) { return false }
     for c in 0..d {
-      if not check_unsplit(sightings, @chains[c], @chains[d]) { return false }
+      if not check_unsplit(sightings, @chains[c], chain) { return false }
     }
   }
 
@@ -152,10 +191,76 @@ pub proof fn needs_a_bird_each(
     counted_is_found(chains, at)
   }
 
+  // Two in one chain would bring their groups with them, and so a clash.
+  prove every j in 0..chosen.size, i in 0..j {
+    chain_of(chains, chosen[i]) != chain_of(chains, chosen[j])
+  } by {
+    prove stands_apart(rules, sightings, chosen, i)
+    clashing_groups_are_apart(
+      rules,
+      sightings,
+      chains,
+      chosen[i],
+      chosen[j],
+      chain_of(chains, chosen[i]),
+    )
+  }
+
   pigeonhole_in_range(chosen, at => chain_of(chains, at), 0, chains.size)
 }
 
 proof fn counted_is_found(chains: [List<Size>], at: Size) {
   require times_used(chains, at) > 0
   claim any chain in chains { chain.has(at) }
+}
+
+proof fn chain_has_group(
+  rules: Rules,
+  sightings: [Sighting],
+  chains: [List<Size>],
+  c: Int,
+  at: Size,
+  member: Size,
+) {
+  require explains(rules, sightings, chains), 0 <= c < chains.size, chains[c].has(at)
+  require at < sightings.size,
+    member < sightings.size,
+    sightings[member].group == sightings[at].group
+  claim chains[c].has(member)
+
+  counted_is_found(chains, member)
+  d = chain_of(chains, member)
+  prove 0 <= d < chains.size and chains[d].has(member)
+  prove if c < d { share_no_group(sightings, chains[c], chains[d]) }
+  prove if d < c { share_no_group(sightings, chains[d], chains[c]) }
+}
+
+proof fn clashing_groups_are_apart(
+  rules: Rules,
+  sightings: [Sighting],
+  chains: [List<Size>],
+  one: Size,
+  other: Size,
+  c: Int,
+) {
+  require explains(rules, sightings, chains),
+    0 <= c < chains.size,
+    one < sightings.size,
+    other < sightings.size
+  require groups_clash(rules, sightings, sightings[one].group, sightings[other].group)
+  claim not (chains[c].has(one) and chains[c].has(other))
+
+  if chains[c].has(one) and chains[c].has(other) {
+    prove is_journey(rules, sightings, chains[c])
+    prove every a in 0..sightings.size, b in 0..sightings.size {
+      if sightings[a].group == sightings[one].group
+          and sightings[b].group == sightings[other].group {
+        not clash(rules, sightings[a], sightings[b])
+      }
+    } by {
+      chain_has_group(rules, sightings, chains, c, one, a)
+      chain_has_group(rules, sightings, chains, c, other, b)
+      sighting.follows_itself(rules, sightings[a])
+    }
+  }
 }

@@ -59,6 +59,12 @@ pub spec fn clash(rules: Rules, one: Sighting, other: Sighting) -> Bool {
   not could_follow(rules, one, other) and not could_follow(rules, other, one)
 }
 
+pub proof fn follows_itself(rules: Rules, sighting: Sighting) {
+  claim could_follow(rules, sighting, sighting)
+
+  flight.is_no_way_from_itself(sighting.place)
+}
+
 pub fn contradicts(kind: Kind, feature: Int, earlier: Sighting, later: Sighting) -> Bool {
   claim result != is_consistent(kind, feature, earlier, later)
 
@@ -96,6 +102,18 @@ pub fn Rules.has_clash(self, ones: [Sighting], others: [Sighting]) -> Bool {
 // The ids of a member of each group that clash, with the lowest first id, and then the lowest
 // second.
 pub fn Rules.lowest_clash(self, sightings: [Sighting], group: Int, other: Int) -> (Int, Int)? {
+  claim if result is some(ids) {
+    any a in sightings, b in sightings {
+      a.group == group and b.group == other and clash(self, a, b) and ids == (a.id, b.id)
+    }
+  }
+
+  claim every a in sightings, b in sightings {
+    if a.group == group and b.group == other and clash(self, a, b) {
+      result is some(ids) and ids <= (a.id, b.id)
+    }
+  }
+
   var lowest: (Int, Int)? = none
   for a in sightings {
     if a.group != group { continue }

@@ -30,59 +30,165 @@ pub spec fn are_ruled_apart(rulings: [Ruling], one: Int, other: Int) -> Bool {
   }
 }
 
+pub spec fn is_listing(rulings: [Ruling], at: Int, id: Int) -> Bool {
+  0 <= at < rulings.size and rulings[at].verdict == :different and rulings[at].sightings.has(id)
+}
+
+spec fn is_noted(listings: Map<Int, BitSet>, at: Int, id: Int) -> Bool {
+  listings.get(id) is some(positions) and positions.has(at)
+}
+
+// Each group is known by the id of one of its members.
+spec fn are_named_for_members(groups: Map<Int, Int>) -> Bool {
+  every id: Int { groups.get(id) is not some(group) or groups.has(group) }
+}
+
 // The rulings, arranged so that asking about two sightings is quick.
 pub type Ties {
   pub readonly rulings: List<Ruling> = [],
   groups: Map<Int, Int> = Map(),       // For each sighting that a `same` ruling lists.
   listings: Map<Int, BitSet> = Map(),  // The positions of the `different` rulings that list each.
 }
+  claim are_named_for_members(@groups)
+  claim every one: Int, other: Int {
+    (group_in(@groups, one) == group_in(@groups, other)) == are_joined(@rulings, one, other)
+  }
+  claim every at: Int, id: Int { is_noted(@listings, at, id) == is_listing(@rulings, at, id) }
 
 pub fn Ties.new(take rulings: List<Ruling>) -> Ties {
+  claim result.rulings == old rulings
+
   var ties = Ties {}
-  for ruling in take rulings { ties.add(ruling) }
+  for at, ruling in take rulings {
+    invariant ties.rulings == (old rulings)[..at]
+
+    ties.add(ruling)
+  }
+
   ties
 }
 
 pub fn Ties.add(edit self, take ruling: Ruling) {
+  claim @rulings == old @rulings + [old ruling]
+
   match ruling.verdict {
     :same => join(edit @groups, ruling.sightings)
-    :different => for id in ruling.sightings {
-      @listings.get_or_insert(id, BitSet.new()).add(@rulings.size)
-    }
+    :different => note(edit @listings, @rulings.size, ruling.sightings)
   }
 
   @rulings.push(ruling)
+}
+
+fn note(edit listings: Map<Int, BitSet>, position: Size, ids: [Int]) {
+  claim every at: Int, id: Int {
+    is_noted(listings, at, id)
+      == (is_noted(old listings, at, id) or (at == position and ids.has(id)))
+  }
+
+  for done, listed in ids {
+    invariant every at: Int, id: Int {
+      is_noted(listings, at, id)
+        == (is_noted(old listings, at, id) or (at == position and ids[..done].has(id)))
+    }
+
+    listings.get_or_insert(listed, BitSet.new()).add(position)
+  }
+}
+
+spec fn is_with_any(groups: Map<Int, Int>, ids: [Int], one: Int) -> Bool {
+  any id in ids { group_in(groups, id) == group_in(groups, one) }
 }
 
 fn group_in(groups: Map<Int, Int>, id: Int) -> Int { groups.get(id) else id }
 
 // Makes one group of all those that have one of these sightings.
 fn join(edit groups: Map<Int, Int>, ids: [Int]) {
+  proved require are_named_for_members(groups)
+  claim are_named_for_members(groups)
+  claim every id: Int {
+    group_in(groups, id)
+      == group_in(old groups, if is_with_any(old groups, ids, id) { ids[0] } else { id })
+  }
+
   merged = Set.of(ids.map(id => group_in(groups, id)))
   if merged.size < 2 { return }
 
   joined = group_in(groups, ids[0])
+  prove every id: Int {
+    merged.has(group_in(groups, id)) == is_with_any(groups, ids, id)
+  }
+
+  prove every id: Int {
+    if merged.has(id) and not groups.has(id) { ids.has(id) }
+  }
+
+  rename(edit groups, merged, joined)
+  spec renamed = groups
+  for done, listed in ids {
+    invariant every id: Int {
+      groups.get(id) == if ids[..done].has(id) { some(joined) } else { renamed.get(id) }
+    }
+
+    groups[listed] = joined
+  }
+}
+
+fn rename(edit groups: Map<Int, Int>, merged: Set<Int>, joined: Int) {
+  claim every id: Int {
+    groups.get(id)
+      == if (old groups).get(id) is some(group) and merged.has(group) {
+        some(joined)
+      } else {
+        (old groups).get(id)
+      }
+  }
+
   for _, edit group in groups {
     if merged.has(group) { group = joined }
   }
-
-  for id in ids { groups[id] = joined }
 }
 
-// A group is known by the id of one of its members.
 pub fn Ties.group_of(self, id: Int) -> Int { group_in(@groups, id) }
 
 // The sightings that aren't a group by themselves.
-pub fn Ties.joined(self) -> List<Int> { @groups.keys() }
+pub fn Ties.joined(self) -> List<Int> {
+  claim every one: Int, other: Int {
+    if one != other and are_joined(@rulings, one, other) { result.has(one) }
+  }
+
+  @groups.keys()
+}
 
 // These sightings, and the others in their groups.
 pub fn Ties.with_groups(self, ids: [Int]) -> List<Int> {
+  claim every other: Int {
+    result.has(other) == any id in ids { are_joined(@rulings, id, other) }
+  }
+
   wanted = Set.of(ids.map(id => @group_of(id)))
-  ids.filter(id => not @groups.has(id)) + @joined().filter(id => wanted.has(@group_of(id)))
+  prove every other: Int {
+    wanted.has(@group_of(other)) == is_with_any(@groups, ids, other)
+  }
+
+  alone = ids.filter(id => not @groups.has(id))
+  grouped = @groups.keys().filter(id => wanted.has(@group_of(id)))
+  prove every id: Int {
+    alone.has(id) == (not @groups.has(id) and is_with_any(@groups, ids, id))
+  }
+
+  prove every id: Int {
+    grouped.has(id) == (@groups.has(id) and is_with_any(@groups, ids, id))
+  }
+
+  alone + grouped
 }
 
 // The positions of the `different` rulings that list this sighting.
-pub fn Ties.listings_of(self, id: Int) -> BitSet { @listings.get(id) else BitSet.new() }
+pub fn Ties.listings_of(self, id: Int) -> BitSet {
+  claim every at: Int { result.has(at) == is_listing(@rulings, at, id) }
+
+  @listings.get(id) else BitSet.new()
+}
 
 // What's been ruled of these two, or of their groups.
 pub fn Ties.verdict_on(self, one: Int, other: Int) -> Verdict? {
@@ -106,3 +212,16 @@ pub fn Ties.verdict_on(self, one: Int, other: Int) -> Verdict? {
 
   if is_apart { :different } else { none }
 }
+
+pub proof fn listed_are_joined(rulings: [Ruling], at: Size, one: Int, other: Int) {
+  require at < rulings.size, rulings[at].verdict == :same
+  require rulings[at].sightings.has(one), rulings[at].sightings.has(other)
+  claim are_joined(rulings, one, other)
+
+  before = rulings[..rulings.size - 1]
+  if at < before.size { listed_are_joined(before, at, one, other) }
+  joins_itself(before, one)
+  joins_itself(before, other)
+}
+
+proof fn joins_itself(rulings: [Ruling], id: Int) { claim are_joined(rulings, id, id) }

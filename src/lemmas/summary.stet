@@ -1,38 +1,6 @@
 // Carries what the core proves about positions in a list over to the ids in a summary.
 part of summary
 
-// The core was given these reports, in this order, and judges each pair as the rules do.
-spec fn judges_alike(
-  rules: Rules,
-  sightings: [Sighting],
-  criteria: Criteria,
-  accepted: [Report],
-) -> Bool {
-  sightings.size == accepted.size and every i in 0..accepted.size, j in 0..accepted.size {
-    could_follow(rules, sightings[i], sightings[j])
-      == could_lead_to(criteria, accepted[i], accepted[j])
-  }
-}
-
-proof fn all_are_numbered(
-  rules: Rules,
-  sightings: [Sighting],
-  criteria: Criteria,
-  accepted: [Report],
-) {
-  require are_rules_of(rules, criteria), sightings.size == accepted.size
-  require every at, report in accepted { stands_for(sightings[at], report, criteria) }
-  claim judges_alike(rules, sightings, criteria, accepted)
-
-  prove every i in 0..accepted.size, j in 0..accepted.size {
-    could_follow(rules, sightings[i], sightings[j])
-      == could_lead_to(criteria, accepted[i], accepted[j])
-  } by {
-    // It's true of any two reports.
-    numbering_loses_nothing(criteria, rules, accepted[i], accepted[j], sightings[i], sightings[j])
-  }
-}
-
 spec fn show_chains(shown: [List<Stop>], chains: [List<Size>], accepted: [Report]) -> Bool {
   shown.size == chains.size
     and every c in 0..chains.size { shows_chain(shown[c], chains[c], accepted) }
@@ -106,6 +74,7 @@ proof fn ids_need_a_bird_each(
   accepted: [Report],
 ) {
   require are_incompatible(ids, criteria, accepted), is_explanation(chains, criteria, accepted)
+  require have_unique_ids(accepted)
   claim ids.size <= chains.size
 
   prove every id in ids {
@@ -116,7 +85,101 @@ proof fn ids_need_a_bird_each(
   // Two in one chain could be one bird, so each has a chain to itself.
   prove every j in 0..ids.size, i in 0..j {
     chain_with(chains, ids[i]) != chain_with(chains, ids[j])
+  } by {
+    chain_is_one_bird(chains, criteria, accepted, chain_with(chains, ids[i]), ids[i], ids[j])
   }
 
   pigeonhole_in_range(ids, id => chain_with(chains, id), 0, chains.size)
+}
+
+spec fn has_stop(chain: [Stop], id: Int) -> Bool {
+  any stop in chain { stop.id == id }
+}
+
+proof fn chain_has_group(
+  chains: [List<Stop>],
+  criteria: Criteria,
+  accepted: [Report],
+  c: Int,
+  id: Int,
+  member: Size,
+) {
+  require is_explanation(chains, criteria, accepted), 0 <= c < chains.size, member < accepted.size
+  require has_stop(chains[c], id), in_one_group(criteria, id, accepted[member].id.value)
+  claim has_stop(chains[c], accepted[member].id.value)
+
+  shown_is_found(chains, accepted[member].id.value)
+}
+
+proof fn shown_is_found(chains: [List<Stop>], id: Int) {
+  require times_shown(chains, id) > 0
+  claim any chain in chains { has_stop(chain, id) }
+}
+
+proof fn chain_has_no_clash(
+  chain: [Stop],
+  criteria: Criteria,
+  accepted: [Report],
+  a: Size,
+  b: Size,
+) {
+  require have_unique_ids(accepted), is_possible(chain, criteria, accepted)
+  require a < accepted.size, b < accepted.size
+  require has_stop(chain, accepted[a].id.value), has_stop(chain, accepted[b].id.value)
+  claim not do_clash(criteria, accepted[a], accepted[b])
+
+  leads_to_itself(criteria, accepted[a])
+}
+
+// Two sightings in a chain bring their groups with them, so those can't clash.
+proof fn chain_is_one_bird(
+  chains: [List<Stop>],
+  criteria: Criteria,
+  accepted: [Report],
+  c: Int,
+  one: Int,
+  other: Int,
+) {
+  require have_unique_ids(accepted),
+    is_explanation(chains, criteria, accepted),
+    0 <= c < chains.size
+  claim if has_stop(chains[c], one) and has_stop(chains[c], other) {
+    could_be_one(criteria, accepted, one, other)
+  }
+
+  if has_stop(chains[c], one) and has_stop(chains[c], other) {
+    prove every a in 0..accepted.size, b in 0..accepted.size {
+      if in_one_group(criteria, one, accepted[a].id.value)
+          and in_one_group(criteria, other, accepted[b].id.value) {
+        not do_clash(criteria, accepted[a], accepted[b])
+      }
+    } by {
+      chain_has_group(chains, criteria, accepted, c, one, a)
+      chain_has_group(chains, criteria, accepted, c, other, b)
+      chain_has_no_clash(chains[c], criteria, accepted, a, b)
+    }
+  }
+}
+
+proof fn ruling_is_obeyed(chains: [List<Stop>], criteria: Criteria, accepted: [Report], at: Size) {
+  require have_unique_ids(accepted), is_explanation(chains, criteria, accepted)
+  require at < criteria.ties.rulings.size
+  claim obeys(chains, criteria.ties.rulings[at])
+
+  ruling = criteria.ties.rulings[at]
+  if ruling.verdict == :same {
+    prove every one in ruling.sightings, other in ruling.sightings {
+      in_one_group(criteria, one, other)
+    } by {
+      ties.listed_are_joined(criteria.ties.rulings, at, one, other)
+    }
+  } else {
+    prove every c in 0..chains.size, a in 0..accepted.size, b in 0..accepted.size {
+      if has_stop(chains[c], accepted[a].id.value) and has_stop(chains[c], accepted[b].id.value) {
+        not are_ruled_apart(criteria.ties.rulings, accepted[a].id.value, accepted[b].id.value)
+      }
+    } by {
+      chain_has_no_clash(chains[c], criteria, accepted, a, b)
+    }
+  }
 }
