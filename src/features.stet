@@ -77,6 +77,11 @@ fn define_feature(reviewer: Reviewer, edit tx: Tx, season_id: Int, name: Str, ne
   claim before Tx.all { seasons.lock(_, season_id) returned _ }
   claim before Tx.one<Int> { seasons.lock(_, season_id) returned _ }
 
+  // The groups are checked with the new definition.
+  claim if succeeds and any seasons.lock returned locked { locked.max_speed_kmh is not none } {
+    after Tx.execute returned _ { groups.check_all(_, _, season_id) returned _ }
+  }
+
   season = seasons.lock(edit tx, season_id)
   error.check(is_name(name), "A feature's name has 1 to 60 of a to z, 0 to 9 and _.")
   spellings = Set.of(new.values.map(value => unicode.name_key(value)))

@@ -16,6 +16,7 @@ import ./accounts
 import ./counts
 import ./database
 import ./features
+import ./groups
 import ./reports
 import ./reviews
 import ./rulings
@@ -76,6 +77,9 @@ claim before access.features_to_define(_, season_id) inside http.run_route {
 claim before access.rulings_to_add(_, season_id) inside http.run_route {
   seasons.lock(_, season_id) returned _
 }
+
+// A ruling is only added once it's been checked for clashes.
+claim before access.rulings_to_add inside http.run_route { groups.check_ruling returned _ }
 
 fn add_routes(edit router: http.Router<Text>) {
   // A route that writes is for reviewers and up, apart from a birdwatcher's two, and the

@@ -65,6 +65,13 @@ fn open_season(recorder: Recorder, edit tx: Tx, new: NewSeason) -> Created<Seaso
 }
 
 fn set_flight(reviewer: Reviewer, edit tx: Tx, id: Int, new: Flight) {
+  // The groups are checked with the new speed, and nothing that they depend on can change
+  // meanwhile.
+  claim before Tx.must_change { lock(_, id) returned _ }
+  claim if succeeds {
+    after Tx.must_change returned _ { groups.check_all(_, _, id) returned _ }
+  }
+
   _ = lock(edit tx, id)
   tx.must_change("""
     update {access.seasons_for_reviewer(reviewer)}
