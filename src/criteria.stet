@@ -172,9 +172,3 @@ pub fn Criteria.number(self, reports: [Report]) -> (Rules, List<Sighting>) {
 
   (rules, sightings)
 }
-
-pub proof fn leads_to_itself(criteria: Criteria, report: Report) {
-  claim could_lead_to(criteria, report, report)
-
-  flight.is_no_way_from_itself(report.place)
-}

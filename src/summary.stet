@@ -8,9 +8,7 @@ import ./core/sighting { Rules, Sighting, could_follow }
 import ./core/count
 import ./core/flight { Flight, Metres, Place, metres_between }
 import ./core/ties { Ruling, are_ruled_apart }
-import ./criteria {
-  Criteria, could_be_one, could_lead_to, do_clash, in_one_group, judges_alike, leads_to_itself,
-}
+import ./criteria { Criteria, could_be_one, could_lead_to, do_clash, in_one_group, judges_alike }
 import ./reports { Report }
 
 pub data Stop is Json {

@@ -136,10 +136,7 @@ fn check_distinct(rules: Rules, sightings: [Sighting], chosen: [Size]) -> Bool {
         groups[i],
         groups[j],
       )
-      if chosen[i] == chosen[j] or not rules.has_clash(groups[i], groups[j]) {
-        prove not stands_apart(rules, sightings, chosen, i)
-        return false
-      }
+      if chosen[i] == chosen[j] or not rules.has_clash(groups[i], groups[j]) { return false }
     }
   }
 
@@ -195,7 +192,6 @@ pub proof fn needs_a_bird_each(
   prove every j in 0..chosen.size, i in 0..j {
     chain_of(chains, chosen[i]) != chain_of(chains, chosen[j])
   } by {
-    prove stands_apart(rules, sightings, chosen, i)
     clashing_groups_are_apart(
       rules,
       sightings,
@@ -229,10 +225,6 @@ proof fn chain_has_group(
   claim chains[c].has(member)
 
   counted_is_found(chains, member)
-  d = chain_of(chains, member)
-  prove 0 <= d < chains.size and chains[d].has(member)
-  prove if c < d { share_no_group(sightings, chains[c], chains[d]) }
-  prove if d < c { share_no_group(sightings, chains[d], chains[c]) }
 }
 
 proof fn clashing_groups_are_apart(

@@ -15,7 +15,7 @@ pub type Metres = Int where 0 <= it <= 20_100_000
 // The great-circle distance, to the nearest metre. It's always measured from the same one of the
 // two places, so that rounding can't let a bird fly one way and not the other.
 pub fn metres_between(one: Place, other: Place) -> Metres {
-  // The formula gives this too, but a proof can't see that.
+  // The formula gives 0 too, but the proof that no sighting clashes with itself can't see that.
   if one.sort_key() == other.sort_key() { return 0 }
   if one.sort_key() <= other.sort_key() { metres_from(one, other) } else { metres_from(other, one) }
 }
@@ -23,8 +23,6 @@ pub fn metres_between(one: Place, other: Place) -> Metres {
 pub proof fn is_as_far_both_ways(one: Place, other: Place) {
   claim metres_between(one, other) == metres_between(other, one)
 }
-
-pub proof fn is_no_way_from_itself(place: Place) { claim metres_between(place, place) == 0 }
 
 fn Place.sort_key(self) -> (u64, u64) { (@latitude.bits(), @longitude.bits()) }
 

@@ -61,8 +61,6 @@ pub spec fn clash(rules: Rules, one: Sighting, other: Sighting) -> Bool {
 
 pub proof fn follows_itself(rules: Rules, sighting: Sighting) {
   claim could_follow(rules, sighting, sighting)
-
-  flight.is_no_way_from_itself(sighting.place)
 }
 
 pub fn contradicts(kind: Kind, feature: Int, earlier: Sighting, later: Sighting) -> Bool {

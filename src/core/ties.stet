@@ -30,6 +30,7 @@ pub spec fn are_ruled_apart(rulings: [Ruling], one: Int, other: Int) -> Bool {
   }
 }
 
+// The ruling at this position says `different`, and lists the sighting.
 pub spec fn is_listing(rulings: [Ruling], at: Int, id: Int) -> Bool {
   0 <= at < rulings.size and rulings[at].verdict == :different and rulings[at].sightings.has(id)
 }
@@ -46,7 +47,7 @@ spec fn are_named_for_members(groups: Map<Int, Int>) -> Bool {
 // The rulings, arranged so that asking about two sightings is quick.
 pub type Ties {
   pub readonly rulings: List<Ruling> = [],
-  groups: Map<Int, Int> = Map(),       // For each sighting that a `same` ruling lists.
+  groups: Map<Int, Int> = Map(),       // The group of each sighting that isn't by itself.
   listings: Map<Int, BitSet> = Map(),  // The positions of the `different` rulings that list each.
 }
   claim are_named_for_members(@groups)
@@ -59,12 +60,7 @@ pub fn Ties.new(take rulings: List<Ruling>) -> Ties {
   claim result.rulings == old rulings
 
   var ties = Ties {}
-  for at, ruling in take rulings {
-    invariant ties.rulings == (old rulings)[..at]
-
-    ties.add(ruling)
-  }
-
+  for ruling in take rulings { ties.add(ruling) }
   ties
 }
 
@@ -79,6 +75,7 @@ pub fn Ties.add(edit self, take ruling: Ruling) {
   @rulings.push(ruling)
 }
 
+// Records that the `different` ruling at this position lists these sightings.
 fn note(edit listings: Map<Int, BitSet>, position: Size, ids: [Int]) {
   claim every at: Int, id: Int {
     is_noted(listings, at, id)
@@ -95,6 +92,7 @@ fn note(edit listings: Map<Int, BitSet>, position: Size, ids: [Int]) {
   }
 }
 
+// `one` is in a group with one of these.
 spec fn is_with_any(groups: Map<Int, Int>, ids: [Int], one: Int) -> Bool {
   any id in ids { group_in(groups, id) == group_in(groups, one) }
 }
@@ -212,16 +210,3 @@ pub fn Ties.verdict_on(self, one: Int, other: Int) -> Verdict? {
 
   if is_apart { :different } else { none }
 }
-
-pub proof fn listed_are_joined(rulings: [Ruling], at: Size, one: Int, other: Int) {
-  require at < rulings.size, rulings[at].verdict == :same
-  require rulings[at].sightings.has(one), rulings[at].sightings.has(other)
-  claim are_joined(rulings, one, other)
-
-  before = rulings[..rulings.size - 1]
-  if at < before.size { listed_are_joined(before, at, one, other) }
-  joins_itself(before, one)
-  joins_itself(before, other)
-}
-
-proof fn joins_itself(rulings: [Ruling], id: Int) { claim are_joined(rulings, id, id) }

@@ -127,8 +127,6 @@ proof fn chain_has_no_clash(
   require a < accepted.size, b < accepted.size
   require has_stop(chain, accepted[a].id.value), has_stop(chain, accepted[b].id.value)
   claim not do_clash(criteria, accepted[a], accepted[b])
-
-  leads_to_itself(criteria, accepted[a])
 }
 
 // Two sightings in a chain bring their groups with them, so those can't clash.
@@ -156,7 +154,6 @@ proof fn chain_is_one_bird(
     } by {
       chain_has_group(chains, criteria, accepted, c, one, a)
       chain_has_group(chains, criteria, accepted, c, other, b)
-      chain_has_no_clash(chains[c], criteria, accepted, a, b)
     }
   }
 }
@@ -170,8 +167,6 @@ proof fn ruling_is_obeyed(chains: [List<Stop>], criteria: Criteria, accepted: [R
   if ruling.verdict == :same {
     prove every one in ruling.sightings, other in ruling.sightings {
       in_one_group(criteria, one, other)
-    } by {
-      ties.listed_are_joined(criteria.ties.rulings, at, one, other)
     }
   } else {
     prove every c in 0..chains.size, a in 0..accepted.size, b in 0..accepted.size {
