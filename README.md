@@ -1,10 +1,10 @@
 # How Many Rare Birds
 
-Twelve reports of a rare gull might be one bird or six. This HTTP service chains the sightings that one bird could have made, using as few chains as it can find. It gives the county recorder each bird's possible journey, and a set of sightings that must be different birds.
+Twelve reports of a rare gull might be one bird or six. This HTTP service chains the sightings that one bird could have made, using as few chains as it can find. It gives the county recorder each bird's possible journey, and a set of sightings that must be different birds. Reviewers who know more than the reports say can rule that sightings are the same bird, or different birds.
 
 ## Running it
 
-Build it with `stet build`, and start it on an empty database in Postgres 14 or later. It makes its own tables, and listens on 127.0.0.1:8080 unless HOST or PORT says otherwise. ADMIN_TOKEN is the first recorder's token.
+Build it with `stet build`, and start it on an empty database in Postgres 14 or later. It makes its own tables, and listens on 127.0.0.1:8080 unless HOST or PORT says otherwise. ADMIN_TOKEN is the first recorder's token. When upgrading from a build without rulings, stop its copies before anyone rules, since they'd ignore the rulings. Such a build won't start on the upgraded database.
 
     export ADMIN_TOKEN=$(openssl rand -hex 16)
     DATABASE_URL=postgres://user:password@localhost/birds tmp/main &
@@ -22,7 +22,11 @@ Open a season, and report three sightings. The one in the middle is too vague to
     api GET /seasons/1/count
     api GET /sightings/1/versus/3
 
-The count is two birds, and that's the minimum, since sightings 1 and 3 must be different.
+The count is two birds, and that's the minimum, since sightings 1 and 3 must be different. If photographs show that the vague one was the second bird, rule so:
+
+    api POST /seasons/1/rulings '{"verdict": "same", "sightings": [2, 3], "reason": "Same notch in the bill"}'
+
+Sightings that `same` rulings join, directly or through others, are one *group*, which stays whole in one chain. Two sightings *clash* if the flight is too far, their features contradict, or a `different` ruling lists both. Two could be one bird exactly when no member of one's group clashes with a member of the other's. A ruling, a speed or a feature that would leave a clash inside a group gets 409 `ruling_conflict`.
 
 | In a count | Is |
 |-|-|
@@ -31,11 +35,18 @@ The count is two birds, and that's the minimum, since sightings 1 and 3 must be 
 | `must_be_different` | The ids of sightings of which no two could be one bird |
 | `at_least` | How many of those there are |
 | `is_minimum` | Whether `birds` equals `at_least`. If not, the fewest possible is from `at_least` to `birds` |
-| `sightings`, `flight` | How many sightings are accepted, and the speed and slack that were used |
+| `sightings`, `rulings`, `flight` | How many sightings are accepted, how many rulings there are, and the speed and slack that were used |
+
+| In a comparison | Is |
+|-|-|
+| `could_be_one_bird` | Whether their groups are free of clashes with each other |
+| `metres`, `seconds`, `is_too_far`, `contradictory_features` | About just the two that were asked about |
+| `ruled` | `same` for two sightings of one group, and `different` if such a ruling lists a member of each group. Otherwise it's left out |
+| `clash` | With every no, the ids of a member of each group that clash, in the order asked. They're the two themselves if they clash, and otherwise the lowest such pair |
 
 ## Routes
 
-Send a token as `Authorization: Bearer …`. A `reviewer` may do all that a `watcher` may, and a `recorder` all that a reviewer may. Lists of seasons and sightings take `limit` and `after`, which is the last page's `next`. A write can be retried under an `Idempotency-Key`. `GET /healthz` needs no token.
+Send a token as `Authorization: Bearer …`. A `reviewer` may do all that a `watcher` may, and a `recorder` all that a reviewer may. Lists of seasons, sightings and rulings take `limit` and `after`, which is the last page's `next`. A write can be retried under an `Idempotency-Key`. `GET /healthz` needs no token.
 
 | Route | Role | What it does |
 |-|-|-|
@@ -48,44 +59,52 @@ Send a token as `Authorization: Bearer …`. A `reviewer` may do all that a `wat
 | `POST /seasons/:id/sightings` | watcher | Reports `seen_at` and `place`, with any `features` and a `note` |
 | `GET /seasons/:id/sightings?status=…`, `/sightings/:id` | watcher | Shows one's own sightings, or to a reviewer everyone's |
 | `DELETE /sightings/:id` | watcher | Withdraws one's own pending sighting |
-| `PUT /sightings/:id/status` | reviewer | Makes it `accepted`, `rejected` or `pending` |
+| `PUT /sightings/:id/status` | reviewer | Makes it `accepted`, `rejected` or `pending`. It stays accepted while a ruling lists it |
+| `POST /seasons/:id/rulings` | reviewer | Gives a `verdict` of `same` or `different` on 2 to 200 accepted `sightings`, with a `reason` |
+| `GET /seasons/:id/rulings` | reviewer | Lists the season's rulings, oldest first |
+| `DELETE /rulings/:id` | reviewer | Removes one, whoever made it |
 | `GET /seasons/:id/count` | reviewer | Counts the birds |
 | `GET /sightings/:id/versus/:other_id` | reviewer | Says whether two sightings could be one bird, and if not, why |
 
 ## How it counts
 
-A maximum matching (src/core/matching.stet) gives the fewest chains when only flights tell birds apart, and there's no slack. Vague features make the problem as hard as graph colouring, so searches of a limited number of steps then look for fewer chains and more distinct sightings. A full season takes up to about three seconds. The searches can still miss the fewest, and `at_least` then shows how far off the count could be. Some seasons need more birds than any set of mutually incompatible sightings can show, and their count is never called the minimum.
+A maximum matching (src/core/matching.stet) gives the fewest chains when only flights tell birds apart, with no slack and no rulings. Vague features and rulings make the problem as hard as graph colouring, so searches of a limited number of steps then look for fewer chains and more distinct sightings. They take each group for one sighting. A full season takes up to about three seconds, with or without 1,000 rulings. The searches can still miss the fewest, and `at_least` then shows how far off the count could be. Some seasons need more birds than any set of mutually incompatible sightings can show, and their count is never called the minimum.
 
 ## What's proved, checked and tested
 
-A proof sees the Stet code, and not what a SQL statement does. So the proofs about a count or a comparison start from the sightings, speed and features that were read, and end at the reply before it's written as JSON. They take the distance between two places as given.
+A proof sees the Stet code, and not what a SQL statement does. So the proofs about a count or a comparison start from the sightings, speed, features and rulings that were read, and end at the reply before it's written as JSON. They take the distance between two places as given.
 
 **Checked on every count.** The searches aren't proved. Their answer goes through a check, and a wrong one would get a 500 and never be shown. So would a sighting that was read twice, or isn't accepted. It's proved (src/summary.stet) that in any count that's shown:
 - Each sighting that was read is in exactly one chain, with its own id, time, place and features, and the chains have nothing else.
 - No two sightings in a chain, neighbours or not, need too fast a flight or have contradictory features.
-- The ids in `must_be_different` are of different sightings that were read, and no two could be one bird.
-- No set of possible journeys explains those sightings with fewer than `at_least` birds, and a count is called the minimum exactly when it has that many chains.
+- No count goes against a ruling. Each group is whole in one chain, and no chain has two sightings that a `different` ruling lists.
+- The ids in `must_be_different` are of different sightings that were read, and no two could be one bird under the rulings.
+- No set of possible journeys that obeys the rulings explains those sightings with fewer than `at_least` birds, and a count is called the minimum exactly when it has that many chains.
 
 **Proved.**
 - A flight is allowed exactly when it doesn't go back in time, and its distance is within the slack plus what the speed covers in that time. A distance is the same both ways.
-- A comparison lists exactly the features that contradict, says whether the flight is too far, and says `could_be_one_bird` exactly when it has neither reason. Under the same speed and features, it says yes of any two sightings in a chain, and no of any two that must be different.
-- A request has called `seasons.lock` on a season before it adds or reviews a sighting there, or defines a feature. Those three handlers read the features and the quotas only after that. That it locks that season's row, and makes others wait, is only tested.
-- The routes that accept a sighting, set a speed, define a feature, count or compare are for staff alone. That the library's staff are our reviewers and recorders is only tested.
+- Two sightings are put in one group exactly when `same` rulings join them, directly or through others.
+- A comparison lists exactly the features that contradict, and says whether the flight is too far. It says `could_be_one_bird` exactly when the two groups have no clash, and its `ruled` and `clash` are as in the table above. Under the same speed, features and rulings, it says yes of any two sightings in a chain, and no of any two that must be different.
+- The check for clashes refuses exactly when two of the sightings that it's given are in one group and clash. A ruling is only added once its check has passed, and the routes that set a speed or define a feature only succeed if theirs has, unless the season has no speed yet. That each check is given the right sightings and rulings is only tested.
+- A request has called `seasons.lock` on a season before it adds or reviews a sighting there, defines a feature or adds a ruling, and so has the route that sets its speed. Those handlers read the features, the rulings and the quotas only after that. That it locks that season's row, and makes others wait, is only tested.
+- The routes that accept a sighting, set a speed, define a feature, make, list or remove a ruling, count or compare are for staff alone. That the library's staff are our reviewers and recorders is only tested.
 
 **Checked by the compiler** (types, the claims in src/main.stet, and package.stet).
-- Only eight named handlers write to the database, apart from the library's migrations and its records of retries.
+- Only ten named handlers write to the database, apart from the library's migrations and its records of retries.
 - There are two ways to a sighting. One takes a reviewer, and the other is proved to ask the library for the caller's own rows. That the library then gives only those is only tested.
+- Every way to a ruling takes a reviewer.
 - The rows that a birdwatcher can change take a `Reporter` (src/access.stet). That the library only gives a route one after charging the account's daily allowance is only tested, by test/flood.py.
 
 **Checked by the database,** at each commit, whichever program made the change.
 - A sighting's values stay in its season's lists, even if a write forgets the lock.
 - Nothing about a sighting can change but its status, and one that's accepted or rejected can't be deleted.
+- A ruling lists only its season's accepted sightings, which stay accepted while it does, and it can't be edited. The database doesn't look for clashes, so if another program left one in a group, that season's count would get a 500.
 
 **Checked on every write.** With the rows that a birdwatcher is given, a route can only add a pending sighting or delete one.
 
 **Only tested.**
 - The distance between two places.
-- That the searches find good answers, or any. Seasons of up to nine sightings are compared with trying every subset. Invented seasons of up to 2,000 get no more birds than made them.
-- That a count reads all of its season's accepted sightings and no other season's, with the current speed and features, and writes its JSON correctly. A plain model checks generated runs of small seasons. test/full_season.py checks four full ones with code of its own.
-- That no reply to a birdwatcher depends on someone else's sighting. The same requests are sent with and without it, and with another in its place. The one exception is a new sighting's id, which shows how many came before.
+- That the searches find good answers, or any. Seasons of up to nine sightings are compared with trying every subset, with and without rulings. Invented seasons of up to 2,000 get no more birds than made them.
+- That a count reads all of its season's accepted sightings and no other season's, with the current speed, features and rulings, and writes its JSON correctly, and likewise that a comparison reads the two groups. A plain model checks generated runs of small seasons. With code of their own, test/full_season.py checks four full ones, and test/full_rulings.py three that have 1,000 rulings.
+- That no reply to a birdwatcher depends on someone else's sighting. The same requests are sent with and without it, and with another in its place. The one exception is a new sighting's id, which shows how many came before. The same is done with and without a ruling.
 - Signing in, the recorder's own routes, the limits, retries, outages, and requests that race.
