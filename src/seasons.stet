@@ -67,6 +67,7 @@ fn open_season(recorder: Recorder, edit tx: Tx, new: NewSeason) -> Created<Seaso
 fn set_flight(reviewer: Reviewer, edit tx: Tx, id: Int, new: Flight) {
   // The groups are checked with the new speed, and nothing that they depend on can change
   // meanwhile.
+  claim before Tx.all { lock(_, id) returned _ }
   claim before Tx.must_change { lock(_, id) returned _ }
   claim if succeeds {
     after Tx.must_change returned _ { groups.check_all(_, _, id) returned _ }
