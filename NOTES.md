@@ -26,6 +26,10 @@ one's group clashes with a member of the other's.
 12. No group holds a clash, whatever is changed later or at the same moment. So no ruling forces an
     impossible flight or contradictory features into a chain, or leaves a season that can't be counted.
 13. A ruling lists only its own season's accepted sightings, and can't be edited.
+14. Shortening the journeys never changes `birds`, `at_least`, `is_minimum` or `must_be_different`.
+15. `total_metres` is the length of the journeys that are shown, and is never more than that of the
+    chains that were found before shortening.
+16. Asking for a count again, with nothing changed, gives the same journeys.
 
 ## Other rules
 - A season's dates are whole days in UTC, and both are included. They and its species can't be changed.
@@ -51,6 +55,12 @@ one's group clashes with a member of the other's.
 - Two values of a `one_way` feature at the very same time contradict each other.
 - A count always uses the current decisions, speed, features and rulings, and the same ones give the
   same count. `must_be_different` names a group by its earliest sighting.
+- A count shortens its journeys by *swaps*, in which two chains exchange all the sightings that they
+  have in a span of time, with both ends included. One of the two may have none there. A swap is only
+  made if it lowers `total_metres`, leaves no chain empty, splits no group and puts no clash in a chain.
+- With up to 200 accepted sightings, a count has no such swap left, though its journeys needn't be the
+  shortest of all. With more, the swapping may stop early, after a fixed amount of work.
+- A chain is in order of time and then of id, and the chains are in that order of their first sightings.
 - A ruling lists 2 to 200 sightings, none twice, and its reason has 1 to 1,000 characters and isn't
   blank. A season holds 1,000 rulings, which may overlap or repeat. Any reviewer may remove any.
 - A ruling with several faults gets the first of 400, `not_accepted`, `no_speed`, `too_many_rulings`
