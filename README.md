@@ -32,6 +32,7 @@ Sightings that `same` rulings join, directly or through others, are one *group*,
 |-|-|
 | `birds` | How many chains were found. That many birds can explain the season |
 | `chains` | Each bird's sightings, in order of time. Other journeys may be just as possible |
+| `total_metres` | The length of those journeys, which is the sum of every `metres_from_previous` |
 | `must_be_different` | The ids of sightings of which no two could be one bird |
 | `at_least` | How many of those there are |
 | `is_minimum` | Whether `birds` equals `at_least`. If not, the fewest possible is from `at_least` to `birds` |

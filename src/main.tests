@@ -3,6 +3,7 @@ import json
 import keys { FakeKeys }
 import sim
 import tasks
+import time
 import server/access_test { Customer }
 import server/db { Schema }
 import server/scenarios {
@@ -793,6 +794,37 @@ test "a clash is the two themselves, or else the lowest by id, in the order aske
 
     expect versus(1, 4) == "no different [2,5]" and versus(4, 1) == "no different [4,3]"
     expect versus(2, 6) == "no different [2,6]"
+  })
+}
+
+// ## The length of the journeys
+
+// Runs a scene with an accepted sighting for each day and latitude. Day 0 is 5 January 2026.
+fn with_daily_sightings(seen: [(Int, F64)], scene: fn()) {
+  with_server(() => {
+    season = `{"species":"Ross's Gull","starts_on":"2026-01-01","ends_on":"2026-12-31"}`
+    expect recorder().post("/seasons", season).int_at("id") == 1
+    set_flight(`{"max_speed_kmh":40}`)
+    first = time.parse("2026-01-05T09:00:00Z") else panic("it's a time")
+    for (days, latitude) in seen {
+      body = sighting_body("{first + 24h * days}", latitude).replace("1.25", "1.0")
+      id = recorder().post("/seasons/1/sightings", body).int_at("id")
+      expect review(recorder(), id).status() == 204
+    }
+
+    scene()
+  })
+}
+
+fn total_metres() -> Int { count().int_at("total_metres") }
+
+test "a season with no sightings, or one, has no metres" {
+  with_daily_sightings(List.filled(each(0, 1), (0, 52.0)), () => { expect total_metres() == 0 })
+}
+
+test "one bird's flights are added up, and it isn't made two to save them" {
+  with_daily_sightings([(0, 52.0), (1, 52.5), (2, 52.0)], () => {
+    expect chains() == [[1, 2, 3]] and total_metres() == 111_196 and count().int_at("birds") == 1
   })
 }
 

@@ -27,6 +27,7 @@ pub data Summary is Json {
   at_least: Int,
   is_minimum: Bool,
   must_be_different: List<Int>,
+  total_metres: Int,
   chains: List<List<Stop>>,
 }
 
@@ -188,6 +189,7 @@ pub fn summarize(criteria: Criteria, accepted: [Report]) -> Summary {
     at_least: must_be_different.size,
     is_minimum: counted.is_minimum,
     must_be_different,
+    total_metres: chains.sum(chain => chain.sum(stop => stop.metres_from_previous else 0)),
     chains,
   }
 }

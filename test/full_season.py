@@ -146,6 +146,9 @@ def check_count(count, flight, features, accepted):
         legs = [metres_between(a, b) for a, b in zip(stops, stops[1:])]
         assert [stop.get("metres_from_previous") for stop in chain] == [None] + legs
 
+    shown = itertools.chain(*count["chains"])
+    assert count["total_metres"] == sum(stop.get("metres_from_previous", 0) for stop in shown)
+
     different = count["must_be_different"]
     assert set(different) <= set(accepted)
     assert not any(could_be_one(a, b) for a, b in itertools.combinations(different, 2))
