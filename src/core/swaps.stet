@@ -1,0 +1,183 @@
+// Shortens journeys by swaps. In a swap, two chains exchange all the sightings that they have in a
+// span of time. A sighting is known here by its position in order of time, so a chain is sorted.
+import ./conflicts { Conflicts }
+import ./flight { Metres, metres_between }
+import ./sighting { Sighting }
+
+// Both ends are included.
+type Span { from: Moment, to: Moment }
+
+fn Span.cover(edit self, other: Span) {
+  (@from, @to) = (min(@from, other.from), max(@to, other.to))
+}
+
+type Stop {
+  seen_at: Moment,
+  group: Size,                // Its group's position in the conflicts.
+  group_span: Span,           // From its group's first sighting to its last.
+  metres_from: List<Metres>,  // The distance from each earlier sighting.
+}
+
+fn stops_of(sightings: [Sighting], groups: [List<Size>]) -> List<Stop> {
+  var group_of = List.filled(sightings.size, Size(0))
+  for group, members in groups {
+    for at in members { group_of[at] = group }
+  }
+
+  List.filled_by(sightings.size, at => {
+    members = groups[group_of[at]]
+    (first, last) = (sightings[members[0]], sightings[members[members.size - 1]])
+    Stop {
+      seen_at: sightings[at].seen_at,
+      group: group_of[at],
+      group_span: Span { from: first.seen_at, to: last.seen_at },
+      metres_from: sightings[..at].map(other => metres_between(other.place, sightings[at].place)),
+    }
+  })
+}
+
+// A place where a span can begin or end, given by how many of each chain's sightings come before
+// it.
+type Cut { one: Size, other: Size }
+
+// The cuts before, between and after the instants at which either chain has a sighting.
+fn cuts_of(stops: [Stop], one: [Size], other: [Size]) -> List<Cut> {
+  var cut = Cut { one: 0, other: 0 }, cuts: List<Cut> = [cut]
+  while instant_after(stops, one, other, cut) is some(now) {
+    while one.get(cut.one) is some(at) and stops[at].seen_at == now { cut.one += 1 }
+    while other.get(cut.other) is some(at) and stops[at].seen_at == now { cut.other += 1 }
+    cuts.push(cut)
+  }
+
+  cuts
+}
+
+fn instant_after(stops: [Stop], one: [Size], other: [Size], cut: Cut) -> Moment? {
+  a = one.get(cut.one) else return stops[try other.get(cut.other)].seen_at
+  b = other.get(cut.other) else return stops[a].seen_at
+  stops[min(a, b)].seen_at
+}
+
+// A sighting can only change chains together with the rest of its group, and with all that it
+// conflicts with in the other chain. So a swap that has this instant has to cover what it `needs`.
+// That stays true however the two chains exchange their sightings.
+type Instant { at: Moment, needs: Span }
+
+fn instants_of(
+  stops: [Stop],
+  conflicts: Conflicts,
+  one: [Size],
+  other: [Size],
+  cuts: [Cut],
+) -> List<Instant> {
+  List.filled_by(cuts.size - 1, i => {
+    (from, to) = (cuts[i], cuts[i + 1])
+    at = instant_after(stops, one, other, from) else panic("only the last cut has none after it")
+    var needs = Span { from: at, to: at }
+    add_needs(edit needs, stops, conflicts, one[from.one..to.one], other)
+    add_needs(edit needs, stops, conflicts, other[from.other..to.other], one)
+    Instant { at, needs }
+  })
+}
+
+fn add_needs(edit needs: Span, stops: [Stop], conflicts: Conflicts, moved: [Size], into: [Size]) {
+  for at in moved {
+    needs.cover(stops[at].group_span)
+    rivals = conflicts.of(stops[at].group)
+    for other in into {
+      if rivals.has(stops[other].group) { needs.cover(stops[other].group_span) }
+    }
+  }
+}
+
+// There's no flight before a chain's first sighting, or after its last.
+fn leg(stops: [Stop], from: Size?, to: Size?) -> Metres {
+  if from is some(earlier) and to is some(later) { stops[later].metres_from[earlier] } else { 0 }
+}
+
+// How much further a bird flies to get to `guest` and back than to what it has in `from..to`. The
+// flights inside either are left out, since a swap only moves those to another chain.
+fn detour(stops: [Stop], chain: [Size], from: Size, to: Size, guest: [Size]) -> Int {
+  (before, after) = (chain.get(from - 1), chain.get(to))
+  joins(stops, before, guest, after) - joins(stops, before, chain[from..to], after)
+}
+
+fn joins(stops: [Stop], before: Size?, middle: [Size], after: Size?) -> Int {
+  if middle.is_empty() { return leg(stops, before, after) }
+  leg(stops, before, middle.first()) + leg(stops, middle.last(), after)
+}
+
+// The cut at which to end the swap that saves most, of those that begin at the cut `start`.
+fn best_end(
+  stops: [Stop],
+  one: [Size],
+  other: [Size],
+  cuts: [Cut],
+  instants: [Instant],
+  start: Size,
+) -> Cut? {
+  var best: Cut? = none, most = 0, needs = instants[start].needs
+  for last in start..instants.size {
+    needs.cover(instants[last].needs)
+    if needs.from < instants[start].at { break }
+    if needs.to > instants[last].at { continue }
+
+    (from, to) = (cuts[start], cuts[last + 1])
+    (ones, others) = (one[from.one..to.one], other[from.other..to.other])
+    if ones.size - others.size == one.size or others.size - ones.size == other.size { continue }
+
+    saving = -detour(stops, one, from.one, to.one, others)
+      - detour(stops, other, from.other, to.other, ones)
+    if saving > most { (best, most) = (to, saving) }
+  }
+
+  best
+}
+
+// Goes through the two chains once, and makes the best swap that begins at each instant. Returns
+// true if it made any.
+fn sweep(
+  stops: [Stop],
+  conflicts: Conflicts,
+  edit one: List<Size>,
+  edit other: List<Size>,
+) -> Bool {
+  var cuts = cuts_of(stops, one, other), has_swapped = false
+  instants = instants_of(stops, conflicts, one, other, cuts)
+  for start in 0..instants.size {
+    to = best_end(stops, one, other, cuts, instants, start) else continue
+    from = cuts[start]
+    (one, other) = (
+      one[..from.one] + other[from.other..to.other] + one[to.one..],
+      other[..from.other] + one[from.one..to.one] + other[to.other..],
+    )
+    cuts = cuts_of(stops, one, other)
+    has_swapped = true
+  }
+
+  has_swapped
+}
+
+// Makes swaps until none is left that saves anything, and keeps every chain possible and every
+// group whole. `groups` has the members of each sighting that `conflicts` knows.
+pub fn shorten(
+  sightings: [Sighting],
+  groups: [List<Size>],
+  conflicts: Conflicts,
+  take chains: List<List<Size>>,
+) -> List<List<Size>> {
+  stops = stops_of(sightings, groups)
+  var has_swapped = true
+  while has_swapped {
+    has_swapped = false
+    for c in 0..chains.size {
+      for d in 0..c {
+        if chains.edit_two(c, d, (one, other) => sweep(stops, conflicts, edit one, edit other)) {
+          has_swapped = true
+        }
+      }
+    }
+  }
+
+  chains
+}
