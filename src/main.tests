@@ -828,6 +828,55 @@ test "one bird's flights are added up, and it isn't made two to save them" {
   })
 }
 
+test "two birds that stayed put aren't shown changing places" {
+  with_daily_sightings([(0, 52.0), (0, 52.5), (1, 52.5), (1, 52.0)], () => {
+    expect chains() == [[1, 4], [2, 3]] and total_metres() == 0
+    expect count().int_at("birds") == 2 and count().json_at("is_minimum") == "true"
+  })
+}
+
+test "a chain takes a sighting without giving one" {
+  with_daily_sightings([(0, 52.0), (0, 52.5), (1, 52.5)], () => {
+    expect chains() == [[1], [2, 3]] and total_metres() == 0
+  })
+}
+
+test "the metres are those of the shortened journeys" {
+  with_daily_sightings([(0, 52.0), (0, 52.5), (1, 52.4), (1, 52.1)], () => {
+    expect chains() == [[1, 4], [2, 3]] and total_metres() == 22_240
+    for chain in 0..2 {
+      expect count().int_at("chains.{chain}.1.metres_from_previous") == 11_120
+    }
+  })
+}
+
+test "a sighting that's halfway between two birds stays where it was found" {
+  with_daily_sightings([(0, 52.0), (0, 52.5), (1, 52.25)], () => {
+    expect chains() == [[1, 3], [2]] and total_metres() == 27_799
+  })
+}
+
+test "two birds stay put for 100 days, whichever is reported first" {
+  set_time_limit(2m)
+  seen = List.filled_by(200, n => (n / 2, if n % 4 is 0 | 3 { 52.0 } else { 52.5 }))
+  with_daily_sightings(seen, () => {
+    ids = List.filled_by(200, n => n + 1)
+    expect chains() == [52.0, 52.5].map(latitude => ids.filter(id => seen[id - 1].1 == latitude))
+    reply = count()
+    expect reply.int_at("birds") == 2 and reply.json_at("is_minimum") == "true"
+    expect reply.int_at("total_metres") == 0 and count().body == reply.body
+  })
+}
+
+test "journeys aren't shortened against a ruling, until it's removed" {
+  with_daily_sightings([(0, 52.0), (0, 52.5), (1, 52.5), (1, 52.0)], () => {
+    (verdict, ids) = each<(Text, List<Int>)>(("same", [1, 3]), ("different", [1, 4]))
+    expect rule(verdict, ids).status() == 201
+    expect chains() == [[1, 3], [2, 4]] and total_metres() == 111_196
+    expect recorder().delete("/rulings/1").status() == 204 and total_metres() == 0
+  })
+}
+
 // ## Who can see what
 
 // Ids come from one counter, so the id of a new sighting does show how many came before it.
@@ -969,13 +1018,13 @@ table Site | latitude: F64 | longitude: F64 {
 }
 
 // No speed and slack below give a range that's within a kilometre of one of these.
-table km_between(a: Site, b: Site) -> Int {
-  :harbour | :point   => 33
-  :point   | :harbour => 33
-  :harbour | :lake    => 44
-  :lake    | :harbour => 44
-  :point   | :lake    => 55
-  :lake    | :point   => 55
+table metres_between(a: Site, b: Site) -> Int {
+  :harbour | :point   => 33_358
+  :point   | :harbour => 33_358
+  :harbour | :lake    => 44_478
+  :lake    | :harbour => 44_478
+  :point   | :lake    => 55_476
+  :lake    | :point   => 55_476
   _        | _        => 0
 }
 
@@ -996,7 +1045,8 @@ data Model {
 // By their flight and their ages alone.
 fn Model.fit(self, one: Int, other: Int) -> Bool {
   (a, b) = (@seen.get(one) else panic("no such id"), @seen.get(other) else panic("no such id"))
-  if km_between(a.site, b.site) > @slack_km + @kmh * (a.hour - b.hour).abs() { return false }
+  range_km = @slack_km + @kmh * (a.hour - b.hour).abs()
+  if metres_between(a.site, b.site) > 1000 * range_km { return false }
   (a_age, b_age) = (a.age else return true, b.age else return true)
   aged =
     (@ages.find(b_age) else panic("it's listed")) - (@ages.find(a_age) else panic("it's listed"))
@@ -1048,6 +1098,31 @@ fn Model.ids_where(self, is_wanted: fn(Seen) -> Bool) -> List<Int> {
   @seen.filter_map((id, seen) => if is_wanted(seen) { id } else { none }).sorted()
 }
 
+fn Model.in_order(self, ids: [Int]) -> List<Int> { ids.sorted_by(id => (@seen[id].hour, id)) }
+
+fn Model.metres(self, chain: [Int]) -> Int {
+  sites = @in_order(chain).map(id => @seen[id].site)
+  List.filled_by(sites.size - 1, i => metres_between(sites[i], sites[i + 1])).sum()
+}
+
+fn Model.is_one_bird(self, chain: [Int]) -> Bool {
+  not chain.is_empty() and chain.all(a => {
+    chain.all(b => @could_be_one(a, b)) and @group(a).all(b => chain.has(b))
+  })
+}
+
+fn Model.has_swap_left(self, one: [Int], other: [Int]) -> Bool {
+  [(0, 0), (0, 1), (0, 2), (1, 1), (1, 2), (2, 2)].any(((from, to)) => {
+    swapped = [(one, other), (other, one)].map(((keeper, giver)) => {
+      keeper.filter(id => not (from <= @seen[id].hour <= to))
+        + giver.filter(id => from <= @seen[id].hour <= to)
+    })
+
+    swapped.all(chain => @is_one_bird(chain))
+      and swapped.sum(chain => @metres(chain)) < @metres(one) + @metres(other)
+  })
+}
+
 fn Model.expect_count(self) {
   accepted = @ids_where(seen => seen.status == "accepted")
   (reply, found) = (count(), chains())
@@ -1056,6 +1131,11 @@ fn Model.expect_count(self) {
   expect found.all(chain => chain.all(a => @group(a).all(b => chain.has(b))))
   expect reply.int_at("rulings") == @rulings.size
   expect reply.int_at("birds") == found.size and found.size == @fewest_birds(accepted, [])
+
+  expect found.all(chain => chain == @in_order(chain))
+  expect found.map(chain => chain[0]) == @in_order(found.map(chain => chain[0]))
+  expect reply.int_at("total_metres") == found.sum(chain => @metres(chain))
+  expect found.all(one => found.all(other => one == other or not @has_swap_left(one, other)))
 
   different = json.decode<List<Int>>(reply.json_at("must_be_different"))
   expect different.all(id => accepted.has(id)) and Set.of(different).size == different.size

@@ -5,6 +5,7 @@ import ./conflicts { Conflicts }
 import ./distinct
 import ./matching
 import ./sighting { Rules, Sighting }
+import ./swaps
 
 pub data Count { answer: Answer, is_minimum: Bool }
 
@@ -49,11 +50,10 @@ fn propose(rules: Rules, sightings: [Sighting]) -> Answer {
   )
   found = search(conflicts, most_ruled_apart(members))
 
-  journeys = found.chains
-    .map(chain => chain.flat_map(group => groups[group]).sorted())
-    .sorted_by(chain => chain[0])
+  journeys = found.chains.map(chain => chain.flat_map(group => groups[group]).sorted())
+  shortened = swaps.shorten(by_time.map(at => sightings[at]), groups, conflicts, journeys)
   Answer {
-    chains: journeys.map(chain => chain.map(at => by_time[at])),
+    chains: shortened.sorted_by(chain => chain[0]).map(chain => chain.map(at => by_time[at])),
     distinct: found.distinct.sorted().map(group => by_time[groups[group][0]]),
   }
 }
