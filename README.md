@@ -31,7 +31,7 @@ Sightings that `same` rulings join, directly or through others, are one *group*,
 | In a count | Is |
 |-|-|
 | `birds` | How many chains were found. That many birds can explain the season |
-| `chains` | Each bird's sightings, in order of time. Other journeys may be just as possible |
+| `chains` | Each bird's sightings, in order of time and then of id. The chains are in that order of their first sightings. Other journeys may be just as possible |
 | `total_metres` | The length of those journeys, which is the sum of every `metres_from_previous` |
 | `must_be_different` | The ids of sightings of which no two could be one bird |
 | `at_least` | How many of those there are |
@@ -69,7 +69,11 @@ Send a token as `Authorization: Bearer …`. A `reviewer` may do all that a `wat
 
 ## How it counts
 
-A maximum matching (src/core/matching.stet) gives the fewest chains when only flights tell birds apart, with no slack and no rulings. Vague features and rulings make the problem as hard as graph colouring, so searches of a limited number of steps then look for fewer chains and more distinct sightings. They take each group for one sighting. A full season takes up to about three seconds, with or without 1,000 rulings. The searches can still miss the fewest, and `at_least` then shows how far off the count could be. Some seasons need more birds than any set of mutually incompatible sightings can show, and their count is never called the minimum.
+A maximum matching (src/core/matching.stet) gives the fewest chains when only flights tell birds apart, with no slack and no rulings. Vague features and rulings make the problem as hard as graph colouring, so searches of a limited number of steps then look for fewer chains and more distinct sightings. They take each group for one sighting. The searches can still miss the fewest, and `at_least` then shows how far off the count could be. Some seasons need more birds than any set of mutually incompatible sightings can show, and their count is never called the minimum.
+
+The chains are then shortened by *swaps* (src/core/swaps.stet), so that birds don't change places for no reason. In a swap, two chains exchange all the sightings that they have in a span of time, and one of them may have none there. It's made only if it lowers `total_metres`, and leaves both chains possible, neither empty and every group whole. With **up to 200 accepted sightings,** the swapping goes on until no such swap is left, though the result needn't be the shortest of all. With more, it takes the longest journeys first, and may stop early, after 200 million steps, or about two seconds. The limit is on steps and not on time, so asking again gives the same journeys.
+
+A full season takes up to about three seconds, with or without 1,000 rulings, or five if both the searches and the swaps run out of steps.
 
 ## What's proved, checked and tested
 

@@ -51,7 +51,13 @@ fn propose(rules: Rules, sightings: [Sighting]) -> Answer {
   found = search(conflicts, most_ruled_apart(members))
 
   journeys = found.chains.map(chain => chain.flat_map(group => groups[group]).sorted())
-  shortened = swaps.shorten(by_time.map(at => sightings[at]), groups, conflicts, journeys)
+  shortened = swaps.shorten(
+    by_time.map(at => sightings[at]),
+    groups,
+    conflicts,
+    journeys,
+    swaps.max_steps_for(sightings.size),
+  )
   Answer {
     chains: shortened.sorted_by(chain => chain[0]).map(chain => chain.map(at => by_time[at])),
     distinct: found.distinct.sorted().map(group => by_time[groups[group][0]]),

@@ -4,6 +4,15 @@ import ./conflicts { Conflicts }
 import ./flight { Metres, metres_between }
 import ./sighting { Sighting }
 
+// A small season is always finished. A larger one stops by steps and not by time, so the same
+// sightings always get the same journeys.
+pub fn max_steps_for(sightings: Size) -> Int {
+  if sightings <= 200 { Int.max_value() } else { 200_000_000 }
+}
+
+// A step is about the work of trying one span. It takes this many to set up for two short chains.
+const steps_per_sweep = 10
+
 // Both ends are included.
 type Span { from: Moment, to: Moment }
 
@@ -115,9 +124,11 @@ fn best_end(
   cuts: [Cut],
   instants: [Instant],
   start: Size,
+  edit steps_left: Int,
 ) -> Cut? {
   var best: Cut? = none, most = 0, needs = instants[start].needs
   for last in start..instants.size {
+    steps_left -= 1
     needs.cover(instants[last].needs)
     if needs.from < instants[start].at { break }
     if needs.to > instants[last].at { continue }
@@ -141,38 +152,55 @@ fn sweep(
   conflicts: Conflicts,
   edit one: List<Size>,
   edit other: List<Size>,
+  edit steps_left: Int,
 ) -> Bool {
   var cuts = cuts_of(stops, one, other), has_swapped = false
   instants = instants_of(stops, conflicts, one, other, cuts)
+  steps_left -= steps_per_sweep + one.size * other.size
   for start in 0..instants.size {
-    to = best_end(stops, one, other, cuts, instants, start) else continue
+    to = best_end(stops, one, other, cuts, instants, start, edit steps_left) else continue
     from = cuts[start]
     (one, other) = (
       one[..from.one] + other[from.other..to.other] + one[to.one..],
       other[..from.other] + one[from.one..to.one] + other[to.other..],
     )
     cuts = cuts_of(stops, one, other)
+    steps_left -= one.size + other.size
     has_swapped = true
   }
 
   has_swapped
 }
 
-// Makes swaps until none is left that saves anything, and keeps every chain possible and every
-// group whole. `groups` has the members of each sighting that `conflicts` knows.
+fn length(stops: [Stop], chain: [Size]) -> Int {
+  List.filled_by(chain.size, i => leg(stops, chain.get(i - 1), chain[i])).sum()
+}
+
+// Makes swaps until none is left that saves anything, or it's out of steps. It keeps every chain
+// possible and every group whole. `groups` has the members of each sighting that `conflicts` knows.
 pub fn shorten(
   sightings: [Sighting],
   groups: [List<Size>],
   conflicts: Conflicts,
   take chains: List<List<Size>>,
+  max_steps: Int,
 ) -> List<List<Size>> {
   stops = stops_of(sightings, groups)
-  var has_swapped = true
+  var has_swapped = true, steps_left = max_steps
   while has_swapped {
     has_swapped = false
+
+    // The steps go first to the journeys that have the most to save, and none to two with nothing.
+    chains.sort_by_int(chain => -length(stops, chain))
+    moving = chains.count(chain => length(stops, chain) > 0)
     for c in 0..chains.size {
-      for d in 0..c {
-        if chains.edit_two(c, d, (one, other) => sweep(stops, conflicts, edit one, edit other)) {
+      for d in 0..min(c, moving) {
+        if steps_left <= 0 { return chains }
+        if chains.edit_two(
+          d,
+          c,
+          (one, other) => sweep(stops, conflicts, edit one, edit other, edit steps_left),
+        ) {
           has_swapped = true
         }
       }

@@ -4,14 +4,18 @@ import ./samples { different, gull_rules, ruled, same, seen }
 import ./ties { Ruling }
 
 // The sightings have to be in order of time.
-fn shortened(sightings: [Sighting], take chains: List<List<Size>>) -> List<List<Size>> {
+fn shortened(
+  sightings: [Sighting],
+  take chains: List<List<Size>>,
+  max_steps: Int = Int.max_value(),
+) -> List<List<Size>> {
   groups =
     List.filled_by(sightings.size, at => Size(at)).group_by(at => sightings[at].group).values()
   conflicts = Conflicts.new(groups.size, (g, h) => {
     groups[g].any(a => groups[h].any(b => gull_rules().is_clash(sightings[a], sightings[b])))
   })
 
-  shorten(sightings, groups, conflicts, chains).sorted()
+  shorten(sightings, groups, conflicts, chains, max_steps).sorted()
 }
 
 // Two birds that stay 30 km apart. The even sightings are of one, and the odd ones of the other.
@@ -54,6 +58,16 @@ test "no swap joins contradictory features through a vague sighting" {
   var sightings = two_stayers(3)
   (sightings[0].marks, sightings[4].marks) = ([0], [1])
   expect shortened(ruled(sightings), [[0, 2, 5], [1, 3, 4]]) == [[0, 2, 5], [1, 3, 4]]
+}
+
+test "only a season of more than 200 sightings has a limit on its steps" {
+  expect max_steps_for(200) == Int.max_value() and max_steps_for(201) < Int.max_value()
+}
+
+test "with few steps, the longest journeys are shortened and the rest are left" {
+  sightings = ruled(List.filled_by(8, at => seen(at / 4, [0, 1, 100, 130][at % 4])))
+  tangled: List<List<Size>> = [[0, 5], [1, 4], [2, 7], [3, 6]]
+  expect shortened(sightings, tangled, max_steps: 1) == [[0, 5], [1, 4], [2, 6], [3, 7]]
 }
 
 // ## A slow model, which tries every span on every two chains
@@ -135,4 +149,12 @@ test "shortened chains are possible, as many, no longer, and have no swap left" 
   } else {
     found == chains
   }
+}
+
+test "wherever the steps run out, the chains are possible, as many and no longer" (seed: u32) {
+  var rng = random.new(seed)
+  (sightings, chains) = invent(edit rng)
+  found = shortened(sightings, chains, max_steps: rng.below(300))
+  expect is_possible(sightings, found) and found.size == chains.size
+  expect metres_of(sightings, found) <= metres_of(sightings, chains)
 }
