@@ -7,7 +7,7 @@ import ./sighting { Sighting }
 // A small season is always finished. A larger one stops by steps and not by time, so the same
 // sightings always get the same journeys.
 pub fn max_steps_for(sightings: Size) -> Int {
-  if sightings <= 200 { Int.max_value() } else { 200_000_000 }
+  if sightings <= 200 { Int.max_value() } else { 100_000_000 }
 }
 
 // A step is about the work of trying one span. It takes this many to set up for two short chains.
