@@ -71,7 +71,7 @@ Send a token as `Authorization: Bearer …`. A `reviewer` may do all that a `wat
 
 A maximum matching (src/core/matching.stet) gives the fewest chains when only flights tell birds apart, with no slack and no rulings. Vague features and rulings make the problem as hard as graph colouring, so searches of a limited number of steps then look for fewer chains and more distinct sightings. They take each group for one sighting. The searches can still miss the fewest, and `at_least` then shows how far off the count could be. Some seasons need more birds than any set of mutually incompatible sightings can show, and their count is never called the minimum.
 
-The chains are then shortened by *swaps* (src/core/swaps.stet), so that birds don't change places for no reason. In a swap, two chains exchange all the sightings that they have in a span of time, and one of them may have none there. It's made only if it lowers `total_metres`, and leaves both chains possible, neither empty and every group whole. With **up to 200 accepted sightings,** the swapping goes on until no such swap is left, though the result needn't be the shortest of all. With more, it takes the longest journeys first, and may stop early, after 100 million steps, or about a second. The limit is on steps and not on time, so asking again gives the same journeys.
+The chains are then shortened by *swaps* (src/core/swaps.stet), so that birds don't change places for no reason. In a swap, two chains exchange all the sightings that they have in a span of time, and one of them may have none there. It's made only if it lowers `total_metres`, and leaves both chains possible, neither empty and every group whole. With **up to 200 accepted sightings,** the swapping goes on until no such swap is left, though the result needn't be the shortest of all. With more, it may stop early, after 100 million steps, or about a second. So it takes the longest journeys first, and the spans that are quickest to try. The limit is on steps and not on time, so asking again gives the same journeys.
 
 A full season takes up to about three seconds, with or without 1,000 rulings, or four if both the searches and the swaps run out of steps.
 

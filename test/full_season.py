@@ -136,6 +136,8 @@ def check_count(count, flight, features, accepted):
 
     chains = [[stop["id"] for stop in chain] for chain in count["chains"]]
     assert sorted(itertools.chain(*chains)) == sorted(accepted)
+    for ids in chains + [[chain[0] for chain in chains]]:
+        assert ids == sorted(ids, key=lambda sighting: (accepted[sighting].second, sighting))
     for chain in chains:
         for a, b in itertools.combinations(chain, 2):
             assert accepted[a].second <= accepted[b].second and could_be_one(a, b)

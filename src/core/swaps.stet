@@ -145,28 +145,34 @@ fn best_end(
   best
 }
 
-// Goes through the two chains once, and makes the best swap that begins at each instant. Returns
-// true if it made any.
+// Which spans to try. There are far fewer that begin with the season, and they undo most tangles.
+type Spans = from_the_start | anywhere
+
+// Goes through the two chains once, and makes the swaps that begin at each instant, best first.
+// Returns true if it made any.
 fn sweep(
   stops: [Stop],
   conflicts: Conflicts,
+  spans: Spans,
   edit one: List<Size>,
   edit other: List<Size>,
   edit steps_left: Int,
 ) -> Bool {
   var cuts = cuts_of(stops, one, other), has_swapped = false
   instants = instants_of(stops, conflicts, one, other, cuts)
-  steps_left -= steps_per_sweep + one.size * other.size
-  for start in 0..instants.size {
-    to = best_end(stops, one, other, cuts, instants, start, edit steps_left) else continue
-    from = cuts[start]
-    (one, other) = (
-      one[..from.one] + other[from.other..to.other] + one[to.one..],
-      other[..from.other] + one[from.one..to.one] + other[to.other..],
-    )
-    cuts = cuts_of(stops, one, other)
-    steps_left -= one.size + other.size
-    has_swapped = true
+  steps_left -= steps_per_sweep + one.size * other.size + instants.size
+  for start in 0..(if spans == :anywhere { instants.size } else { 1 }) {
+    while best_end(stops, one, other, cuts, instants, start, edit steps_left) is some(to) {
+      from = cuts[start]
+      (one, other) = (
+        one[..from.one] + other[from.other..to.other] + one[to.one..],
+        other[..from.other] + one[from.one..to.one] + other[to.other..],
+      )
+      cuts = cuts_of(stops, one, other)
+      has_swapped = true
+      steps_left -= one.size + other.size
+      if steps_left <= 0 { return true }
+    }
   }
 
   has_swapped
@@ -174,6 +180,32 @@ fn sweep(
 
 fn length(stops: [Stop], chain: [Size]) -> Int {
   List.filled_by(chain.size, i => leg(stops, chain.get(i - 1), chain[i])).sum()
+}
+
+// Sweeps every two chains, as far as the steps allow. Returns true if that made any swap.
+fn sweep_all(
+  stops: [Stop],
+  conflicts: Conflicts,
+  spans: Spans,
+  edit chains: List<List<Size>>,
+  edit steps_left: Int,
+) -> Bool {
+  // The steps go first to the journeys that have the most to save, and none to two with nothing.
+  chains.sort_by_int(chain => -length(stops, chain))
+  moving = chains.count(chain => length(stops, chain) > 0)
+  var has_swapped = false
+  for c in 0..chains.size {
+    for d in 0..min(c, moving) {
+      if steps_left <= 0 { return has_swapped }
+      chains.edit_two(d, c, (one, other) => {
+        if sweep(stops, conflicts, spans, edit one, edit other, edit steps_left) {
+          has_swapped = true
+        }
+      })
+    }
+  }
+
+  has_swapped
 }
 
 // Makes swaps until none is left that saves anything, or it's out of steps. It keeps every chain
@@ -186,25 +218,9 @@ pub fn shorten(
   max_steps: Int,
 ) -> List<List<Size>> {
   stops = stops_of(sightings, groups)
-  var has_swapped = true, steps_left = max_steps
-  while has_swapped {
-    has_swapped = false
-
-    // The steps go first to the journeys that have the most to save, and none to two with nothing.
-    chains.sort_by_int(chain => -length(stops, chain))
-    moving = chains.count(chain => length(stops, chain) > 0)
-    for c in 0..chains.size {
-      for d in 0..min(c, moving) {
-        if steps_left <= 0 { return chains }
-        if chains.edit_two(
-          d,
-          c,
-          (one, other) => sweep(stops, conflicts, edit one, edit other, edit steps_left),
-        ) {
-          has_swapped = true
-        }
-      }
-    }
+  var steps_left = max_steps
+  for spans in Spans.all {
+    while sweep_all(stops, conflicts, spans, edit chains, edit steps_left) {}
   }
 
   chains

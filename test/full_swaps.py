@@ -1,0 +1,102 @@
+#!/usr/bin/env python3
+"""Has the built server shorten large seasons' journeys, and checks them independently."""
+import itertools
+import os
+import random
+import subprocess
+import sys
+from concurrent.futures import ThreadPoolExecutor
+from datetime import timedelta
+
+sys.path.insert(0, os.path.dirname(__file__))
+from full_season import (
+    ROAMING_FEATURES, SIGHTINGS, START, TOKEN, check_count, invent_roaming, metres_between, wait_until_up,
+)
+from full_rulings import Season
+
+FLIGHT = {"max_speed_kmh": 40, "slack_m": 800}
+
+
+def report(hour, latitude):
+    seen_at = (START + timedelta(hours=hour)).isoformat()
+    return {"seen_at": seen_at, "place": {"latitude": latitude, "longitude": 1}, "features": {}}
+
+
+def checked_count(season):
+    count, chains = season.count()
+    assert season.count()[0] == count
+    check_count(count, season.flight, season.features, season.accepted)
+    return count, chains
+
+
+def has_swap_left(season, one, other):
+    def second(sighting):
+        return season.accepted[sighting].second
+
+    def length(chain):
+        stops = [season.accepted[sighting] for sighting in chain]
+        return sum(map(metres_between, stops, stops[1:]))
+
+    def is_one_bird(chain):
+        is_whole = all(season.groups[sighting].issubset(chain) for sighting in chain)
+        return chain and is_whole and not any(season.clash(*pair) for pair in itertools.combinations(chain, 2))
+
+    times, before = sorted(set(map(second, one + other))), length(one) + length(other)
+    for first, last in itertools.combinations_with_replacement(times, 2):
+        swapped = [
+            [s for s in keeper if second(s) < first]
+            + [s for s in giver if first <= second(s) <= last]
+            + [s for s in keeper if last < second(s)]
+            for keeper, giver in [(one, other), (other, one)]
+        ]
+        if sum(map(length, swapped)) < before and all(map(is_one_bird, swapped)):
+            return True
+    return False
+
+
+def run_largest_finished():
+    """200 sightings, which is the most that are sure to have no swap left, with rulings and without."""
+    rng = random.Random(1)
+    season = Season("200 sightings", FLIGHT, ROAMING_FEATURES, invent_roaming(12, 200, seed=3))
+    for _ in range(3):
+        _, chains = checked_count(season)
+        assert not any(has_swap_left(season, *pair) for pair in itertools.combinations(chains, 2))
+        for _ in range(20):
+            a, b = rng.sample(list(season.accepted), 2)
+            if not season.lowest_clash(a, b) and b not in season.groups[a]:
+                season.rule(rng.choice(["same", "different"]), [a, b])
+
+
+def run_stayers():
+    """Twenty birds stay put for 100 days, and are reported in a new order each day."""
+    rng, homes = random.Random(1), [50 + n / 4 for n in range(20)]
+    reports = [report(24 * day, home) for day in range(100) for home in rng.sample(homes, 20)]
+    count, _ = checked_count(Season("Twenty stayers", FLIGHT, {}, reports))
+    assert (count["sightings"], count["birds"], count["total_metres"]) == (SIGHTINGS, 20, 0)
+
+
+def run_out_of_steps():
+    """There are too many spans to try between 1,000 birds that are seen once and two that stay."""
+    rng = random.Random(1)
+    reports = [report(0, 40 + n / 50) for n in range(1000)]
+    for day in range(500):
+        reports += [report(100 + 8 * day, home + rng.random() / 10_000) for home in rng.sample([52, 52.5], 2)]
+    count, _ = checked_count(Season("A passing flock", FLIGHT, {}, reports))
+
+    # The two are 55 km apart, so they never change places.
+    assert count["birds"] == 1000 and count["total_metres"] < 55_000
+
+
+def main():
+    server = subprocess.Popen([os.environ["PROGRAM"]], env={**os.environ, "ADMIN_TOKEN": TOKEN})
+    try:
+        wait_until_up()
+        with ThreadPoolExecutor() as pool:
+            for running in [pool.submit(run) for run in (run_largest_finished, run_stayers, run_out_of_steps)]:
+                running.result()
+    finally:
+        server.terminate()
+        server.wait()
+
+
+main()
