@@ -79,12 +79,14 @@ A full season takes up to about three seconds, with or without 1,000 rulings, or
 
 A proof sees the Stet code, and not what a SQL statement does. So the proofs about a count or a comparison start from the sightings, speed, features and rulings that were read, and end at the reply before it's written as JSON. They take the distance between two places as given.
 
-**Checked on every count.** The searches aren't proved. Their answer goes through a check, and a wrong one would get a 500 and never be shown. So would a sighting that was read twice, or isn't accepted. It's proved (src/summary.stet) that in any count that's shown:
+**Checked on every count.** The searches and the swaps aren't proved. Their answer goes through a check, and a wrong one would get a 500 and never be shown. So would a sighting that was read twice, or isn't accepted. It's proved (src/summary.stet) that in any count that's shown:
 - Each sighting that was read is in exactly one chain, with its own id, time, place and features, and the chains have nothing else.
 - No two sightings in a chain, neighbours or not, need too fast a flight or have contradictory features.
 - No count goes against a ruling. Each group is whole in one chain, and no chain has two sightings that a `different` ruling lists.
 - The ids in `must_be_different` are of different sightings that were read, and no two could be one bird under the rulings.
 - No set of possible journeys that obeys the rulings explains those sightings with fewer than `at_least` birds, and a count is called the minimum exactly when it has that many chains.
+- Each `metres_from_previous` is the distance from the stop before, and `total_metres` is the length of the journeys that are shown.
+- `birds` and `must_be_different`, and so `at_least` and `is_minimum`, are as the searches found them before any swap, and `total_metres` is no more than the length of their chains.
 
 **Proved.**
 - A flight is allowed exactly when it doesn't go back in time, and its distance is within the slack plus what the speed covers in that time. A distance is the same both ways.
@@ -110,6 +112,8 @@ A proof sees the Stet code, and not what a SQL statement does. So the proofs abo
 **Only tested.**
 - The distance between two places.
 - That the searches find good answers, or any. Seasons of up to nine sightings are compared with trying every subset, with and without rulings. Invented seasons of up to 2,000 get no more birds than made them.
+- That a season of up to 200 sightings has no swap left, and that no swap is made which saves nothing. Generated seasons of up to 20 are compared with trying every span, and test/full_swaps.py tries every span in one of 200. It also checks that two full seasons are untangled, one of which runs out of steps.
+- The order of the chains, and of sightings at the same moment, and that asking again gives the same journeys.
 - That a count reads all of its season's accepted sightings and no other season's, with the current speed, features and rulings, and writes its JSON correctly, and likewise that a comparison reads the two groups. A plain model checks generated runs of small seasons. With code of their own, test/full_season.py checks four full ones, and test/full_rulings.py three that have 1,000 rulings.
 - That no reply to a birdwatcher depends on someone else's sighting. The same requests are sent with and without it, and with another in its place. The one exception is a new sighting's id, which shows how many came before. The same is done with and without a ruling.
 - Signing in, the recorder's own routes, the limits, retries, outages, and requests that race.

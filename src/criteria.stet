@@ -152,6 +152,7 @@ pub spec fn judges_alike(
     and (every at, report in reports {
       sightings[at].id == report.id.value
         and sightings[at].group == criteria.ties.group_of(report.id.value)
+        and identical(sightings[at].place, report.place)
     })
     and every i in 0..reports.size, j in 0..reports.size {
       could_follow(rules, sightings[i], sightings[j])

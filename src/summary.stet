@@ -1,9 +1,11 @@
-// A count as the recorder gets it. The claims here are rules 1 to 5 and 11 of NOTES.md, and they're
-// about the ids in the reply and the reports that have those ids.
+// A count as the recorder gets it. The claims here are rules 1 to 5, 11, 14 and 15 of NOTES.md, and
+// they're about the ids in the reply and the reports that have those ids.
 part lemmas/summary
 
 import json { Json }
-import ./core/answer { are_distinct, explains, is_journey, stands_apart, times_used }
+import ./core/answer {
+  are_distinct, explains, is_journey, metres_along, metres_flown, stands_apart, times_used,
+}
 import ./core/sighting { Rules, Sighting, could_follow }
 import ./core/count
 import ./core/flight { Flight, Metres, Place, metres_between }
@@ -100,6 +102,25 @@ spec fn is_explanation(chains: [List<Stop>], criteria: Criteria, accepted: [Repo
     and every chain in chains { is_possible(chain, criteria, accepted) }
 }
 
+// The distance from each stop's place to the next one's.
+spec fn length_of(chain: [Stop]) -> Int {
+  last = chain.size - 1
+  if last < 1 { return 0 }
+  length_of(chain[..last]) + metres_between(chain[last - 1].place, chain[last].place)
+}
+
+spec fn sum_of_legs(chain: [Stop]) -> Int { chain.sum(stop => stop.metres_from_previous else 0) }
+
+spec fn has_true_legs(chain: [Stop]) -> Bool {
+  every i, stop in chain {
+    if i == 0 {
+      stop.metres_from_previous is none
+    } else {
+      stop.metres_from_previous == some(metres_between(chain[i - 1].place, stop.place))
+    }
+  }
+}
+
 // ## Making one
 
 spec fn shows_chain(stops: [Stop], chain: [Size], accepted: [Report]) -> Bool {
@@ -109,13 +130,7 @@ spec fn shows_chain(stops: [Stop], chain: [Size], accepted: [Report]) -> Bool {
 
 fn journey(accepted: [Report], chain: [Size]) -> List<Stop> {
   claim shows_chain(result, chain, accepted)
-  claim every i, stop in result {
-    if i == 0 {
-      stop.metres_from_previous is none
-    } else {
-      stop.metres_from_previous == some(metres_between(result[i - 1].place, stop.place))
-    }
-  }
+  claim has_true_legs(result)
 
   List.filled_by(chain.size, i => {
     report = accepted[chain[i]]
@@ -131,6 +146,12 @@ fn journey(accepted: [Report], chain: [Size]) -> List<Stop> {
       },
     }
   })
+}
+
+fn total_metres(chains: [List<Stop>]) -> Int {
+  claim result == chains.sum(chain => sum_of_legs(chain))
+
+  chains.sum(chain => chain.sum(stop => stop.metres_from_previous else 0))
 }
 
 pub fn summarize(criteria: Criteria, accepted: [Report]) -> Summary {
@@ -157,6 +178,16 @@ pub fn summarize(criteria: Criteria, accepted: [Report]) -> Summary {
     if is_explanation(other, criteria, accepted) { other.size >= result.at_least }
   }
 
+  claim every chain in result.chains { has_true_legs(chain) }
+  claim result.total_metres == result.chains.sum(chain => length_of(chain))
+
+  // Shortening the journeys leaves the count as the searches found it, and never adds a metre.
+  spec numbered = criteria.number(accepted)
+  spec unshortened = count.propose(numbered.0, numbered.1).unshortened
+  claim result.birds == unshortened.chains.size
+  claim result.must_be_different == unshortened.distinct.map(at => accepted[at].id.value)
+  claim result.total_metres <= metres_flown(numbered.1, unshortened.chains)
+
   (rules, sightings) = criteria.number(accepted)
   counted = count.count_birds(rules, sightings)
   found = counted.answer
@@ -165,6 +196,7 @@ pub fn summarize(criteria: Criteria, accepted: [Report]) -> Summary {
 
   proof chains_carry_over(rules, sightings, found.chains, criteria, accepted, chains)
   proof distinct_carry_over(rules, sightings, found.distinct, criteria, accepted, must_be_different)
+  proof metres_carry_over(sightings, found.chains, accepted, chains)
   prove every at in 0..criteria.ties.rulings.size { obeys(chains, criteria.ties.rulings[at]) } by {
     ruling_is_obeyed(chains, criteria, accepted, at)
   }
@@ -189,7 +221,7 @@ pub fn summarize(criteria: Criteria, accepted: [Report]) -> Summary {
     at_least: must_be_different.size,
     is_minimum: counted.is_minimum,
     must_be_different,
-    total_metres: chains.sum(chain => chain.sum(stop => stop.metres_from_previous else 0)),
+    total_metres: total_metres(chains),
     chains,
   }
 }

@@ -1,4 +1,5 @@
 // What makes an answer right, and a check of that. Finding one is left to other modules.
+import ./flight { metres_between }
 import ./sighting { Rules, Sighting, clash, could_follow }
 
 // Each number is a position in the season's list of sightings.
@@ -64,6 +65,18 @@ pub spec fn stands_apart(rules: Rules, sightings: [Sighting], chosen: [Size], i:
 // No two of these could be one bird.
 pub spec fn are_distinct(rules: Rules, sightings: [Sighting], chosen: [Size]) -> Bool {
   every i in 0..chosen.size { stands_apart(rules, sightings, chosen, i) }
+}
+
+// The length of the flights from each sighting in the chain to the next.
+pub spec fn metres_along(sightings: [Sighting], chain: [Size]) -> Int {
+  last = chain.size - 1
+  if last < 1 or chain[last - 1] >= sightings.size or chain[last] >= sightings.size { return 0 }
+  metres_along(sightings, chain[..last])
+    + metres_between(sightings[chain[last - 1]].place, sightings[chain[last]].place)
+}
+
+pub spec fn metres_flown(sightings: [Sighting], chains: [List<Size>]) -> Int {
+  chains.sum(chain => metres_along(sightings, chain))
 }
 
 fn count_uses(chains: [List<Size>], at: Int) -> Int {
@@ -166,6 +179,40 @@ pub fn Answer.is_right(self, rules: Rules, sightings: [Sighting]) -> Bool {
   }
 
   check_distinct(rules, sightings, @distinct)
+}
+
+fn measure(sightings: [Sighting], chains: [List<Size>]) -> Int {
+  claim result == metres_flown(sightings, chains)
+
+  var total = 0
+  for c, chain in chains {
+    invariant total == metres_flown(sightings, chains[..c])
+
+    for i in 1..chain.size {
+      invariant total
+        == metres_flown(sightings, chains[..c])
+          + metres_along(sightings, chain[..min(i, chain.size)])
+
+      total += metres_between(sightings[chain[i - 1]].place, sightings[chain[i]].place)
+    }
+  }
+
+  total
+}
+
+// It counts the same birds as `before`, for the same reasons, and they fly no further.
+pub spec fn is_shortening(sightings: [Sighting], before: Answer, after: Answer) -> Bool {
+  after.chains.size == before.chains.size
+    and after.distinct == before.distinct
+    and metres_flown(sightings, after.chains) <= metres_flown(sightings, before.chains)
+}
+
+pub fn Answer.shortens(self, sightings: [Sighting], before: Answer) -> Bool {
+  claim result == is_shortening(sightings, before, self)
+
+  @chains.size == before.chains.size
+    and @distinct == before.distinct
+    and measure(sightings, @chains) <= measure(sightings, before.chains)
 }
 
 spec fn chain_of(chains: [List<Size>], at: Int) -> Int {

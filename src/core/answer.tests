@@ -47,3 +47,13 @@ test "sightings are distinct if their groups clash" {
   expect not is_right([[0, 1], [2]], [0, 1], [same([0, 1])])
   expect is_right([[0], [1, 2]], [0, 1], [different([0, 1])])
 }
+
+test "shortening can't add metres or a bird, or change which are distinct" {
+  sightings = ruled([seen(0, 0), seen(0, 30), seen(1, 30)])
+  tangled = Answer { chains: [[0, 2], [1]], distinct: [0, 1] }
+  settled = Answer { ..tangled, chains: [[0], [1, 2]] }
+  expect settled.shortens(sightings, tangled) and tangled.shortens(sightings, tangled)
+  expect not tangled.shortens(sightings, settled)
+  expect not Answer { ..settled, chains: [[0], [1], [2]] }.shortens(sightings, tangled)
+  expect not Answer { ..settled, distinct: [0] }.shortens(sightings, tangled)
+}

@@ -1,5 +1,5 @@
 // Counts a season's birds. The searches propose an answer, and a proved check decides.
-import ./answer { Answer, are_distinct, explains }
+import ./answer { Answer, are_distinct, explains, is_shortening }
 import ./chains
 import ./conflicts { Conflicts }
 import ./distinct
@@ -14,6 +14,7 @@ pub fn count_birds(rules: Rules, sightings: [Sighting]) -> Count {
   claim are_distinct(rules, sightings, result.answer.distinct)
   claim result.answer.distinct.size <= result.answer.chains.size
   claim result.is_minimum == (result.answer.distinct.size == result.answer.chains.size)
+  claim is_shortening(sightings, propose(rules, sightings).unshortened, result.answer)
 
   // The recorder is never told of a minimum that some other set of journeys would beat.
   claim every other: List<List<Size>> {
@@ -22,8 +23,9 @@ pub fn count_birds(rules: Rules, sightings: [Sighting]) -> Count {
     }
   }
 
-  found = propose(rules, sightings)
+  Proposal { unshortened, shortened: found } = propose(rules, sightings)
   if not found.is_right(rules, sightings) { panic("the search found a wrong answer") }
+  if not found.shortens(sightings, unshortened) { panic("the swaps made the answer worse") }
   prove every other: List<List<Size>> {
     if explains(rules, sightings, other) { found.distinct.size <= other.size }
   } by {
@@ -34,10 +36,12 @@ pub fn count_birds(rules: Rules, sightings: [Sighting]) -> Count {
   Count { answer: found, is_minimum }
 }
 
+pub data Proposal { unshortened: Answer, shortened: Answer }
+
 // The searches take each group for one sighting, at the time of its earliest, which also stands for
 // it among the distinct ones. Chains come in order of their first sightings, and every list is in
 // order of time.
-fn propose(rules: Rules, sightings: [Sighting]) -> Answer {
+pub fn propose(rules: Rules, sightings: [Sighting]) -> Proposal {
   positions = List.filled_by(sightings.size, at => Size(at))
   by_time = positions.sorted_by(at => sightings[at].seen_at)
 
@@ -58,10 +62,16 @@ fn propose(rules: Rules, sightings: [Sighting]) -> Answer {
     journeys,
     swaps.max_steps_for(sightings.size),
   )
-  Answer {
-    chains: shortened.sorted_by(chain => chain[0]).map(chain => chain.map(at => by_time[at])),
-    distinct: found.distinct.sorted().map(group => by_time[groups[group][0]]),
+  different = found.distinct.sorted().map(group => by_time[groups[group][0]])
+  Proposal {
+    unshortened: Answer { chains: in_order(journeys, by_time), distinct: different },
+    shortened: Answer { chains: in_order(shortened, by_time), distinct: different },
   }
+}
+
+// Goes from positions in `by_time` to those in the season's list.
+fn in_order(journeys: [List<Size>], by_time: [Size]) -> List<List<Size>> {
+  journeys.sorted_by(chain => chain[0]).map(chain => chain.map(at => by_time[at]))
 }
 
 // The positions of the groups that the longest `different` ruling lists.

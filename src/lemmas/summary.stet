@@ -62,6 +62,40 @@ proof fn distinct_carry_over(
   claim are_incompatible(ids, criteria, accepted)
 }
 
+spec fn have_same_places(sightings: [Sighting], accepted: [Report]) -> Bool {
+  sightings.size == accepted.size
+    and every at, report in accepted { identical(sightings[at].place, report.place) }
+}
+
+proof fn legs_add_up(sightings: [Sighting], chain: [Size], accepted: [Report], stops: [Stop]) {
+  require have_same_places(sightings, accepted), shows_chain(stops, chain, accepted)
+  require has_true_legs(stops)
+  claim sum_of_legs(stops) == length_of(stops), length_of(stops) == metres_along(sightings, chain)
+
+  if chain.size > 0 {
+    last = chain.size - 1
+    legs_add_up(sightings, chain[..last], accepted, stops[..last])
+  }
+}
+
+proof fn metres_carry_over(
+  sightings: [Sighting],
+  chains: [List<Size>],
+  accepted: [Report],
+  shown: [List<Stop>],
+) {
+  require have_same_places(sightings, accepted), show_chains(shown, chains, accepted)
+  require every stops in shown { has_true_legs(stops) }
+  claim shown.sum(stops => sum_of_legs(stops)) == metres_flown(sightings, chains)
+  claim shown.sum(stops => length_of(stops)) == metres_flown(sightings, chains)
+
+  if chains.size > 0 {
+    last = chains.size - 1
+    metres_carry_over(sightings, chains[..last], accepted, shown[..last])
+    legs_add_up(sightings, chains[last], accepted, shown[last])
+  }
+}
+
 spec fn chain_with(chains: [List<Stop>], id: Int) -> Int {
   chains.find_where(chain => chain.any(stop => stop.id == id)) else -1
 }
