@@ -86,32 +86,32 @@ A proof sees the Stet code, and not what a SQL statement does. So the proofs abo
 - The ids in `must_be_different` are of different sightings that were read, and no two could be one bird under the rulings.
 - No set of possible journeys that obeys the rulings explains those sightings with fewer than `at_least` birds, and a count is called the minimum exactly when it has that many chains.
 - Each `metres_from_previous` is the distance from the stop before, and `total_metres` is the length of the journeys that are shown.
-- `birds` and `must_be_different`, and so `at_least` and `is_minimum`, are as the searches found them before any swap, and `total_metres` is no more than the length of their chains.
+- The swaps didn't change `birds`, `at_least`, `is_minimum` or `must_be_different`, or add to `total_metres`. That's judged against a copy of the answer from before the swaps, and the code that keeps the copy isn't proved.
 
 **Proved.**
 - A flight is allowed exactly when it doesn't go back in time, and its distance is within the slack plus what the speed covers in that time. A distance is the same both ways.
 - Two sightings are put in one group exactly when `same` rulings join them, directly or through others.
 - A comparison lists exactly the features that contradict, and says whether the flight is too far. It says `could_be_one_bird` exactly when the two groups have no clash, and its `ruled` and `clash` are as in the table above. Under the same speed, features and rulings, it says yes of any two sightings in a chain, and no of any two that must be different.
-- The check for clashes refuses exactly when two of the sightings that it's given are in one group and clash. A ruling is only added once its check has passed, and the routes that set a speed or define a feature only succeed if theirs has, unless the season has no speed yet. That each check is given the right sightings and rulings is only tested.
-- A request has called `seasons.lock` on a season before it adds or reviews a sighting there, defines a feature or adds a ruling, and so has the route that sets its speed. Those handlers read the features, the rulings and the quotas only after that. That it locks that season's row, and makes others wait, is only tested.
-- The routes that accept a sighting, set a speed, define a feature, make, list or remove a ruling, count or compare are for staff alone. That the library's staff are our reviewers and recorders is only tested.
+- A ruling, a speed or a feature that would leave a clash inside a group is refused. Two parts of that are proved. Each such change has to pass a check, except a feature in a season that has no speed yet. And the search for clashes refuses exactly when two of the sightings that it's given are in one group and clash. That each check runs the search when it should, on the right sightings and rulings, is only tested.
+- A request asks for its season's lock before it adds or reviews a sighting, sets the speed, defines a feature or adds a ruling. It reads the features, the rulings and the quotas only after that. That the lock makes the season's other writers wait is only tested.
+- The routes that accept a sighting, set a speed, define a feature, make, list or remove a ruling, count or compare are only for callers that the server library takes for staff. That those are just the reviewers and recorders is only tested.
 
 **Checked by the compiler** (types, the claims in src/main.stet, and package.stet).
 - Only ten named handlers write to the database, apart from the library's migrations and its records of retries.
-- There are two ways to a sighting. One takes a reviewer, and the other is proved to ask the library for the caller's own rows. That the library then gives only those is only tested.
-- Every way to a ruling takes a reviewer.
-- The rows that a birdwatcher can change take a `Reporter` (src/access.stet). That the library only gives a route one after charging the account's daily allowance is only tested, by test/flood.py.
+- Unless the caller is a reviewer or a recorder, the code can only ask for their own sightings. That the library then gives just those is only tested.
+- Only a reviewer's or a recorder's request can read or change a ruling.
+- A route that reports or withdraws a sighting has to ask for the account's daily allowance to be charged. That it's then charged is only tested, by test/flood.py.
 
 **Checked by the database,** at each commit, whichever program made the change.
 - A sighting's values stay in its season's lists, even if a write forgets the lock.
 - Nothing about a sighting can change but its status, and one that's accepted or rejected can't be deleted.
 - A ruling lists only its season's accepted sightings, which stay accepted while it does, and it can't be edited. The database doesn't look for clashes, so if another program left one in a group, that season's count would get a 500.
 
-**Checked on every write.** With the rows that a birdwatcher is given, a route can only add a pending sighting or delete one.
+**Checked on every write.** A birdwatcher can only add a sighting as pending, and only delete one that's still pending.
 
 **Only tested.**
 - The distance between two places.
-- That the searches find good answers, or any. Seasons of up to nine sightings are compared with trying every subset, with and without rulings. Invented seasons of up to 2,000 get no more birds than made them.
+- That the searches find good answers, or any. Seasons of up to nine sightings are compared with trying every subset, with and without rulings. A fixed set of invented seasons, of up to 2,000 sightings, get no more birds than made them. Other seasons can get more, as REVIEWS.md shows.
 - That a season of up to 200 sightings has no swap left, and that no swap is made which saves nothing. Generated seasons of up to 20 are compared with trying every span, and test/full_swaps.py tries every span in one of 200. It also checks that two full seasons are untangled, one of which runs out of steps.
 - The order of the chains, and of sightings at the same moment, and that asking again gives the same journeys.
 - That a count reads all of its season's accepted sightings and no other season's, with the current speed, features and rulings, and writes its JSON correctly, and likewise that a comparison reads the two groups. A plain model checks generated runs of small seasons. With code of their own, test/full_season.py checks four full ones, and test/full_rulings.py three that have 1,000 rulings.
