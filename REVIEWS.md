@@ -42,3 +42,45 @@ Here, seasons that run out of swapping steps took 2.4 to 5.3 s while the machine
 15 s while it wasn't. The build from before swaps counts them in about 0.4 s. "A passing flock" in
 test/full_swaps.py is such a season. That's still the ticket's few seconds, and this machine's speed
 varied a lot, so I don't call it a bug. Measure it on the real server before relying on those figures.
+
+## 2027-01-09, at d05b8ac: no bug found
+
+### What I tried
+I looked where the review above didn't, through the built server. Most large or generated seasons were
+loaded by psql.
+- **The build from before swaps.** On 300 random seasons of 3 to 300 sightings, with rulings, it gave the
+  same `birds`, `at_least`, `is_minimum` and `must_be_different`. The new journeys were shorter, or the same.
+- **Reading during changes.** About 80,000 counts and comparisons, while speeds, features, rulings and
+  sightings came and went. None got a 500, or showed a mix of two moments.
+- **Looking after the database.** An upgrade from the build without rulings, with a retry across it, and a
+  dump and restore. Another default time zone, date style, float precision, client encoding and isolation.
+  Cutting the connections over and over among 1,000 retried reports lost and doubled none.
+- **Hard shapes.** 17 full seasons, such as all apart, all at one moment, cycles of five and a bird at the
+  top speed. The slowest took 3.5 s. Sixty with only flights, of 300 to 2,000, were all called the minimum.
+- **Crowded seasons.** With 20,000 pending reports and 30 long features, redefining one took 3.3 s.
+- **Input.** Time offsets, misspelled and repeated fields, ways to write a number, bad page cursors,
+  abandoned counts, and README.md's example.
+
+### More known gaps that could hurt a user, for the owner to decide
+The ticket, README.md or NOTES.md allows each of these, and I saw each happen. The speed is 40 km/h.
+1. **Birds that stay put are shown flying in small, plain seasons too,** once they're missed on some days.
+   At longitude 1.0 and 09:00, report latitudes 53, 52.5 and 52 on 5 January, 53 and 52 on the 6th, 52 on
+   the 7th, and 53 and 52 on the 8th, in that order. No bird need move, but the one at 52.5 is shown flying
+   to 52, and `total_metres` is 55,598. With six birds that were each seen on about 70% of 30 days, 46 of 80
+   seasons had such flights, of up to 1,668 km in all. Trying every span found no swap left in any, so the
+   ticket is met, but the recorder would still untangle these by hand.
+2. **A misspelled value can't be put right once it's reported.** With `adlut` in a rejected sighting, a
+   list that had `adult` in its place got 409 `value_in_use`. With both listed in a `one_way` feature,
+   `adult` and then `adlut` at one place were two birds, and that was the minimum.
+3. **A copy from before rulings keeps serving after the upgrade.** It counted two sightings that were ruled
+   `different` as one bird, and called that the minimum. It also saved a speed that a `same` ruling forbids,
+   and the new build's count then got a 500. README.md warns of such copies, but nothing stops them.
+4. **A right count can go without being called the minimum.** With 500 m of slack and no features, 400
+   reports at one moment along 22 km of coast gave 40 birds and `at_least` 35. Yet 40 of them are each over
+   500 m from the others. A like season of 2,000 gave 202 and 184.
+5. **A replaced token can finish a write.** A reviewer held back the end of a request's body, and it set
+   the speed two seconds after their token was replaced.
+6. **One stuck season holds up others.** While psql held a season's row for 12 s, with 60 reports waiting on
+   it, a report and a count in another season took 11 s. Nothing was lost.
+7. **Rounding can split a bird that's just under the top speed.** Latitudes 52 and 52.005995, a minute
+   apart, are 666.6 m, which is 39.997 km/h. That's measured as 667 m, so they're two birds, the minimum.
