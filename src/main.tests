@@ -877,6 +877,40 @@ test "journeys aren't shortened against a ruling, until it's removed" {
   })
 }
 
+// ## Keeping the slack
+
+// Runs a scene with 500 m of slack, and two sightings that are 334 m apart at one moment.
+fn with_slack(scene: fn()) {
+  with_daily_sightings([(0, 52.0), (0, 52.003)], () => {
+    set_flight(`{"max_speed_kmh":40,"slack_m":500}`)
+    scene()
+  })
+}
+
+test "setting just the speed keeps the slack, and giving a slack replaces it, even with 0" {
+  with_slack(() => {
+    set_flight(`{"max_speed_kmh":50}`)
+    expect count().json_at("flight") == `{"max_speed_kmh":50.0,"slack_m":500}`
+    expect count().int_at("birds") == 1
+
+    for body in [`{"slack_m":0}`, `{"max_speed_kmh":50,"slack_m":null}`] {
+      expect put_flight(body).status() == 400
+    }
+
+    set_flight(`{"max_speed_kmh":50,"slack_m":0}`)
+    expect count().int_at("birds") == 2
+  })
+}
+
+test "rulings are judged with the slack that's kept" {
+  with_slack(() => {
+    expect rule("same", [1, 2]).status() == 201
+    set_flight(`{"max_speed_kmh":50}`)
+    expect is_clash(put_flight(`{"max_speed_kmh":60,"slack_m":0}`), 1, 2)
+    expect count().json_at("flight") == `{"max_speed_kmh":50.0,"slack_m":500}`
+  })
+}
+
 // ## Who can see what
 
 // Ids come from one counter, so the id of a new sighting does show how many came before it.
