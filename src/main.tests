@@ -911,6 +911,14 @@ test "rulings are judged with the slack that's kept" {
   })
 }
 
+test "a slack isn't lost to a speed that's set at the same moment" {
+  with_slack(() => {
+    bodies = [`{"max_speed_kmh":50}`, `{"max_speed_kmh":60,"slack_m":700}`]
+    expect race(i => put_flight(bodies[i])) == [204, 204]
+    expect recorder().get("/seasons/1").int_at("slack_m") == 700
+  })
+}
+
 // ## Who can see what
 
 // Ids come from one counter, so the id of a new sighting does show how many came before it.
@@ -1163,6 +1171,7 @@ fn Model.expect_count(self) {
   expect found.flat_map(chain => chain).sorted() == accepted
   expect found.all(chain => chain.all(a => chain.all(b => @could_be_one(a, b))))
   expect found.all(chain => chain.all(a => @group(a).all(b => chain.has(b))))
+  expect reply.json_at("flight") == "\{\"max_speed_kmh\":{@kmh}.0,\"slack_m\":{@slack_km * 1000}}"
   expect reply.int_at("rulings") == @rulings.size
   expect reply.int_at("birds") == found.size and found.size == @fewest_birds(accepted, [])
 
@@ -1267,13 +1276,19 @@ fn Model.withdraw(edit self, client: TestClient, caller: Int, id: Int) {
   if expected == 204 { _ = @seen.swap_remove(id) }
 }
 
-fn Model.change_criteria(edit self) {
-  (kmh, slack_km) = (sim.one_of([20, 40, 50]), sim.one_of([0, 37]))
-  flown = put_flight("\{\"max_speed_kmh\":{kmh},\"slack_m\":{slack_km * 1000}}")
-  if Model { ..self, kmh, slack_km }.expect_saved_unless_clash(flown, 204) {
+fn Model.set_flight(edit self) {
+  (kmh, given_km) = (sim.one_of([20, 40, 50]), sim.one_of<Int?>([none, 0, 37]))
+  var body = json.object().put("max_speed_kmh", kmh)
+  if given_km is some(km) { body = body.put("slack_m", km * 1000) }
+
+  slack_km = given_km else @slack_km
+  if Model { ..self, kmh, slack_km }.expect_saved_unless_clash(put_flight(body.finish()), 204) {
     (@kmh, @slack_km) = (kmh, slack_km)
   }
+}
 
+fn Model.change_criteria(edit self) {
+  @set_flight()
   kind = sim.one_of(["fixed", "one_way", "unreliable"])
   ages = sim.one_of<List<Text>>([
     ["adult"],
