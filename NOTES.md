@@ -30,6 +30,7 @@ one's group clashes with a member of the other's.
 15. `total_metres` is the length of the journeys that are shown, and is never more than that of the
     chains that were found before shortening.
 16. Asking for a count again, with nothing changed, gives the same journeys.
+17. The slack changes only when a reviewer gives one.
 
 ## Other rules
 - A season's dates are whole days in UTC, and both are included. They and its species can't be changed.
@@ -43,7 +44,7 @@ one's group clashes with a member of the other's.
 - A flight follows a great circle on a sphere, measured to the nearest metre. One at exactly the top
   speed is allowed, and birds need no rest.
 - A speed is from 0.1 to 1000 km/h, in tenths. Until one is set, a count or a comparison gets 409.
-  Setting it without a slack puts the slack back to 0.
+  Setting it without a slack keeps the season's slack. A `slack_m` of null gets 400.
 - Reported places aren't exact, so reviewers can set a slack, in metres, that any two sightings may be
   apart with no flight. It's 0 unless they do.
 - Reviewers say of each feature whether it's `fixed`, `one_way` (it only moves on through its list of

@@ -55,7 +55,7 @@ Send a token as `Authorization: Bearer …`. A `reviewer` may do all that a `wat
 | `POST /accounts/:id/token` | recorder | Gives it a new token, and ends the last one that it was given here. ADMIN_TOKEN is unaffected |
 | `POST /seasons` | recorder | Opens a season for one species |
 | `GET /seasons`, `/seasons/:id`, `/seasons/:id/features` | watcher | Shows seasons, and what can be reported in one |
-| `PUT /seasons/:id/flight` | reviewer | Sets the top speed, and how far apart places may be with no flight |
+| `PUT /seasons/:id/flight` | reviewer | Sets the top speed. It may also give `slack_m`, how far apart places may be with no flight, which otherwise stays as it is |
 | `PUT /seasons/:id/features/:name` | reviewer | Defines a feature's `values` and its `kind`: `fixed` like a ring, `one_way` through its values like age, or `unreliable` |
 | `POST /seasons/:id/sightings` | watcher | Reports `seen_at` and `place`, with any `features` and a `note` |
 | `GET /seasons/:id/sightings?status=…`, `/sightings/:id` | watcher | Shows one's own sightings, or to a reviewer everyone's |
@@ -116,4 +116,5 @@ A proof sees the Stet code, and not what a SQL statement does. So the proofs abo
 - The order of the chains, and of sightings at the same moment, and that asking again gives the same journeys.
 - That a count reads all of its season's accepted sightings and no other season's, with the current speed, features and rulings, and writes its JSON correctly, and likewise that a comparison reads the two groups. A plain model checks generated runs of small seasons. With code of their own, test/full_season.py checks four full ones, and test/full_rulings.py three that have 1,000 rulings.
 - That no reply to a birdwatcher depends on someone else's sighting. The same requests are sent with and without it, and with another in its place. The one exception is a new sighting's id, which shows how many came before. The same is done with and without a ruling.
+- That the slack changes only when a reviewer gives one.
 - Signing in, the recorder's own routes, the limits, retries, outages, and requests that race.

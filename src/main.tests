@@ -126,7 +126,7 @@ test "reviewers set the speed, and birdwatchers can only read it" {
     expect ann.get("/seasons").json_at("items.0.max_speed_kmh") == "42.5"
     expect ann.get("/seasons/1").int_at("slack_m") == 300
     expect rae.put("/seasons/1/flight", `{"max_speed_kmh":42.5}`).status() == 204
-    expect ann.get("/seasons/1").int_at("slack_m") == 0
+    expect ann.get("/seasons/1").int_at("slack_m") == 300
   })
 }
 
@@ -661,7 +661,7 @@ test "a speed or a slack can't leave a clash inside a group" {
     expect is_clash(put_flight(`{"max_speed_kmh":13.8,"slack_m":397}`), 1, 3)
     expect count().json_at("flight") == `{"max_speed_kmh":13.9,"slack_m":0}`
     set_flight(`{"max_speed_kmh":13.8,"slack_m":398}`)
-    expect is_clash(put_flight(`{"max_speed_kmh":13.8}`), 1, 3)
+    expect is_clash(put_flight(`{"max_speed_kmh":13.8,"slack_m":0}`), 1, 3)
   })
 }
 

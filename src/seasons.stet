@@ -10,7 +10,7 @@ import server/row
 import server/row_ids { Id }
 import server/verbs { Verbs }
 import ./access { Recorder, Reviewer, Seasons }
-import ./core/flight { Flight, KmPerHour, Metres }
+import ./core/flight { KmPerHour, Metres }
 import ./groups
 
 pub fn add_routes(edit router: http.Router<Text>) {
@@ -64,7 +64,11 @@ fn open_season(recorder: Recorder, edit tx: Tx, new: NewSeason) -> Created<Seaso
     """)))
 }
 
-fn set_flight(reviewer: Reviewer, edit tx: Tx, id: Int, new: Flight) {
+// Without a slack, the season keeps the one that it has.
+data NewFlight { max_speed_kmh: KmPerHour, slack_m: Metres? }
+NewFlight is Json { null_is_none = false }
+
+fn set_flight(reviewer: Reviewer, edit tx: Tx, id: Int, new: NewFlight) {
   // The groups are checked with the new speed, and nothing that they depend on can change
   // meanwhile.
   claim before Tx.all { lock(_, id) returned _ }
@@ -73,10 +77,10 @@ fn set_flight(reviewer: Reviewer, edit tx: Tx, id: Int, new: Flight) {
     after Tx.must_change returned _ { groups.check_all(_, _, id) returned _ }
   }
 
-  _ = lock(edit tx, id)
+  season = lock(edit tx, id)
   tx.must_change("""
     update {access.seasons_for_reviewer(reviewer)}
-    set max_speed_kmh = {new.max_speed_kmh}, slack_m = {new.slack_m}
+    set max_speed_kmh = {new.max_speed_kmh}, slack_m = {new.slack_m else season.slack_m}
     where id = {id}
     """)
   groups.check_all(reviewer, edit tx, id)

@@ -42,7 +42,7 @@ test "if only flights tell birds apart, the count is the minimum" (reports: [(Ho
 // Each sighting contradicts only its two neighbours in a ring of five. So two birds aren't enough,
 // and yet no three sightings are mutually incompatible.
 test "a count isn't called the minimum without that many distinct sightings" {
-  rules = Rules { flight: Flight { max_speed_kmh: 40 }, kinds: List.filled(5, :fixed) }
+  rules = Rules { flight: Flight { max_speed_kmh: 40, slack_m: 0 }, kinds: List.filled(5, :fixed) }
   count = count_birds(rules, ruled(List.filled_by(5, hour => {
     var marks = List<Int?>.filled(5, none)
     marks[hour] = 0
@@ -197,7 +197,7 @@ fn invent(seed: Int, birds: Size, size: Size, rulings: Size) -> List<Sighting> {
 test "a count has no more birds than made the season's sightings" {
   set_time_limit(2m)
   (birds, size) = each((6, 100), (10, 300), (15, 500), (20, 600))
-  rules = Rules { flight: Flight { max_speed_kmh: 10 }, kinds: List.filled(4, :fixed) }
+  rules = Rules { flight: Flight { max_speed_kmh: 10, slack_m: 0 }, kinds: List.filled(4, :fixed) }
   sightings = invent(each(0..8), birds, size, rulings: each(0, size / 3))
   expect count_birds(rules, sightings).answer.chains.size <= birds
 }
@@ -211,7 +211,7 @@ test "a count shows at least as many birds as one ruling says are different" {
     different(ids[..50])
   })
 
-  rules = Rules { flight: Flight { max_speed_kmh: 10 }, kinds: List.filled(30, :fixed) }
+  rules = Rules { flight: Flight { max_speed_kmh: 10, slack_m: 0 }, kinds: List.filled(30, :fixed) }
   sightings = List.filled_by(2000, hour => {
     seen(hour, 0, List.filled_by(30, _ => if rng.chance(0.15) { some(rng.below(3)) } else { none }))
   })

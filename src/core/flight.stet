@@ -41,7 +41,7 @@ pub type KmPerHour = Decimal(1) where 0.1 <= it <= 1000
 
 // What the reviewers think plausible. Any two sightings may be `slack_m` apart with no flight at
 // all, since reported places aren't exact.
-pub data Flight is Json { max_speed_kmh: KmPerHour, slack_m: Metres = 0 }
+pub data Flight is Json { max_speed_kmh: KmPerHour, slack_m: Metres }
 
 const micros_per_hour = 3_600_000_000
 

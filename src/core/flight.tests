@@ -27,7 +27,7 @@ test "a distance is the same both ways, and agrees with the angle between two ve
 }
 
 test "a flight at exactly the speed is allowed, and one metre more isn't" {
-  (noon, flight) = (Moment.from_seconds(43_200), Flight { max_speed_kmh: 40.5 })
+  (noon, flight) = (Moment.from_seconds(43_200), Flight { max_speed_kmh: 40.5, slack_m: 0 })
   expect flight.allows(81_000, noon, noon + 2h) and not flight.allows(81_001, noon, noon + 2h)
 
   loose = Flight { ..flight, slack_m: 500 }
@@ -37,5 +37,5 @@ test "a flight at exactly the speed is allowed, and one metre more isn't" {
 
 test "the top speed over thousands of years doesn't overflow" {
   (first, last) = (Moment.from_seconds(-62_000_000_000), Moment.from_seconds(253_000_000_000))
-  expect Flight { max_speed_kmh: 1000 }.allows(20_000_000, first, last)
+  expect Flight { max_speed_kmh: 1000, slack_m: 0 }.allows(20_000_000, first, last)
 }

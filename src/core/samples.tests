@@ -6,7 +6,7 @@ import ./ties { Ruling, Ties }
 
 // The features are a ring, an age and the state of the plumage.
 pub fn gull_rules() -> Rules {
-  Rules { flight: Flight { max_speed_kmh: 40 }, kinds: [:fixed, :one_way, :unreliable] }
+  Rules { flight: Flight { max_speed_kmh: 40, slack_m: 0 }, kinds: [:fixed, :one_way, :unreliable] }
 }
 
 // A sighting on a straight coast that runs north from the equator.
