@@ -613,10 +613,15 @@ test "a sighting stays accepted while a ruling lists it" {
   })
 }
 
-// Sends two requests at once, in many orders, and returns their statuses.
-fn race(send: concurrent fn(Int) -> Reply) -> List<Int> {
+// Sends two requests at once, in many orders.
+fn race_for_replies(send: concurrent fn(Int) -> Reply) -> List<Reply> {
   _ = tasks.map_index(2, _ => count().status())  // so that two connections are open
-  simulate(only: [], () => tasks.map_index(2, i => send(i).status()))
+  simulate(only: [], () => tasks.map_index(2, i => send(i)))
+}
+
+// Likewise, and returns their statuses.
+fn race(send: concurrent fn(Int) -> Reply) -> List<Int> {
+  race_for_replies(send).map(reply => reply.status())
 }
 
 test "a sighting that's ruled on and rejected at once is only one of those" {
@@ -917,6 +922,120 @@ test "a slack isn't lost to a speed that's set at the same moment" {
     expect race(i => put_flight(bodies[i])) == [204, 204]
     expect recorder().get("/seasons/1").int_at("slack_m") == 700
   })
+}
+
+// ## Putting a misspelled value right
+
+fn list_ages(values: List<Text>) -> Reply { define("age", "one_way", values) }
+
+fn report_age(age: Str) -> Reply {
+  submit(recorder(), "2026-01-05T09:00:00Z", 52.0, [("age", age)])
+}
+
+// Runs a scene in which sighting 1 has the age "adlut", and has been rejected.
+fn with_misspelling(scene: fn()) {
+  with_daily_sightings([], () => {
+    expect list_ages(["first_winter", "adlut"]).status() == 204
+    expect review(recorder(), report_age("adlut").int_at("id"), "rejected").status() == 204
+    scene()
+  })
+}
+
+fn is_in_use(reply: Reply, id: Int) -> Bool {
+  conflict(reply) == "value_in_use" and reply.contains("Sighting {id} ")
+}
+
+fn is_unlisted(reply: Reply, feature: Str) -> Bool {
+  conflict(reply) == "value_not_listed" and reply.text_at("error").contains(feature)
+}
+
+test "only pending and accepted sightings keep a value in its list" {
+  with_misspelling(() => {
+    for _ in 0..2 { _ = report_age("adlut") }
+    for (id, status) in [(2, "pending"), (3, "accepted")] { _ = review(recorder(), id, status) }
+    for id in [2, 3] {
+      expect is_in_use(list_ages(["first_winter", "adult"]), id)
+      expect review(recorder(), id, "rejected").status() == 204
+    }
+
+    expect list_ages(["first_winter", "adult"]).status() == 204
+    expect recorder().get("/sightings/1").json_at("features") == `{"age":"adlut"}`
+    expect report_age("adlut").status() == 400
+  })
+}
+
+test "a sighting stays rejected, and can't be compared, until its value is listed again" {
+  with_misspelling(() => {
+    expect list_ages(["first_winter", "adult"]).status() == 204
+    expect review(recorder(), report_age("adult").int_at("id")).status() == 204
+    expect count().int_at("birds") == 1
+
+    for status in ["accepted", "pending"] {
+      expect is_unlisted(review(recorder(), 1, status), "age")
+    }
+
+    for (one, other) in [(1, 2), (2, 1), (1, 1)] {
+      expect is_unlisted(recorder().get("/sightings/{one}/versus/{other}"), "age")
+    }
+
+    expect review(recorder(), 1, "rejected").status() == 204
+
+    expect list_ages(["first_winter", "adlut", "adult"]).status() == 204
+    expect versus(1, 2) == "no [1,2]"
+    expect review(recorder(), 1).status() == 204 and count().int_at("birds") == 2
+  })
+}
+
+test "of a review that needs a value and a list that drops it, only one is saved, even at once" {
+  with_misspelling(() => {
+    status = each("accepted", "pending")
+    replies = race_for_replies(i => {
+      if i == 0 { review(recorder(), 1, status) } else { list_ages(["first_winter", "adult"]) }
+    })
+
+    is_reviewed = replies[0].status() == 204
+    expect if is_reviewed {
+      is_in_use(replies[1], 1)
+    } else {
+      is_unlisted(replies[0], "age") and replies[1].status() == 204
+    }
+
+    expect recorder().get("/sightings/1").text_at("status")
+      == if is_reviewed { status } else { "rejected" }
+    expect recorder().get("/seasons/1/features").contains("adlut") == is_reviewed
+  })
+}
+
+test "any other refusal comes before that of a value that isn't listed" {
+  test_db.run(
+    main,
+    database.Migrations.steps,
+    inserts: [
+      "insert into season (species, starts_on, ends_on) values ('Gull', '2027-01-01', '2027-12-31')",
+      "insert into feature values (1, 'age', 'unreliable', array['adlut']), (1, 'wing', 'fixed', array['torn'])",
+      """
+        insert into sighting (season_id, watcher_id, seen_at, latitude, longitude, features, note, status)
+        select 1, 1, now(), 52, 1, jsonb_build_object('wing', 'torn', 'age', 'adlut'), '', 'rejected'
+        """,
+      """
+        insert into sighting (season_id, watcher_id, seen_at, latitude, longitude, features, note, status)
+        select 1, 1, now(), 52, 1, jsonb_build_object(), '', 'accepted' from generate_series(1, 2000)
+        """,
+    ],
+    () => {
+      expect define("age", "unreliable", ["adult"]).status() == 204
+      expect conflict(review(recorder(), 1)) == "season_full"
+      expect is_unlisted(review(recorder(), 1, "pending"), "age")
+
+      _ = recorder().post("/seasons", winter)
+      elsewhere = recorder().post("/seasons/2/sightings", sighting_body(noon, 52.0)).int_at("id")
+      expect recorder().get("/sightings/1/versus/{elsewhere}").status() == 400
+      expect recorder().get("/sightings/1/versus/9999").status() == 404
+      expect conflict(recorder().get("/sightings/1/versus/2")) == "no_speed"
+      set_flight(`{"max_speed_kmh":40}`)
+      expect is_unlisted(recorder().get("/sightings/1/versus/2"), "age")
+    },
+  )
 }
 
 // ## Who can see what
