@@ -52,8 +52,9 @@ test "a sighting can't be saved with a value that its season doesn't list" {
   expect is_saved(report(2, `{}`))
 }
 
-test "a feature can't lose a value that's been reported" {
+test "a feature can't lose a value that a pending or accepted sighting has" {
   set_up()
+  expect is_saved("update sighting set status = {each("pending", "accepted")}")
   expect not is_saved("update feature set \"values\" = array['none', 'blue']")
   expect not is_saved("update feature set name = 'band'")
   expect not is_saved("update feature set season_id = 2")
@@ -66,6 +67,28 @@ test "a value can't be reported and dropped at once, even with no lock" {
   saved = simulate(only: [], () => tasks.map_index(2, i => {
     if i == 0 { return is_saved(report(1, `{"ring":"blue"}`)) }
     is_saved("update feature set \"values\" = array['red']")
+  }))
+
+  expect saved[0] != saved[1]
+}
+
+test "a rejected sighting's value can be dropped, and it stays rejected until that's listed again" {
+  set_up()
+  status = each("pending", "accepted")
+  expect is_saved("update sighting set status = 'rejected'")
+  expect is_saved("update feature set \"values\" = array['blue']")
+  expect not is_saved("update sighting set status = {status}")
+  expect is_saved("update sighting set status = 'rejected'")
+  expect is_saved("update feature set \"values\" = array['blue', 'red']")
+  expect is_saved("update sighting set status = {status}")
+}
+
+test "a sighting can't be accepted as its value is dropped, even with no lock" {
+  set_up()
+  expect is_saved("update sighting set status = 'rejected'")
+  saved = simulate(only: [], () => tasks.map_index(2, i => {
+    if i == 0 { return is_saved("update sighting set status = 'accepted'") }
+    is_saved("update feature set \"values\" = array['blue']")
   }))
 
   expect saved[0] != saved[1]

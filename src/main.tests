@@ -1305,7 +1305,16 @@ fn Model.expect_count(self) {
   expect reply.json_at("is_minimum") == "{different.size == found.size}"
 }
 
+fn Model.has_unlisted_age(self, id: Int) -> Bool {
+  @seen.get(id) is some(seen) and seen.age is some(age) and not @ages.has(age)
+}
+
 fn Model.expect_comparison(self, one: Int, other: Int) {
+  if @has_unlisted_age(one) or @has_unlisted_age(other) {
+    expect is_unlisted(recorder().get("/sightings/{one}/versus/{other}"), "age")
+    return
+  }
+
   clashes = @clashes(one, other)
   ruled = if one != other and @group(one).has(other) {
     " same"
@@ -1320,10 +1329,15 @@ fn Model.expect_comparison(self, one: Int, other: Int) {
     == if named is some((a, b)) { "no{ruled} [{a},{b}]" } else { "yes{ruled}" }
 }
 
+// Only accepted sightings are ruled on.
+fn Model.inner_clashes(self) -> List<(Int, Int)> {
+  @ids_where(seen => seen.status == "accepted").flat_map(id => @clashes(id, id))
+}
+
 // Returns true if a change that leads to this season is saved, which it is unless a group would
 // hold a clash.
 fn Model.expect_saved_unless_clash(self, reply: Reply, status: Int) -> Bool {
-  clashes = @seen.keys().flat_map(id => @clashes(id, id))
+  clashes = @inner_clashes()
   expect if clashes.is_empty() {
     reply.status() == status
   } else {
@@ -1371,12 +1385,20 @@ fn Model.report(edit self, client: TestClient, owner: Int) {
   }
 }
 
-fn Model.review(edit self, client: TestClient, is_reviewer: Bool, id: Int) {
-  status = sim.one_of(["accepted", "accepted", "accepted", "rejected", "pending"])
+fn any_status() -> Str {
+  sim.one_of(["accepted", "accepted", "accepted", "rejected", "pending"])
+}
+
+fn Model.review(edit self, client: TestClient, is_reviewer: Bool, id: Int, status: Str) {
   if is_reviewer and status != "accepted" and @rulings.any((_, ruling) => ruling.ids.has(id)) {
     refused = review(client, id, status)
     expect conflict(refused) == "has_ruling"
     expect @rulings.any((by, ruling) => ruling.ids.has(id) and refused.contains("Ruling {by} "))
+    return
+  }
+
+  if is_reviewer and status != "rejected" and @has_unlisted_age(id) {
+    expect is_unlisted(review(client, id, status), "age")
     return
   }
 
@@ -1406,22 +1428,27 @@ fn Model.set_flight(edit self) {
   }
 }
 
-fn Model.change_criteria(edit self) {
-  @set_flight()
+fn Model.define_age(edit self) {
   kind = sim.one_of(["fixed", "one_way", "unreliable"])
   ages = sim.one_of<List<Text>>([
     ["adult"],
     ["adult", "first-winter"],
     ["first-winter", "second-winter", "adult"],
   ])
-  is_in_use = @seen.any((_, seen) => seen.age is some(age) and not ages.has(age))
+  in_use =
+    @ids_where(seen => seen.status != "rejected" and seen.age is some(age) and not ages.has(age))
   defined = define("age", kind, ages)
   next = Model { ..self, kind, ages }
-  if is_in_use {
-    expect conflict(defined) == "value_in_use"
+  if in_use.first() is some(id) {
+    expect is_in_use(defined, id)
   } else if next.expect_saved_unless_clash(defined, 204) {
     (@kind, @ages) = (kind, ages)
   }
+}
+
+fn Model.change_criteria(edit self) {
+  @set_flight()
+  @define_age()
 }
 
 test "the server agrees with a plain model, whoever does what" (_seed: sim.Seed) {
@@ -1438,8 +1465,8 @@ test "the server agrees with a plain model, whoever does what" (_seed: sim.Seed)
       (caller, id) = (Sim.below(3), 1 + Sim.below(model.last_id + 1))
       match step % 4 {
         0 => model.report(clients[caller], caller)
-        1 => model.review(clients[2], true, model.last_id)
-        2 => model.review(clients[caller], caller == 2, id)
+        1 => model.review(clients[2], true, model.last_id, any_status())
+        2 => model.review(clients[caller], caller == 2, id, any_status())
         else => if Sim.below(2) == 0 {
           model.withdraw(clients[caller], caller, id)
         } else {
@@ -1472,13 +1499,31 @@ test "the server agrees with a plain model, whatever is ruled and changed later"
       model.rule()
       match Sim.below(4) {
         0 => model.remove_ruling()
-        1 => model.review(recorder(), true, 1 + Sim.below(7))
+        1 => model.review(recorder(), true, 1 + Sim.below(7), any_status())
         2 => model.change_criteria()
         else => model.rule()
       }
 
       model.expect_count()
       for _ in 0..3 { model.expect_comparison(1 + Sim.below(7), 1 + Sim.below(7)) }
+    }
+  })
+}
+
+// Half of the reviews are rejections, so that values often leave their list and come back.
+test "the server agrees with a plain model, whatever is rejected and listed" (_seed: sim.Seed) {
+  set_time_limit(2m)
+  with_winter(() => {
+    set_flight(`{"max_speed_kmh":40}`)
+    var model = Model {}
+    while model.last_id < 3 { model.report(recorder(), 0) }
+    for _ in 0..16 {
+      status = sim.one_of(["rejected", "rejected", "accepted", "pending"])
+      model.review(recorder(), true, 1 + Sim.below(model.last_id), status)
+      if Sim.below(8) == 0 { model.report(recorder(), 0) }
+      model.define_age()
+      model.expect_comparison(1 + Sim.below(model.last_id), 1 + Sim.below(model.last_id))
+      model.expect_count()
     }
   })
 }
