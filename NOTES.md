@@ -19,7 +19,8 @@ one's group clashes with a member of the other's.
    What they accepted can't be changed behind their backs.
 7. A birdwatcher never sees or withdraws someone else's sighting, and nothing that they see depends
    on a ruling.
-8. A value that a sighting has stays in its feature's list.
+8. Every value of a pending or accepted sighting is in its feature's list, even when a review and a
+   new list arrive together.
 9. A comparison of two sightings agrees with the count, and with the reasons that it gives.
 10. A birdwatcher can't write without limit, even by undoing each write.
 11. No count goes against a ruling: each group lies whole in one chain, and no chain holds a clash.
@@ -52,7 +53,11 @@ one's group clashes with a member of the other's.
 - A feature that a sighting leaves out wasn't seen, and contradicts nothing. To say that a bird had no
   ring, the feature needs a value for that.
 - A sighting can only have the season's features and their values, spelled exactly. A feature can be
-  defined again, but can't be deleted, or lose a value that any sighting has.
+  defined again, but can't be deleted. A list that leaves out a value of a pending or accepted sighting
+  gets 409 `value_in_use`, which names the one of those with the lowest id.
+- A rejected sighting still shows what was reported. While one of its values isn't listed, making it
+  pending or accepted, or comparing it with any sighting, even itself, gets 409 `value_not_listed`.
+  The message and `field` name such a feature, and any other refusal comes first.
 - Two values of a `one_way` feature at the very same time contradict each other.
 - A count always uses the current decisions, speed, features and rulings, and the same ones give the
   same count. `must_be_different` names a group by its earliest sighting.

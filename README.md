@@ -56,16 +56,16 @@ Send a token as `Authorization: Bearer …`. A `reviewer` may do all that a `wat
 | `POST /seasons` | recorder | Opens a season for one species |
 | `GET /seasons`, `/seasons/:id`, `/seasons/:id/features` | watcher | Shows seasons, and what can be reported in one |
 | `PUT /seasons/:id/flight` | reviewer | Sets the top speed. It may also give `slack_m`, how far apart places may be with no flight, which otherwise stays as it is |
-| `PUT /seasons/:id/features/:name` | reviewer | Defines a feature's `values` and its `kind`: `fixed` like a ring, `one_way` through its values like age, or `unreliable` |
+| `PUT /seasons/:id/features/:name` | reviewer | Defines a feature's `values` and its `kind`: `fixed` like a ring, `one_way` through its values like age, or `unreliable`. A value can be dropped once no pending or accepted sighting has it |
 | `POST /seasons/:id/sightings` | watcher | Reports `seen_at` and `place`, with any `features` and a `note` |
 | `GET /seasons/:id/sightings?status=…`, `/sightings/:id` | watcher | Shows one's own sightings, or to a reviewer everyone's |
 | `DELETE /sightings/:id` | watcher | Withdraws one's own pending sighting |
-| `PUT /sightings/:id/status` | reviewer | Makes it `accepted`, `rejected` or `pending`. It stays accepted while a ruling lists it |
+| `PUT /sightings/:id/status` | reviewer | Makes it `accepted`, `rejected` or `pending`. It stays accepted while a ruling lists it, and rejected while one of its values isn't listed |
 | `POST /seasons/:id/rulings` | reviewer | Gives a `verdict` of `same` or `different` on 2 to 200 accepted `sightings`, with a `reason` |
 | `GET /seasons/:id/rulings` | reviewer | Lists the season's rulings, oldest first |
 | `DELETE /rulings/:id` | reviewer | Removes one, whoever made it |
 | `GET /seasons/:id/count` | reviewer | Counts the birds |
-| `GET /sightings/:id/versus/:other_id` | reviewer | Says whether two sightings could be one bird, and if not, why |
+| `GET /sightings/:id/versus/:other_id` | reviewer | Says whether two sightings could be one bird, and if not, why. Their values have to be listed |
 
 ## How it counts
 
@@ -103,7 +103,7 @@ A proof sees the Stet code, and not what a SQL statement does. So the proofs abo
 - A route that reports or withdraws a sighting has to ask for the account's daily allowance to be charged. That it's then charged is only tested, by test/flood.py.
 
 **Checked by the database,** at each commit, whichever program made the change.
-- A sighting's values stay in its season's lists, even if a write forgets the lock.
+- A pending or accepted sighting's values are in its season's lists, even if a write forgets the lock.
 - Nothing about a sighting can change but its status, and one that's accepted or rejected can't be deleted.
 - A ruling lists only its season's accepted sightings, which stay accepted while it does, and it can't be edited. The database doesn't look for clashes, so if another program left one in a group, that season's count would get a 500.
 

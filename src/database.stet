@@ -130,5 +130,19 @@ pub Migrations is db.Schema {
           select 1 from ruling where season_id = new.season_id and new.id = any(sightings))
         """,
     ),
+
+    // This is added before the rule that it replaces is dropped, so that one always holds.
+    db_rules.always(
+      "values_are_listed_unless_rejected",
+      "sighting",
+      """
+        sighting.status = 'rejected'
+          or (select count(*) from jsonb_object_keys(sighting.features)) = (
+            select count(*) from feature
+            where feature.season_id = sighting.season_id
+              and sighting.features ->> feature.name = any(feature."values"))
+        """,
+    ),
+    db_rules.drop("reported_values_are_listed"),
   ]
 }

@@ -10,6 +10,7 @@ import server/verbs { Verbs }
 import ./access { Reviewer }
 import ./core/sighting { Kind }
 import ./groups
+import ./reports { Status }
 import ./seasons
 
 pub fn add_routes(edit router: http.Router<Text>) {
@@ -36,24 +37,49 @@ pub fn Feature.position_in(self, seen: Map<Text, Text>) -> Int? {
   claim is_position_of(result, self, seen)
 
   value = try seen.get(@name)
-  @values.find(value) else panic("a value that's been reported stays in its list")
+  @values.find(value) else panic("a sighting is only judged while its values are listed")
 }
 
 pub fn of_season(edit tx: Tx, season_id: Int) -> List<Feature> {
   tx.all<Feature>("select * from {access.features()} where season_id = {season_id} order by name")
 }
 
-// Fails with 400 unless each feature that was seen is the season's, with one of its values.
-pub fn check_listed(features: [Feature], seen: Map<Text, Text>) {
-  claim succeeds == every name, value in seen {
+// Each feature that was seen is the season's, with one of its values.
+spec fn are_listed(features: [Feature], seen: Map<Text, Text>) -> Bool {
+  every name, value in seen {
     any feature in features { feature.name == name and feature.values.has(value) }
   }
+}
+
+fn first_unlisted(features: [Feature], seen: Map<Text, Text>) -> Text? {
+  claim (result is none) == are_listed(features, seen)
 
   for name, value in seen {
     if not features.any(feature => feature.name == name and feature.values.has(value)) {
-      fail error.with_field(error.bad_request("isn't in the season's lists"), "features.{name}")
+      return name
     }
   }
+
+  none
+}
+
+// For a new report, which gets 400 if a value isn't listed.
+pub fn check_listed(features: [Feature], seen: Map<Text, Text>) {
+  claim succeeds == are_listed(features, seen)
+
+  name = first_unlisted(features, seen) else return
+  fail error.with_field(error.bad_request("isn't in the season's lists"), "features.{name}")
+}
+
+// For a stored one, which gets 409 if a value has been dropped since it was rejected.
+pub fn check_still_listed(features: [Feature], id: Int, seen: Map<Text, Text>) {
+  claim succeeds == are_listed(features, seen)
+
+  name = first_unlisted(features, seen) else return
+  fail error.with_field(
+    error.conflict("sighting {id} has a value that's no longer listed", code: "value_not_listed"),
+    "features.{name}",
+  )
 }
 
 data FeatureList is Json { items: List<Feature> }
@@ -92,7 +118,8 @@ fn define_feature(reviewer: Reviewer, edit tx: Tx, season_id: Int, name: Str, ne
 
   stray = tx.one<Int>("""
     select id from {access.sightings_for_reviewer(reviewer)}
-    where season_id = {season_id} and features ->> {name}::text <> all({new.values}::text[])
+    where season_id = {season_id} and status <> {Status.rejected}
+      and features ->> {name}::text <> all({new.values}::text[])
     order by id limit 1
     """)
   if stray is some(id) {

@@ -1006,6 +1006,19 @@ test "of a review that needs a value and a list that drops it, only one is saved
   })
 }
 
+test "a review of a sighting that's just been withdrawn isn't refused for its value" {
+  with_misspelling(() => {
+    expect review(recorder(), 1, "pending").status() == 204
+    statuses = race(i => {
+      if i == 0 { return review(recorder(), 1) }
+      _ = recorder().delete("/sightings/1")
+      list_ages(["first_winter", "adult"])
+    })
+
+    expect statuses == [204, 409] or statuses == [404, 204]
+  })
+}
+
 test "any other refusal comes before that of a value that isn't listed" {
   test_db.run(
     main,

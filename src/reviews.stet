@@ -6,6 +6,7 @@ import server/http
 import server/row
 import server/verbs { Verbs }
 import ./access { Reviewer }
+import ./features
 import ./reports { Report, Status }
 import ./seasons
 
@@ -19,9 +20,11 @@ const max_accepted = 2000
 data Decision is Json { status: Status }
 
 fn review(reviewer: Reviewer, edit tx: Tx, id: Int, decision: Decision) {
-  // The accepted sightings and the rulings are read under the lock, so at the commit there's still
-  // room, or still no ruling.
+  // The accepted sightings, the rulings and the features are read under the lock, so at the commit
+  // there's still room, or still no ruling, and the values are still listed.
   claim before Tx.one<Int> { seasons.lock returned _ }
+  claim before Tx.all { seasons.lock returned _ }
+  claim if succeeds and decision.status != :rejected { features.check_still_listed returned _ }
 
   sightings = access.sightings_for_reviewer(reviewer)
   report = error.found(tx.find<Report>(sightings, id))
@@ -50,4 +53,10 @@ fn review(reviewer: Reviewer, edit tx: Tx, id: Int, decision: Decision) {
 
   in_season = access.sightings_to_review(reviewer, report.season_id)
   tx.must_change("update {in_season} set status = {decision.status} where id = {id}")
+
+  // Any other refusal comes first, even the 404 for a sighting that's just been withdrawn.
+  if decision.status != :rejected {
+    listed = features.of_season(edit tx, report.season_id)
+    features.check_still_listed(listed, id, report.features.value)
+  }
 }
