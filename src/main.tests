@@ -2,6 +2,7 @@
 import json
 import keys { FakeKeys }
 import sim
+import sql
 import tasks
 import time
 import server/access_test { Customer }
@@ -1049,6 +1050,35 @@ test "any other refusal comes before that of a value that isn't listed" {
       expect is_unlisted(recorder().get("/sightings/1/versus/2"), "age")
     },
   )
+}
+
+// ## Clashes that another program leaves in a group
+
+fn change_directly(statement: sql.Statement) {
+  with db.Pool = db.new_pool(), db.Db = test_db.of_scene() {
+    db.transaction(tx => tx.must_change(statement))
+  }
+}
+
+test "a count names the clash that a speed has left in a group, until either is put right" {
+  with_daily_sightings([(0, 52.0)], () => {
+    body = sighting_body("2026-01-05T11:00:00Z", 52.5).replace("1.25", "1.0")
+    expect review(recorder(), recorder().post("/seasons/1/sightings", body).int_at("id")).status()
+      == 204
+    expect rule("same", [1, 2]).status() == 201
+    change_directly("update season set max_speed_kmh = 10")
+
+    for _ in 0..2 { expect is_clash(count(), 1, 2) }
+    expect ruling_ids() == [1] and recorder().get("/seasons/1").json_at("max_speed_kmh") == "10.0"
+    expect versus(1, 2) == "no same [1,2]"
+
+    if each(true, false) {
+      set_flight(`{"max_speed_kmh":40}`)
+      expect count().int_at("birds") == 1
+    } else {
+      expect recorder().delete("/rulings/1").status() == 204 and count().int_at("birds") == 2
+    }
+  })
 }
 
 // ## Who can see what
