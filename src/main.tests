@@ -1359,7 +1359,9 @@ fn Model.expect_comparison(self, one: Int, other: Int) {
   }
 
   clashes = @clashes(one, other)
-  ruled = if one != other and @group(one).has(other) {
+  ruled = if one == other {
+    ""
+  } else if @group(one).has(other) {
     " same"
   } else if clashes.any(((a, b)) => @is_ruled_apart(a, b)) {
     " different"
@@ -1494,6 +1496,32 @@ fn Model.change_criteria(edit self) {
   @define_age()
 }
 
+// Changes one of the things that a clash depends on, in the database and with no check.
+fn Model.meddle(edit self) {
+  match Sim.below(4) {
+    0 => {
+      (@kmh, @slack_km) = (sim.one_of([20, 40, 50]), sim.one_of([0, 37]))
+      change_directly("update season set max_speed_kmh = {@kmh}::int, slack_m = {@slack_km * 1000}")
+    }
+    1 => {
+      @kind = sim.one_of(["fixed", "one_way", "unreliable"])
+      @ages.reverse()
+      change_directly(
+        "update feature set kind = {@kind}, \"values\" = {@ages}::text[] where name = 'age'"
+      )
+    }
+    else => {
+      ids = Set.of(List.filled_by(2, _ => 1 + Sim.below(@last_id))).keys()
+      (id, verdict) = ((@rulings.keys().max() else 0) + 1, sim.one_of(["same", "different"]))
+      @rulings[id] = Ruled { is_same: verdict == "same", ids }
+      change_directly("""
+        insert into ruling (id, season_id, reviewer_id, verdict, sightings, reason)
+        values ({id}, 1, 1, {verdict}, {ids}::bigint[], 'Photographs')
+        """)
+    }
+  }
+}
+
 test "the server agrees with a plain model, whoever does what" (_seed: sim.Seed) {
   set_time_limit(2m)
   with_winter(() => {
@@ -1567,6 +1595,33 @@ test "the server agrees with a plain model, whatever is rejected and listed" (_s
       model.define_age()
       model.expect_comparison(1 + Sim.below(model.last_id), 1 + Sim.below(model.last_id))
       model.expect_count()
+    }
+  })
+}
+
+test "a count is right or names a clash, whatever another program changes" (_seed: sim.Seed) {
+  set_time_limit(2m)
+  with_winter(() => {
+    set_flight(`{"max_speed_kmh":40}`)
+    var model = Model {}
+    while model.last_id < 5 { model.report(recorder(), 0) }
+    for id in 1..=5 { model.review(recorder(), true, id, "accepted") }
+    for _ in 0..20 {
+      match Sim.below(6) {
+        0 => model.remove_ruling()
+        1 => model.set_flight()
+        else => model.meddle()
+      }
+
+      model.expect_comparison(1 + Sim.below(5), 1 + Sim.below(5))
+      clashes = model.inner_clashes()
+      if clashes.is_empty() {
+        model.expect_count()
+      } else {
+        refused = count()
+        expect clashes.any(((a, b)) => is_clash(refused, a, b))
+        model.remove_ruling()
+      }
     }
   })
 }
