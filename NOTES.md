@@ -24,8 +24,9 @@ one's group clashes with a member of the other's.
 9. A comparison of two sightings agrees with the count, and with the reasons that it gives.
 10. A birdwatcher can't write without limit, even by undoing each write.
 11. No count goes against a ruling: each group lies whole in one chain, and no chain holds a clash.
-12. No group holds a clash, whatever is changed later or at the same moment. So no ruling forces an
-    impossible flight or contradictory features into a chain, or leaves a season that can't be counted.
+12. No request leaves a clash in a group, whatever is changed later or at the same moment. So no ruling
+    forces an impossible flight or contradictory features into a chain, or leaves a season that can't be
+    counted.
 13. A ruling lists only its own season's accepted sightings, and can't be edited.
 14. Shortening the journeys never changes `birds`, `at_least`, `is_minimum` or `must_be_different`.
 15. `total_metres` is the length of the journeys that are shown, and is never more than that of the
@@ -74,9 +75,12 @@ one's group clashes with a member of the other's.
 - A ruling, a speed, a slack or a feature's definition that would leave a clash inside a group gets
   409 `ruling_conflict`, which names two sightings that would clash. A definition's other faults come
   first.
+- While another program has left a clash in a group, the count gets 409 `ruling_conflict`, which names
+  two sightings of one group that clash, and changes nothing. Comparisons still answer. A speed or a
+  definition is then only saved if it leaves no clash at all, but a ruling can always be removed.
 - While a ruling lists a sighting, making it pending or rejected gets 409 `has_ruling`, which names
   the oldest such ruling.
-- A sighting that's compared with itself could be one bird, and has no `ruled`.
+- A sighting that's compared with itself has no `ruled`, and could be one bird unless its group holds a clash.
 - A season has at most 2,000 accepted sightings, 2,000 reports from each person, and 30 features of
   200 values each. Past those, the write is refused.
 - An account can send 10,000 reports and withdrawals in any 24 hours, counting retries and refused

@@ -26,7 +26,7 @@ The count is two birds, and that's the minimum, since sightings 1 and 3 must be 
 
     api POST /seasons/1/rulings '{"verdict": "same", "sightings": [2, 3], "reason": "Same notch in the bill"}'
 
-Sightings that `same` rulings join, directly or through others, are one *group*, which stays whole in one chain. Two sightings *clash* if the flight is too far, their features contradict, or a `different` ruling lists both. Two could be one bird exactly when no member of one's group clashes with a member of the other's. A ruling, a speed or a feature that would leave a clash inside a group gets 409 `ruling_conflict`.
+Sightings that `same` rulings join, directly or through others, are one *group*, which stays whole in one chain. Two sightings *clash* if the flight is too far, their features contradict, or a `different` ruling lists both. Two could be one bird exactly when no member of one's group clashes with a member of the other's. A ruling, a speed or a feature that would leave a clash inside a group gets 409 `ruling_conflict`. If another program leaves one there, so does the count, until it's put right. The message names two sightings of the group that clash.
 
 | In a count | Is |
 |-|-|
@@ -93,6 +93,7 @@ A proof sees the Stet code, and not what a SQL statement does. So the proofs abo
 - Two sightings are put in one group exactly when `same` rulings join them, directly or through others.
 - A comparison lists exactly the features that contradict, and says whether the flight is too far. It says `could_be_one_bird` exactly when the two groups have no clash, and its `ruled` and `clash` are as in the table above. Under the same speed, features and rulings, it says yes of any two sightings in a chain, and no of any two that must be different.
 - A ruling, a speed or a feature that would leave a clash inside a group is refused. Two parts of that are proved. Each such change has to pass a check, except a feature in a season that has no speed yet. And the search for clashes refuses exactly when two of the sightings that it's given are in one group and clash. That each check runs the search when it should, on the right sightings and rulings, is only tested.
+- The check before a count refuses exactly when two of the sightings that were read are in one group and clash, and the two that it finds are such a pair. That the count runs it, and that the message names those two, is only tested.
 - A request asks for its season's lock before it adds or reviews a sighting, sets the speed, defines a feature or adds a ruling. It reads the features, the rulings and the quotas only after that. That the lock makes the season's other writers wait is only tested.
 - The routes that accept a sighting, set a speed, define a feature, make, list or remove a ruling, count or compare are only for callers that the server library takes for staff. That those are just the reviewers and recorders is only tested.
 
@@ -105,7 +106,7 @@ A proof sees the Stet code, and not what a SQL statement does. So the proofs abo
 **Checked by the database,** at each commit, whichever program made the change.
 - A pending or accepted sighting's values are in its season's lists, even if a write forgets the lock.
 - Nothing about a sighting can change but its status, and one that's accepted or rejected can't be deleted.
-- A ruling lists only its season's accepted sightings, which stay accepted while it does, and it can't be edited. The database doesn't look for clashes, so if another program left one in a group, that season's count would get a 500.
+- A ruling lists only its season's accepted sightings, which stay accepted while it does, and it can't be edited. The database doesn't look for clashes, so each count does.
 
 **Checked on every write.** A birdwatcher can only add a sighting as pending, and only delete one that's still pending.
 

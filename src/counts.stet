@@ -9,6 +9,7 @@ import ./access { Reviewer }
 import ./comparison { Comparison, compare }
 import ./criteria { Criteria, read_criteria }
 import ./features
+import ./groups
 import ./reports { Report, Status }
 import ./summary { summarize }
 
@@ -36,7 +37,10 @@ fn show_count(reviewer: Reviewer, request: http.Request, season_id: Int) -> http
     )
   )
 
-  http.json(200, request.compute(() => json.encode(summarize(criteria, accepted))))
+  http.json(200, request.compute(() => {
+    groups.check_countable(criteria, accepted)
+    json.encode(summarize(criteria, accepted))
+  }))
 }
 
 // The sightings needn't be accepted, so that a reviewer can look before deciding.

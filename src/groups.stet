@@ -1,5 +1,6 @@
 // No group may hold a clash, or its season couldn't be counted. A change that could cause one is
-// checked here, under the season's lock, and a refusal rolls it back.
+// checked here, under the season's lock, and a refusal rolls it back. Other programs make no such
+// check, so a count looks again.
 import error
 import server/db { Tx }
 import server/http
@@ -31,13 +32,42 @@ pub fn check_ruling(reviewer: Reviewer, edit tx: Tx, take criteria: Criteria, ru
   refuse_clash(criteria, reports.with_ids(reviewer, edit tx, affected))
 }
 
+// Fails with 409 if a group among these reports already holds a clash.
+pub fn check_countable(criteria: Criteria, accepted: [Report]) {
+  claim succeeds == have_no_inner_clash(criteria, accepted)
+
+  (one, other) = first_clash(criteria, accepted) else return
+  fail error.conflict(
+    "Sightings {one} and {other} are ruled one bird, and yet clash.",
+    code: "ruling_conflict",
+  )
+}
+
+fn refuse_clash(criteria: Criteria, members: [Report]) {
+  claim succeeds == have_no_inner_clash(criteria, members)
+
+  (one, other) = first_clash(criteria, members) else return
+  fail error.conflict(
+    "Sightings {one} and {other} would be ruled one bird, and yet clash.",
+    code: "ruling_conflict",
+  )
+}
+
 spec fn is_inner_clash(criteria: Criteria, one: Report, other: Report) -> Bool {
   in_one_group(criteria, one.id.value, other.id.value) and do_clash(criteria, one, other)
 }
 
-fn refuse_clash(criteria: Criteria, members: [Report]) {
-  claim succeeds == every j in 0..members.size, i in 0..j {
-    not is_inner_clash(criteria, members[i], members[j])
+spec fn have_no_inner_clash(criteria: Criteria, members: [Report]) -> Bool {
+  every j in 0..members.size, i in 0..j { not is_inner_clash(criteria, members[i], members[j]) }
+}
+
+// The ids of two members of one group that clash.
+fn first_clash(criteria: Criteria, members: [Report]) -> (Int, Int)? {
+  claim (result is none) == have_no_inner_clash(criteria, members)
+  claim if result is some(ids) {
+    any a in members, b in members {
+      is_inner_clash(criteria, a, b) and ids == (a.id.value, b.id.value)
+    }
   }
 
   (rules, sightings) = criteria.number(members)
@@ -54,12 +84,9 @@ fn refuse_clash(criteria: Criteria, members: [Report]) {
     for i, one in sightings[..j] {
       invariant every done in 0..i { not is_inner_clash(criteria, members[done], members[j]) }
 
-      if one.group == other.group and rules.is_clash(one, other) {
-        fail error.conflict(
-          "Sightings {one.id} and {other.id} would be ruled one bird, and yet clash.",
-          code: "ruling_conflict",
-        )
-      }
+      if one.group == other.group and rules.is_clash(one, other) { return (one.id, other.id) }
     }
   }
+
+  none
 }
