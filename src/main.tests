@@ -1081,6 +1081,28 @@ test "a count names the clash that a speed has left in a group, until either is 
   })
 }
 
+// ## Reports along one coast, at one moment
+
+// The places are 56 m apart, so a bird can have ten of them. Each report is `stride` on from the
+// last.
+test "400 or 2,000 reports along a coast get the fewest birds, and that's called the minimum" {
+  set_time_limit(2m)
+  (size, stride, birds) = each((400, 37, 40), (2000, 777, 200))
+  with_daily_sightings([], () => {
+    set_flight(`{"max_speed_kmh":40,"slack_m":500}`)
+    change_directly("""
+      insert into sighting (season_id, watcher_id, seen_at, latitude, longitude, features, note, status)
+      select 1, 1, '2026-01-05T09:00:00Z', 52 + 0.0005 * (n * {stride} % {size}), 1,
+        jsonb_build_object(), '', 'accepted'
+      from generate_series(0, {size - 1}::int) n order by n
+      """)
+
+    reply = count()
+    expect reply.int_at("birds") == birds and reply.int_at("at_least") == birds
+    expect reply.json_at("is_minimum") == "true"
+  })
+}
+
 // ## Who can see what
 
 // Ids come from one counter, so the id of a new sighting does show how many came before it.
