@@ -1,5 +1,5 @@
 import random
-import ./flight { Flight }
+import ./flight { Flight, Place }
 import ./samples { different, gull_rules, ruled, same, seen }
 import ./ties { Ruling }
 
@@ -217,4 +217,35 @@ test "a count shows at least as many birds as one ruling says are different" {
   })
 
   expect count_birds(rules, ruled(sightings, rulings)).answer.distinct.size >= 50
+}
+
+// ## Seasons at one moment and one longitude
+
+// The places are evenly spaced, scattered or bunched, over a few metres or from pole to pole. The
+// slack is anything from none to all of that.
+fn along_a_meridian(edit rng: random.Rng, size: Size) -> (Rules, List<Sighting>) {
+  degrees = 180.0 / 10.0.powi(rng.below(7))
+  south = (180.0 - degrees) * rng.float() - 90.0
+  (spacing, longitude) = (rng.below(3), 360.0 * rng.float() - 180.0)
+  var sightings = List.filled_by(size, n => {
+    along = match spacing {
+      0 => F64(n) / F64(size)
+      1 => rng.float()
+      else => F64(rng.below(size)).powi(2) / F64(size * size)
+    }
+
+    Sighting { ..seen(0, 0), place: Place { latitude: south + degrees * along, longitude } }
+  })
+
+  rng.shuffle(edit sightings)
+  slack_m = (111_195.0 * degrees / 500.0.pow(rng.float())).to_int() else panic("it's small")
+  (Rules { flight: Flight { max_speed_kmh: 40, slack_m }, kinds: [] }, ruled(sightings))
+}
+
+test "a season at one moment and one longitude is counted at the minimum" (seed: u32) {
+  set_time_limit(2m)
+  var rng = random.new(seed)
+  size = rng.between(1, 400)
+  (rules, sightings) = along_a_meridian(edit rng, size)
+  expect count_birds(rules, sightings).is_minimum
 }
