@@ -62,6 +62,8 @@ one's group clashes with a member of the other's.
 - Two values of a `one_way` feature at the very same time contradict each other.
 - A count always uses the current decisions, speed, features and rulings, and the same ones give the
   same count. `must_be_different` names a group by its earliest sighting.
+- A season with no features or rulings, whose sightings are all at one moment and one longitude, gets the
+  fewest birds, and that's called the minimum. Others may fall short.
 - A count shortens its journeys by *swaps*, in which two chains exchange all the sightings that they
   have in a span of time, with both ends included. One of the two may have none there. A swap is only
   made if it lowers `total_metres`, leaves no chain empty, splits no group and puts no clash in a chain.

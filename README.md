@@ -71,6 +71,8 @@ Send a token as `Authorization: Bearer …`. A `reviewer` may do all that a `wat
 
 A maximum matching (src/core/matching.stet) gives the fewest chains when only flights tell birds apart, with no slack and no rulings. Vague features and rulings make the problem as hard as graph colouring, so searches of a limited number of steps then look for fewer chains and more distinct sightings. They take each group for one sighting. The searches can still miss the fewest, and `at_least` then shows how far off the count could be. Some seasons need more birds than any set of mutually incompatible sightings can show, and their count is never called the minimum.
 
+Last, a sweep from south to north (src/core/count.stet) replaces the chains if it finds fewer, and the distinct sightings if it finds more. So a season with **no features or rulings, whose sightings are all at one moment and one longitude,** gets the fewest birds and has that called the minimum, whatever its slack and size. That's as far as the promise goes. Any other season with a slack, features or rulings may fall short, even if it's only that its coast runs east to west, or its reports are a minute apart.
+
 The chains are then shortened by *swaps* (src/core/swaps.stet), so that birds don't change places for no reason. In a swap, two chains exchange all the sightings that they have in a span of time, and one of them may have none there. It's made only if it lowers `total_metres`, and leaves both chains possible, neither empty and every group whole. With **up to 200 accepted sightings,** the swapping goes on until no such swap is left, though the result needn't be the shortest of all. With more, it may stop early, after 100 million steps, or about a second. So it takes the longest journeys first, and the spans that are quickest to try. The limit is on steps and not on time, so asking again gives the same journeys.
 
 A full season takes up to about three seconds, with or without 1,000 rulings, or four if both the searches and the swaps run out of steps.
@@ -89,6 +91,7 @@ A proof sees the Stet code, and not what a SQL statement does. So the proofs abo
 - The swaps didn't change `birds`, `at_least`, `is_minimum` or `must_be_different`, or add to `total_metres`. That's judged against a copy of the answer from before the swaps, and the code that keeps the copy isn't proved.
 
 **Proved.**
+- The sweep never leaves more chains or fewer distinct sightings than the searches found.
 - A flight is allowed exactly when it doesn't go back in time, and its distance is within the slack plus what the speed covers in that time. A distance is the same both ways.
 - Two sightings are put in one group exactly when `same` rulings join them, directly or through others.
 - A comparison lists exactly the features that contradict, and says whether the flight is too far. It says `could_be_one_bird` exactly when the two groups have no clash, and its `ruled` and `clash` are as in the table above. Under the same speed, features and rulings, it says yes of any two sightings in a chain, and no of any two that must be different.
@@ -113,6 +116,7 @@ A proof sees the Stet code, and not what a SQL statement does. So the proofs abo
 **Only tested.**
 - The distance between two places.
 - That the searches find good answers, or any. Seasons of up to nine sightings are compared with trying every subset, with and without rulings. A fixed set of invented seasons, of up to 2,000 sightings, get no more birds than made them. Other seasons can get more, as REVIEWS.md shows.
+- That a season at one moment and one longitude, with no features or rulings, is called the minimum. Generated ones have up to 400 sightings, and test/full_coast.py checks full ones.
 - That a season of up to 200 sightings has no swap left, and that no swap is made which saves nothing. Generated seasons of up to 20 are compared with trying every span, and test/full_swaps.py tries every span in one of 200. It also checks that two full seasons are untangled, one of which runs out of steps.
 - The order of the chains, and of sightings at the same moment, and that asking again gives the same journeys.
 - That a count reads all of its season's accepted sightings and no other season's, with the current speed, features and rulings, and writes its JSON correctly, and likewise that a comparison reads the two groups. A plain model checks generated runs of small seasons. With code of their own, test/full_season.py checks four full ones, and test/full_rulings.py three that have 1,000 rulings.

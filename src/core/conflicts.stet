@@ -40,3 +40,13 @@ pub fn Conflicts.first_fit(self, order: [Size]) -> List<List<Size>> {
 
   chains
 }
+
+// Chooses each sighting, in the given order, that conflicts with all that were chosen before it.
+pub fn Conflicts.first_apart(self, order: [Size]) -> List<Size> {
+  var chosen = List<Size>()
+  for sighting in order {
+    if chosen.all(other => @sets[sighting].has(other)) { chosen.push(sighting) }
+  }
+
+  chosen
+}

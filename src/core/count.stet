@@ -52,7 +52,7 @@ pub fn propose(rules: Rules, sightings: [Sighting]) -> Proposal {
     groups.size,
     (earlier, later) => rules.has_clash(members[earlier], members[later]),
   )
-  found = search(conflicts, most_ruled_apart(members))
+  found = sweep(conflicts, northward(members), search(conflicts, most_ruled_apart(members)))
 
   journeys = found.chains.map(chain => chain.flat_map(group => groups[group]).sorted())
   shortened = swaps.shorten(
@@ -86,6 +86,11 @@ fn most_ruled_apart(groups: [List<Sighting>]) -> List<Size> {
   listed.values().max_by(apart => apart.size) else []
 }
 
+// The positions of the groups, from south to north.
+fn northward(groups: [List<Sighting>]) -> List<Size> {
+  List.filled_by(groups.size, at => Size(at)).sorted_by(at => groups[at][0].place.latitude)
+}
+
 // Each stage is skipped once there are as many distinct sightings as chains.
 fn search(conflicts: Conflicts, ruled_apart: List<Size>) -> Answer {
   start = matching.fewest_paths(conflicts)
@@ -95,4 +100,17 @@ fn search(conflicts: Conflicts, ruled_apart: List<Size>) -> Answer {
   different = distinct.branch_and_bound(conflicts, known, enough: regrouped.size)
   squeezed = chains.squeeze(conflicts, regrouped, enough: different.size)
   Answer { chains: chains.backtrack(conflicts, squeezed, different), distinct: different }
+}
+
+// Takes the sightings in the given order, and improves on either half of `found` if it can. If they
+// lie along a line in that order, and only their distances tell them apart, this finds the minimum:
+// each chain begins with the first sighting that's too far from where the last one began.
+fn sweep(conflicts: Conflicts, order: [Size], take found: Answer) -> Answer {
+  claim result.chains.size <= (old found).chains.size
+  claim result.distinct.size >= (old found).distinct.size
+
+  (fitted, apart) = (conflicts.first_fit(order), conflicts.first_apart(order))
+  if fitted.size < found.chains.size { found.chains = fitted }
+  if apart.size > found.distinct.size { found.distinct = apart }
+  found
 }
