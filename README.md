@@ -4,7 +4,7 @@ Twelve reports of a rare gull might be one bird or six. This HTTP service chains
 
 ## Running it
 
-Build it with `stet build`, and start it on an empty database in Postgres 14 or later. It makes its own tables, and listens on 127.0.0.1:8080 unless HOST or PORT says otherwise. ADMIN_TOKEN is the first recorder's token. When upgrading from a build without rulings, stop its copies before anyone rules, since they'd ignore the rulings. Such a build won't start on the upgraded database.
+Build it with `stet build`, and start it on an empty database in Postgres 14 or later. It makes its own tables, and listens on 127.0.0.1:8080 unless HOST or PORT says otherwise. ADMIN_TOKEN is the first recorder's token. When upgrading from a build without rulings, stop its copies before anyone rules, since they'd ignore the rulings. Such a build won't start on the upgraded database. Stop the copies of any other older build too. They'd clear the slack when given just a speed, and answer 500 where this one answers `value_not_listed`.
 
     export ADMIN_TOKEN=$(openssl rand -hex 16)
     DATABASE_URL=postgres://user:password@localhost/birds tmp/main &
