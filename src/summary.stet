@@ -1,5 +1,5 @@
-// A count as the recorder gets it. The claims here are rules 1 to 5, 11, 14 and 15 of NOTES.md, and
-// they're about the ids in the reply and the reports that have those ids.
+// A count as the recorder gets it. The claims here are rules 1 to 4 of NOTES.md, and they're about
+// the ids in the reply and the reports that have those ids.
 part lemmas/summary
 
 import json { Json }
