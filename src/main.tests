@@ -1,44 +1,21 @@
 // These tests run the real server beside an empty database, on a simulated network and clock.
 import json
-import keys { FakeKeys }
 import sim
-import sql
 import tasks
-import time
 import server/access_test { Customer }
 import server/db { Schema }
-import server/scenarios {
-  Reply, TestClient, anonymous, as_user, becomes_true, day, kill, set_peer, start, wait,
-}
 import server/request_search
+import server/scenarios { Reply, TestClient, anonymous, becomes_true, kill, set_peer, start, wait }
 import server/test_db
 import server/two_worlds
-
-with scenarios
-
-const admin_token: Str = "the admin's token for tests"
-
-// The test database accepts any client, so its password is empty.
-with Keys, KeyChecks =
-  FakeKeys.with_keys([("DATABASE_URL", "".bytes), ("ADMIN_TOKEN", admin_token.bytes)])
-
-fn with_server(scene: fn()) { test_db.run(main, database.Migrations.steps, scene) }
-
-fn with_token(name: Str, token: Str) -> TestClient {
-  as_user(name).with_header("authorization", "Bearer {token}")
+import ./scenes/helpers {
+  add_accepted, add_account, chains, change_directly, conflict, count, define, escaped_bird,
+  is_clash, is_in_use, is_unlisted, noon, put_flight, race, race_for_replies, recorder, review,
+  rule, ruling_body, ruling_ids, server_keys, set_flight, sighting_body, submit, versus, winter,
+  with_daily_sightings, with_four_sightings, with_server, with_winter,
 }
 
-fn recorder() -> TestClient { with_token("admin", admin_token) }
-
-fn add_account(name: Str, role: Role) -> TestClient {
-  id = recorder()
-    .post("/accounts", json.object().put("name", name).put("role", role).finish())
-    .int_at("id")
-  with_token(name, recorder().post("/accounts/{id}/token", "").text_at("token"))
-}
-
-// The clock starts on 2027-03-01, so this season is still running.
-const winter: Str = `{"species":"Ross's Gull","starts_on":"2026-11-01","ends_on":"2027-03-31"}`
+with scenarios, Keys, KeyChecks = server_keys()
 
 test "only the recorder hands out tokens, and a new token ends the last one" {
   with_server(() => {
@@ -98,21 +75,6 @@ test "the recorder opens a season, which can't end before it starts" {
   })
 }
 
-// Runs a scene with season 1 open, in which birds have an age and a ring.
-fn with_winter(scene: fn()) {
-  with_server(() => {
-    expect recorder().post("/seasons", winter).int_at("id") == 1
-    expect define("age", "one_way", ["first-winter", "adult"]).status() == 204
-    expect define("ring", "fixed", ["none", "red", "blue"]).status() == 204
-    scene()
-  })
-}
-
-fn define(name: Str, kind: Str, values: List<Text>) -> Reply {
-  body = json.object().put("kind", kind).put("values", values).finish()
-  recorder().put("/seasons/1/features/{name}", body)
-}
-
 test "reviewers set the speed, and birdwatchers can only read it" {
   with_winter(() => {
     (ann, rae) = (add_account("ann", :watcher), add_account("rae", :reviewer))
@@ -155,9 +117,6 @@ test "a season has at most 30 features" {
   })
 }
 
-// Many JSON libraries escape all but ASCII, which takes up to 12 bytes for a character.
-const escaped_bird: Str = `\ud83d\udc26`
-
 fn longest_value(n: Int) -> Text { "\"{escaped_bird.repeat(57)}{n.zero_pad(3)}\"" }
 
 fn define_longest(name: Str) -> Reply {
@@ -184,27 +143,6 @@ test "each body is taken with all of its fields at their limits, even if they're
     expect sent.status() == 201 and sent.text_at("note") == "🐦".repeat(1000)
   })
 }
-
-// A tenth of a degree of latitude is 11.1 km.
-fn sighting_body(seen_at: Str, latitude: F64, marks: [(Text, Text)] = []) -> Text {
-  place = json.object().put("latitude", latitude).put("longitude", 1.25)
-  json.object()
-    .put("seen_at", seen_at)
-    .object("place", place)
-    .put("features", Map.of_pairs(marks))
-    .finish()
-}
-
-fn submit(
-  client: TestClient,
-  seen_at: Str,
-  latitude: F64 = 52.0,
-  marks: [(Text, Text)] = [],
-) -> Reply {
-  client.post("/seasons/1/sightings", sighting_body(seen_at, latitude, marks))
-}
-
-const noon: Str = "2027-01-05T12:00:00Z"
 
 test "a birdwatcher sees and withdraws only their own sightings" {
   with_winter(() => {
@@ -288,10 +226,6 @@ test "a retry doesn't report a sighting twice, even if a reply is lost" {
   })
 }
 
-fn review(client: TestClient, id: Int, status: Str = "accepted") -> Reply {
-  client.put("/sightings/{id}/status", json.object().put("status", status).finish())
-}
-
 test "only a reviewer decides, and a reviewed sighting can't be withdrawn" {
   with_winter(() => {
     (ann, rae) = (add_account("ann", :watcher), add_account("rae", :reviewer))
@@ -339,28 +273,6 @@ test "two reviewers can't both take a season's last place" {
       expect submit(recorder(), noon).text_at("code") == "too_many_reports"
     },
   )
-}
-
-fn put_flight(body: Str) -> Reply { recorder().put("/seasons/1/flight", body) }
-
-fn set_flight(body: Str) { expect put_flight(body).status() == 204 }
-
-fn add_accepted(seen_at: Str, latitude: F64, marks: [(Text, Text)] = []) {
-  expect review(recorder(), submit(recorder(), seen_at, latitude, marks).int_at("id")).status()
-    == 204
-}
-
-fn count() -> Reply { recorder().get("/seasons/1/count") }
-
-// The ids in each chain.
-fn chains() -> List<List<Int>> {
-  reply = count()
-  List.filled_by(reply.int_at("chains.size"), chain => {
-    List.filled_by(
-      reply.int_at("chains.{chain}.size"),
-      at => reply.int_at("chains.{chain}.{at}.id"),
-    )
-  })
 }
 
 test "a count needs a speed, and has only this season's accepted sightings" {
@@ -469,38 +381,6 @@ test "two sightings at one moment compare the same either way round" {
 }
 
 // ## Rulings
-
-fn ruling_body(verdict: Str, ids: List<Int>, reason: Str = "Photographs") -> Text {
-  json.object().put("verdict", verdict).put("sightings", ids).put("reason", reason).finish()
-}
-
-fn rule(verdict: Str, ids: List<Int>, reason: Str = "Photographs") -> Reply {
-  recorder().post("/seasons/1/rulings", ruling_body(verdict, ids, reason))
-}
-
-fn ruling_ids(query: Str = "") -> List<Int> {
-  listed = recorder().get("/seasons/1/rulings{query}")
-  List.filled_by(listed.int_at("items.size"), i => listed.int_at("items.{i}.id"))
-}
-
-// The code of a 409.
-fn conflict(reply: Reply) -> Text {
-  expect reply.status() == 409
-  reply.text_at("code")
-}
-
-// Runs a scene with four accepted sightings. 1 and 2 have different rings, and 3 is too far from 2
-// and from 4. It's 55,598 m from 1, four hours later.
-fn with_four_sightings(scene: fn()) {
-  with_winter(() => {
-    set_flight(`{"max_speed_kmh":40}`)
-    add_accepted("2027-01-05T09:00:00Z", 52.0, [("ring", "red")])
-    add_accepted("2027-01-05T13:00:00Z", 52.0, [("ring", "none")])
-    add_accepted("2027-01-05T13:00:00Z", 52.5)
-    add_accepted("2027-01-05T13:30:00Z", 52.0)
-    scene()
-  })
-}
 
 test "a reviewer makes a ruling, which is listed until any reviewer removes it" {
   with_four_sightings(() => {
@@ -614,27 +494,12 @@ test "a sighting stays accepted while a ruling lists it" {
   })
 }
 
-// Sends two requests at once, in many orders.
-fn race_for_replies(send: concurrent fn(Int) -> Reply) -> List<Reply> {
-  _ = tasks.map_index(2, _ => count().status())  // so that two connections are open
-  simulate(only: [], () => tasks.map_index(2, i => send(i)))
-}
-
-// Likewise, and returns their statuses.
-fn race(send: concurrent fn(Int) -> Reply) -> List<Int> {
-  race_for_replies(send).map(reply => reply.status())
-}
-
 test "a sighting that's ruled on and rejected at once is only one of those" {
   with_four_sightings(() => {
     statuses =
       race(i => if i == 0 { rule("same", [2, 4]) } else { review(recorder(), 4, "rejected") })
     expect statuses == [201, 409] or statuses == [409, 204]
   })
-}
-
-fn is_clash(reply: Reply, one: Int, other: Int) -> Bool {
-  conflict(reply) == "ruling_conflict" and reply.contains("Sightings {one} and {other} ")
 }
 
 test "a ruling can't leave a clash inside a group" {
@@ -748,15 +613,6 @@ test "sightings that are ruled the same through another are in one chain" {
   })
 }
 
-// A comparison's answer, `ruled` and `clash`, of those that it has.
-fn versus(one: Int, other: Int) -> Text {
-  reply = recorder().get("/sightings/{one}/versus/{other}")
-  var words: List<Text> = [if reply.json_at("could_be_one_bird") == "true" { "yes" } else { "no" }]
-  if reply.contains(`"ruled"`) { words.push(reply.text_at("ruled")) }
-  if reply.contains(`"clash"`) { words.push(reply.json_at("clash")) }
-  words.join(" ")
-}
-
 test "a comparison goes by the two sightings' groups, and still describes just the two" {
   with_four_sightings(() => {
     expect versus(2, 4) == "yes" and versus(4, 3) == "no [4,3]"
@@ -804,23 +660,6 @@ test "a clash is the two themselves, or else the lowest by id, in the order aske
 }
 
 // ## The length of the journeys
-
-// Runs a scene with an accepted sighting for each day and latitude. Day 0 is 5 January 2026.
-fn with_daily_sightings(seen: [(Int, F64)], scene: fn()) {
-  with_server(() => {
-    season = `{"species":"Ross's Gull","starts_on":"2026-01-01","ends_on":"2026-12-31"}`
-    expect recorder().post("/seasons", season).int_at("id") == 1
-    set_flight(`{"max_speed_kmh":40}`)
-    first = time.parse("2026-01-05T09:00:00Z") else panic("it's a time")
-    for (days, latitude) in seen {
-      body = sighting_body("{first + 24h * days}", latitude).replace("1.25", "1.0")
-      id = recorder().post("/seasons/1/sightings", body).int_at("id")
-      expect review(recorder(), id).status() == 204
-    }
-
-    scene()
-  })
-}
 
 fn total_metres() -> Int { count().int_at("total_metres") }
 
@@ -942,14 +781,6 @@ fn with_misspelling(scene: fn()) {
   })
 }
 
-fn is_in_use(reply: Reply, id: Int) -> Bool {
-  conflict(reply) == "value_in_use" and reply.contains("Sighting {id} ")
-}
-
-fn is_unlisted(reply: Reply, feature: Str) -> Bool {
-  conflict(reply) == "value_not_listed" and reply.text_at("error").contains(feature)
-}
-
 test "only pending and accepted sightings keep a value in its list" {
   with_misspelling(() => {
     for _ in 0..2 { _ = report_age("adlut") }
@@ -1053,12 +884,6 @@ test "any other refusal comes before that of a value that isn't listed" {
 }
 
 // ## Clashes that another program leaves in a group
-
-fn change_directly(statement: sql.Statement) {
-  with db.Pool = db.new_pool(), db.Db = test_db.of_scene() {
-    db.transaction(tx => tx.must_change(statement))
-  }
-}
 
 test "a count names the clash that a speed has left in a group, until either is put right" {
   with_daily_sightings([(0, 52.0)], () => {

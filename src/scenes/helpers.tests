@@ -1,0 +1,201 @@
+// What the tests in this folder share. Each of those runs a scene: the real server beside a
+// database, on a simulated network and clock.
+import json
+import keys { FakeKeys }
+import sql
+import tasks
+import time
+import server/db { Schema }
+import server/scenarios { Reply, TestClient, as_user }
+import server/test_db
+import ../access { Role }
+import ../database
+import ../main
+
+// ## Callers
+
+const admin_token: Str = "the admin's token for tests"
+
+fn with_token(name: Str, token: Str) -> TestClient {
+  as_user(name).with_header("authorization", "Bearer {token}")
+}
+
+pub fn recorder() -> TestClient { with_token("admin", admin_token) }
+
+pub fn add_account(name: Str, role: Role) -> TestClient {
+  id = recorder()
+    .post("/accounts", json.object().put("name", name).put("role", role).finish())
+    .int_at("id")
+  with_token(name, recorder().post("/accounts/{id}/token", "").text_at("token"))
+}
+
+// ## Scenes
+
+// Each file of scenes provides these. The test database accepts any client, so its password is
+// empty.
+pub fn server_keys() -> FakeKeys {
+  FakeKeys.with_keys([("DATABASE_URL", "".bytes), ("ADMIN_TOKEN", admin_token.bytes)])
+}
+
+pub fn with_server(scene: fn()) { test_db.run(main.main, database.Migrations.steps, scene) }
+
+// The clock starts on 2027-03-01, so this season is still running.
+pub const winter: Str = `{"species":"Ross's Gull","starts_on":"2026-11-01","ends_on":"2027-03-31"}`
+
+// Runs a scene with season 1 open, in which birds have an age and a ring.
+pub fn with_winter(scene: fn()) {
+  with_server(() => {
+    expect recorder().post("/seasons", winter).int_at("id") == 1
+    expect define("age", "one_way", ["first-winter", "adult"]).status() == 204
+    expect define("ring", "fixed", ["none", "red", "blue"]).status() == 204
+    scene()
+  })
+}
+
+// Runs a scene with an accepted sighting for each day and latitude. Day 0 is 5 January 2026.
+pub fn with_daily_sightings(seen: [(Int, F64)], scene: fn()) {
+  with_server(() => {
+    season = `{"species":"Ross's Gull","starts_on":"2026-01-01","ends_on":"2026-12-31"}`
+    expect recorder().post("/seasons", season).int_at("id") == 1
+    set_flight(`{"max_speed_kmh":40}`)
+    first = time.parse("2026-01-05T09:00:00Z") else panic("it's a time")
+    for (days, latitude) in seen {
+      body = sighting_body("{first + 24h * days}", latitude).replace("1.25", "1.0")
+      id = recorder().post("/seasons/1/sightings", body).int_at("id")
+      expect review(recorder(), id).status() == 204
+    }
+
+    scene()
+  })
+}
+
+// Runs a scene with four accepted sightings. 1 and 2 have different rings, and 3 is too far from 2
+// and from 4. It's 55,598 m from 1, four hours later.
+pub fn with_four_sightings(scene: fn()) {
+  with_winter(() => {
+    set_flight(`{"max_speed_kmh":40}`)
+    add_accepted("2027-01-05T09:00:00Z", 52.0, [("ring", "red")])
+    add_accepted("2027-01-05T13:00:00Z", 52.0, [("ring", "none")])
+    add_accepted("2027-01-05T13:00:00Z", 52.5)
+    add_accepted("2027-01-05T13:30:00Z", 52.0)
+    scene()
+  })
+}
+
+// ## Requests about season 1, which the recorder sends unless a client is given
+
+pub fn put_flight(body: Str) -> Reply { recorder().put("/seasons/1/flight", body) }
+
+pub fn set_flight(body: Str) { expect put_flight(body).status() == 204 }
+
+pub fn define(name: Str, kind: Str, values: List<Text>) -> Reply {
+  body = json.object().put("kind", kind).put("values", values).finish()
+  recorder().put("/seasons/1/features/{name}", body)
+}
+
+pub const noon: Str = "2027-01-05T12:00:00Z"
+
+// Many JSON libraries escape all but ASCII, which takes up to 12 bytes for a character.
+pub const escaped_bird: Str = `\ud83d\udc26`
+
+// A tenth of a degree of latitude is 11.1 km.
+pub fn sighting_body(seen_at: Str, latitude: F64, marks: [(Text, Text)] = []) -> Text {
+  place = json.object().put("latitude", latitude).put("longitude", 1.25)
+  json.object()
+    .put("seen_at", seen_at)
+    .object("place", place)
+    .put("features", Map.of_pairs(marks))
+    .finish()
+}
+
+pub fn submit(
+  client: TestClient,
+  seen_at: Str,
+  latitude: F64 = 52.0,
+  marks: [(Text, Text)] = [],
+) -> Reply {
+  client.post("/seasons/1/sightings", sighting_body(seen_at, latitude, marks))
+}
+
+pub fn review(client: TestClient, id: Int, status: Str = "accepted") -> Reply {
+  client.put("/sightings/{id}/status", json.object().put("status", status).finish())
+}
+
+pub fn add_accepted(seen_at: Str, latitude: F64, marks: [(Text, Text)] = []) {
+  expect review(recorder(), submit(recorder(), seen_at, latitude, marks).int_at("id")).status()
+    == 204
+}
+
+pub fn ruling_body(verdict: Str, ids: List<Int>, reason: Str = "Photographs") -> Text {
+  json.object().put("verdict", verdict).put("sightings", ids).put("reason", reason).finish()
+}
+
+pub fn rule(verdict: Str, ids: List<Int>, reason: Str = "Photographs") -> Reply {
+  recorder().post("/seasons/1/rulings", ruling_body(verdict, ids, reason))
+}
+
+pub fn ruling_ids(query: Str = "") -> List<Int> {
+  listed = recorder().get("/seasons/1/rulings{query}")
+  List.filled_by(listed.int_at("items.size"), i => listed.int_at("items.{i}.id"))
+}
+
+pub fn count() -> Reply { recorder().get("/seasons/1/count") }
+
+// The ids in each chain.
+pub fn chains() -> List<List<Int>> {
+  reply = count()
+  List.filled_by(reply.int_at("chains.size"), chain => {
+    List.filled_by(
+      reply.int_at("chains.{chain}.size"),
+      at => reply.int_at("chains.{chain}.{at}.id"),
+    )
+  })
+}
+
+// A comparison's answer, `ruled` and `clash`, of those that it has.
+pub fn versus(one: Int, other: Int) -> Text {
+  reply = recorder().get("/sightings/{one}/versus/{other}")
+  var words: List<Text> = [if reply.json_at("could_be_one_bird") == "true" { "yes" } else { "no" }]
+  if reply.contains(`"ruled"`) { words.push(reply.text_at("ruled")) }
+  if reply.contains(`"clash"`) { words.push(reply.json_at("clash")) }
+  words.join(" ")
+}
+
+// ## Refusals
+
+// The code of a 409.
+pub fn conflict(reply: Reply) -> Text {
+  expect reply.status() == 409
+  reply.text_at("code")
+}
+
+pub fn is_clash(reply: Reply, one: Int, other: Int) -> Bool {
+  conflict(reply) == "ruling_conflict" and reply.contains("Sightings {one} and {other} ")
+}
+
+pub fn is_in_use(reply: Reply, id: Int) -> Bool {
+  conflict(reply) == "value_in_use" and reply.contains("Sighting {id} ")
+}
+
+pub fn is_unlisted(reply: Reply, feature: Str) -> Bool {
+  conflict(reply) == "value_not_listed" and reply.text_at("error").contains(feature)
+}
+
+// ## Races, and other programs
+
+// Sends two requests at once, in many orders.
+pub fn race_for_replies(send: concurrent fn(Int) -> Reply) -> List<Reply> {
+  _ = tasks.map_index(2, _ => count().status())  // so that two connections are open
+  simulate(only: [], () => tasks.map_index(2, i => send(i)))
+}
+
+// Likewise, and returns their statuses.
+pub fn race(send: concurrent fn(Int) -> Reply) -> List<Int> {
+  race_for_replies(send).map(reply => reply.status())
+}
+
+pub fn change_directly(statement: sql.Statement) {
+  with db.Pool = db.new_pool(), db.Db = test_db.of_scene() {
+    db.transaction(tx => tx.must_change(statement))
+  }
+}
