@@ -3,16 +3,15 @@ import json
 import sim
 import tasks
 import server/access_test { Customer }
-import server/db { Schema }
 import server/request_search
 import server/scenarios { Reply, TestClient, anonymous, becomes_true, kill, set_peer, start, wait }
 import server/test_db
 import server/two_worlds
 import ./scenes/helpers {
   add_accepted, add_account, chains, change_directly, conflict, count, define, escaped_bird,
-  is_clash, is_in_use, is_unlisted, noon, put_flight, race, race_for_replies, recorder, review,
-  rule, ruling_body, ruling_ids, server_keys, set_flight, sighting_body, submit, versus, winter,
-  with_daily_sightings, with_four_sightings, with_server, with_winter,
+  fill_season, is_clash, is_in_use, is_unlisted, noon, put_flight, race, race_for_replies, recorder,
+  review, rule, ruling_body, ruling_ids, server_keys, set_flight, sighting_body, submit, versus,
+  winter, with_daily_sightings, with_empty_season, with_four_sightings, with_server, with_winter,
 }
 
 with scenarios, Keys, KeyChecks = server_keys()
@@ -147,7 +146,7 @@ test "each body is taken with all of its fields at their limits, even if they're
 test "a birdwatcher sees and withdraws only their own sightings" {
   with_winter(() => {
     (ann, bo) = (add_account("ann", :watcher), add_account("bo", :watcher))
-    sent = submit(ann, "2027-01-05T13:00:00+01:00", 52.9, [("age", "adult")])
+    sent = submit(ann, "2027-01-05T13:00:00+01:00", 52.9, [("age", "adult")], longitude: 1.25)
     expect sent.status() == 201 and sent.text_at("status") == "pending"
 
     shown = add_account("rae", :reviewer).get("/sightings/1")
@@ -254,25 +253,14 @@ test "a sighting that's accepted and withdrawn at once is only one of those" {
 }
 
 test "two reviewers can't both take a season's last place" {
-  test_db.run(
-    main,
-    database.Migrations.steps,
-    inserts: [
-      "insert into season (species, starts_on, ends_on) values ('Gull', '2027-01-01', '2027-12-31')",
-      """
-        insert into sighting (season_id, watcher_id, seen_at, latitude, longitude, features, note, status)
-        select 1, 1, now(), 52, 1, jsonb_build_object(), '',
-          case when n <= 2 then 'pending' else 'accepted' end
-        from generate_series(1, 2001) n
-        """,
-    ],
-    () => {
-      statuses = tasks.map_index(2, i => review(recorder(), i + 1).status())
-      expect statuses.sorted() == [204, 409]
-      expect review(recorder(), 3).status() == 204  // It's accepted already.
-      expect submit(recorder(), noon).text_at("code") == "too_many_reports"
-    },
-  )
+  with_winter(() => {
+    fill_season([52.0, 52.0], "pending")
+    fill_season(List.filled(1999, 52.0))
+    statuses = tasks.map_index(2, i => review(recorder(), i + 1).status())
+    expect statuses.sorted() == [204, 409]
+    expect review(recorder(), 3).status() == 204  // It's accepted already.
+    expect submit(recorder(), noon).text_at("code") == "too_many_reports"
+  })
 }
 
 test "a count needs a speed, and has only this season's accepted sightings" {
@@ -446,36 +434,23 @@ test "a ruling needs a verdict, a reason, a speed, and two of its season's accep
 }
 
 test "a ruling lists at most 200, and two reviewers can't both make a season's thousandth" {
-  test_db.run(
-    main,
-    database.Migrations.steps,
-    inserts: [
-      """
-        insert into season (species, starts_on, ends_on, max_speed_kmh)
-        values ('Gull', '2027-01-01', '2027-12-31', 40)
-        """,
-      """
-        insert into sighting (season_id, watcher_id, seen_at, latitude, longitude, features, note, status)
-        select 1, 1, now(), 52, 1, jsonb_build_object(), '', 'accepted' from generate_series(1, 201)
-        """,
-      """
-        insert into ruling (season_id, reviewer_id, verdict, sightings, reason)
-        select 1, 1, 'same', array[1, 2], 'Photographs' from generate_series(1, 998)
-        """,
-    ],
-    () => {
-      expect rule("same", List.filled_by(201, i => i + 1)).status() == 400
-      longest = ruling_body("same", List.filled_by(200, i => i + 1), "REASON")
-        .replace("REASON", escaped_bird.repeat(1000))
-      expect recorder().post("/seasons/1/rulings", longest).status() == 201
+  with_empty_season(() => {
+    fill_season(List.filled(201, 52.0))
+    change_directly("""
+      insert into ruling (season_id, reviewer_id, verdict, sightings, reason)
+      select 1, 1, 'same', array[1, 2], 'Photographs' from generate_series(1, 998)
+      """)
 
-      statuses = tasks.map_index(2, _ => rule("same", [1, 2]).status())
-      expect statuses.sorted() == [201, 409]
-      expect conflict(rule("same", [1, 2])) == "too_many_rulings"
-      expect recorder().delete("/rulings/1").status() == 204
-        and rule("same", [1, 2]).status() == 201
-    },
-  )
+    expect rule("same", List.filled_by(201, i => i + 1)).status() == 400
+    longest = ruling_body("same", List.filled_by(200, i => i + 1), "REASON")
+      .replace("REASON", escaped_bird.repeat(1000))
+    expect recorder().post("/seasons/1/rulings", longest).status() == 201
+
+    statuses = tasks.map_index(2, _ => rule("same", [1, 2]).status())
+    expect statuses.sorted() == [201, 409]
+    expect conflict(rule("same", [1, 2])) == "too_many_rulings"
+    expect recorder().delete("/rulings/1").status() == 204 and rule("same", [1, 2]).status() == 201
+  })
 }
 
 test "a sighting stays accepted while a ruling lists it" {
@@ -774,7 +749,7 @@ fn report_age(age: Str) -> Reply {
 
 // Runs a scene in which sighting 1 has the age "adlut", and has been rejected.
 fn with_misspelling(scene: fn()) {
-  with_daily_sightings([], () => {
+  with_empty_season(() => {
     expect list_ages(["first_winter", "adlut"]).status() == 204
     expect review(recorder(), report_age("adlut").int_at("id"), "rejected").status() == 204
     scene()
@@ -852,44 +827,32 @@ test "a review of a sighting that's just been withdrawn isn't refused for its va
 }
 
 test "any other refusal comes before that of a value that isn't listed" {
-  test_db.run(
-    main,
-    database.Migrations.steps,
-    inserts: [
-      "insert into season (species, starts_on, ends_on) values ('Gull', '2027-01-01', '2027-12-31')",
-      "insert into feature values (1, 'age', 'unreliable', array['adlut']), (1, 'wing', 'fixed', array['torn'])",
-      """
-        insert into sighting (season_id, watcher_id, seen_at, latitude, longitude, features, note, status)
-        select 1, 1, now(), 52, 1, jsonb_build_object('wing', 'torn', 'age', 'adlut'), '', 'rejected'
-        """,
-      """
-        insert into sighting (season_id, watcher_id, seen_at, latitude, longitude, features, note, status)
-        select 1, 1, now(), 52, 1, jsonb_build_object(), '', 'accepted' from generate_series(1, 2000)
-        """,
-    ],
-    () => {
-      expect define("age", "unreliable", ["adult"]).status() == 204
-      expect conflict(review(recorder(), 1)) == "season_full"
-      expect is_unlisted(review(recorder(), 1, "pending"), "age")
+  with_winter(() => {
+    expect define("age", "unreliable", ["adlut"]).status() == 204
+    expect define("wing", "fixed", ["torn"]).status() == 204
+    _ = submit(recorder(), noon, 52.0, [("wing", "torn"), ("age", "adlut")])
+    expect review(recorder(), 1, "rejected").status() == 204
+    fill_season(List.filled(2000, 52.0))
 
-      _ = recorder().post("/seasons", winter)
-      elsewhere = recorder().post("/seasons/2/sightings", sighting_body(noon, 52.0)).int_at("id")
-      expect recorder().get("/sightings/1/versus/{elsewhere}").status() == 400
-      expect recorder().get("/sightings/1/versus/9999").status() == 404
-      expect conflict(recorder().get("/sightings/1/versus/2")) == "no_speed"
-      set_flight(`{"max_speed_kmh":40}`)
-      expect is_unlisted(recorder().get("/sightings/1/versus/2"), "age")
-    },
-  )
+    expect define("age", "unreliable", ["adult"]).status() == 204
+    expect conflict(review(recorder(), 1)) == "season_full"
+    expect is_unlisted(review(recorder(), 1, "pending"), "age")
+
+    _ = recorder().post("/seasons", winter)
+    elsewhere = recorder().post("/seasons/2/sightings", sighting_body(noon, 52.0)).int_at("id")
+    expect recorder().get("/sightings/1/versus/{elsewhere}").status() == 400
+    expect recorder().get("/sightings/1/versus/9999").status() == 404
+    expect conflict(recorder().get("/sightings/1/versus/2")) == "no_speed"
+    set_flight(`{"max_speed_kmh":40}`)
+    expect is_unlisted(recorder().get("/sightings/1/versus/2"), "age")
+  })
 }
 
 // ## Clashes that another program leaves in a group
 
 test "a count names the clash that a speed has left in a group, until either is put right" {
   with_daily_sightings([(0, 52.0)], () => {
-    body = sighting_body("2026-01-05T11:00:00Z", 52.5).replace("1.25", "1.0")
-    expect review(recorder(), recorder().post("/seasons/1/sightings", body).int_at("id")).status()
-      == 204
+    add_accepted("2026-01-05T11:00:00Z", 52.5)
     expect rule("same", [1, 2]).status() == 201
     change_directly("update season set max_speed_kmh = 10")
 
@@ -913,14 +876,9 @@ test "a count names the clash that a speed has left in a group, until either is 
 test "400 or 2,000 reports along a coast get the fewest birds, and that's called the minimum" {
   set_time_limit(2m)
   (size, stride, birds) = each((400, 37, 40), (2000, 777, 200))
-  with_daily_sightings([], () => {
+  with_empty_season(() => {
     set_flight(`{"max_speed_kmh":40,"slack_m":500}`)
-    change_directly("""
-      insert into sighting (season_id, watcher_id, seen_at, latitude, longitude, features, note, status)
-      select 1, 1, '2026-01-05T09:00:00Z', 52 + 0.0005 * (n * {stride} % {size}), 1,
-        jsonb_build_object(), '', 'accepted'
-      from generate_series(0, {size - 1}::int) n order by n
-      """)
+    fill_season(List.filled_by(size, n => 52.0 + 0.0005 * F64(n * stride % size)))
 
     reply = count()
     expect reply.int_at("birds") == birds and reply.int_at("at_least") == birds
@@ -1267,10 +1225,10 @@ fn Model.report(edit self, client: TestClient, owner: Int) {
   age = sim.one_of<Text?>([none, "first-winter", "adult", "second-winter"])
   seen = Seen { owner, hour: Sim.below(3), site: sim.one_of(Site.all), age, status: "pending" }
   marks: List<(Text, Text)> = if age is some(value) { [("age", value)] } else { [] }
-  body = sighting_body("2027-01-05T1{seen.hour}:00:00Z", seen.site.latitude, marks)
-    .replace("1.25", "{seen.site.longitude}")
+  seen_at = "2027-01-05T1{seen.hour}:00:00Z"
+  sent = submit(client, seen_at, seen.site.latitude, marks, seen.site.longitude)
   is_listed = age is not some(value) or @ages.has(value)
-  expect client.post("/seasons/1/sightings", body).status() == if is_listed { 201 } else { 400 }
+  expect sent.status() == if is_listed { 201 } else { 400 }
   if is_listed {
     @last_id += 1
     @seen[@last_id] = seen

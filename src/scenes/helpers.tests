@@ -52,19 +52,21 @@ pub fn with_winter(scene: fn()) {
   })
 }
 
-// Runs a scene with an accepted sighting for each day and latitude. Day 0 is 5 January 2026.
-pub fn with_daily_sightings(seen: [(Int, F64)], scene: fn()) {
+// Runs a scene in which season 1 covers 2026, and has a speed of 40 km/h and nothing else.
+pub fn with_empty_season(scene: fn()) {
   with_server(() => {
     season = `{"species":"Ross's Gull","starts_on":"2026-01-01","ends_on":"2026-12-31"}`
     expect recorder().post("/seasons", season).int_at("id") == 1
     set_flight(`{"max_speed_kmh":40}`)
-    first = time.parse("2026-01-05T09:00:00Z") else panic("it's a time")
-    for (days, latitude) in seen {
-      body = sighting_body("{first + 24h * days}", latitude).replace("1.25", "1.0")
-      id = recorder().post("/seasons/1/sightings", body).int_at("id")
-      expect review(recorder(), id).status() == 204
-    }
+    scene()
+  })
+}
 
+// Likewise, with an accepted sighting for each day and latitude. Day 0 is 5 January 2026.
+pub fn with_daily_sightings(seen: [(Int, F64)], scene: fn()) {
+  with_empty_season(() => {
+    first = time.parse("2026-01-05T09:00:00Z") else panic("it's a time")
+    for (days, latitude) in seen { add_accepted("{first + 24h * days}", latitude) }
     scene()
   })
 }
@@ -99,8 +101,13 @@ pub const noon: Str = "2027-01-05T12:00:00Z"
 pub const escaped_bird: Str = `\ud83d\udc26`
 
 // A tenth of a degree of latitude is 11.1 km.
-pub fn sighting_body(seen_at: Str, latitude: F64, marks: [(Text, Text)] = []) -> Text {
-  place = json.object().put("latitude", latitude).put("longitude", 1.25)
+pub fn sighting_body(
+  seen_at: Str,
+  latitude: F64,
+  marks: [(Text, Text)] = [],
+  longitude: F64 = 1.0,
+) -> Text {
+  place = json.object().put("latitude", latitude).put("longitude", longitude)
   json.object()
     .put("seen_at", seen_at)
     .object("place", place)
@@ -113,8 +120,9 @@ pub fn submit(
   seen_at: Str,
   latitude: F64 = 52.0,
   marks: [(Text, Text)] = [],
+  longitude: F64 = 1.0,
 ) -> Reply {
-  client.post("/seasons/1/sightings", sighting_body(seen_at, latitude, marks))
+  client.post("/seasons/1/sightings", sighting_body(seen_at, latitude, marks, longitude))
 }
 
 pub fn review(client: TestClient, id: Int, status: Str = "accepted") -> Reply {
@@ -198,4 +206,16 @@ pub fn change_directly(statement: sql.Statement) {
   with db.Pool = db.new_pool(), db.Db = test_db.of_scene() {
     db.transaction(tx => tx.must_change(statement))
   }
+}
+
+// Gives season 1 a sighting at each latitude, much faster than requests would. They're the
+// recorder's, all at one moment and one longitude, and their ids follow the list's order.
+pub fn fill_season(latitudes: [F64], status: Str = "accepted") {
+  change_directly("""
+    insert into sighting (season_id, watcher_id, seen_at, latitude, longitude, features, note, status)
+    select season.id, 1, season.starts_on, latitude, 1, jsonb_build_object(), '', {status}
+    from season, unnest({latitudes}::float8[]) with ordinality as place (latitude, n)
+    where season.id = 1
+    order by n
+    """)
 }
