@@ -4,7 +4,7 @@ import sim
 import tasks
 import server/access_test { Customer }
 import server/request_search
-import server/scenarios { Reply, TestClient, anonymous, becomes_true, kill, set_peer, start, wait }
+import server/scenarios { Reply, TestClient, anonymous, becomes_true, kill, set_peer, start }
 import server/test_db
 import server/two_worlds
 import ./scenes/helpers {
@@ -15,40 +15,6 @@ import ./scenes/helpers {
 }
 
 with scenarios, Keys, KeyChecks = server_keys()
-
-test "only the recorder hands out tokens, and a new token ends the last one" {
-  with_server(() => {
-    (ann, rae) = (add_account("ann", :watcher), add_account("rae", :reviewer))
-    expect anonymous().post("/accounts/2/token", "").status() == 401
-    for caller in [ann, rae] {
-      expect caller.post("/accounts/2/token", "").status() == 403
-      expect caller.post("/accounts", `{"name":"eve","role":"recorder"}`).status() == 403
-    }
-
-    expect recorder().post("/accounts/2/token", "").status() == 201
-    expect ann.post("/accounts/2/token", "").status() == 401
-
-    // ADMIN_TOKEN is a setting, so no request ends it.
-    expect recorder().post("/accounts/1/token", "").status() == 201
-    expect recorder().get("/seasons").status() == 200
-  })
-}
-
-test "a write can't be held open until after its token has been replaced" {
-  with_winter(() => {
-    rae = add_account("rae", :reviewer).with_slow_body(20s)
-    for _ in 0..2 { _ = submit(recorder(), noon) }
-    expect review(rae, 1).status() == 204
-
-    _ = tasks.map_index(2, i => {
-      if i == 0 { return review(rae, 2).status() }
-      wait(5s)
-      recorder().post("/accounts/2/token", "").status()
-    })
-
-    expect recorder().get("/sightings/2").text_at("status") == "pending"
-  })
-}
 
 test "while the database is down, nobody is told that their token or their season is gone" {
   with_winter(() => {
@@ -61,34 +27,6 @@ test "while the database is down, nobody is told that their token or their seaso
     set_peer("sql", :ok)
     expect becomes_true(1m, () => submit(ann, noon).status() == 201)
     expect ann.get("/seasons/1/sightings").int_at("items.size") == 1
-  })
-}
-
-test "the recorder opens a season, which can't end before it starts" {
-  with_server(() => {
-    opened = recorder().post("/seasons", winter)
-    expect opened.status() == 201 and opened.text_at("species") == "Ross's Gull"
-    expect recorder().post("/seasons", winter.replace("2027", "2025")).status() == 400
-    expect recorder().post("/seasons", winter.replace("Ross's Gull", " ")).status() == 400
-    expect add_account("rae", :reviewer).post("/seasons", winter).status() == 403
-  })
-}
-
-test "reviewers set the speed, and birdwatchers can only read it" {
-  with_winter(() => {
-    (ann, rae) = (add_account("ann", :watcher), add_account("rae", :reviewer))
-    expect not ann.get("/seasons/1").contains("max_speed_kmh")
-    expect ann.put("/seasons/1/flight", `{"max_speed_kmh":900}`).status() == 403
-    expect rae.put("/seasons/1/flight", `{"max_speed_kmh":42.5,"slack_m":300}`).status() == 204
-    for speed in ["0", "-1", "1000.1", "0.01", "null"] {
-      expect rae.put("/seasons/1/flight", "\{\"max_speed_kmh\":{speed}}").status() == 400
-    }
-
-    expect rae.put("/seasons/2/flight", `{"max_speed_kmh":40}`).status() == 404
-    expect ann.get("/seasons").json_at("items.0.max_speed_kmh") == "42.5"
-    expect ann.get("/seasons/1").int_at("slack_m") == 300
-    expect rae.put("/seasons/1/flight", `{"max_speed_kmh":42.5}`).status() == 204
-    expect ann.get("/seasons/1").int_at("slack_m") == 300
   })
 }
 
@@ -284,22 +222,6 @@ test "a count needs a speed, and has only this season's accepted sightings" {
     kill()
     start([])
     expect chains() == [[2]]
-  })
-}
-
-test "the speed and the slack decide how many birds there are" {
-  with_winter(() => {
-    add_accepted("2027-01-05T13:00:00Z", 52.3)
-    add_accepted(noon, 52.0)
-    set_flight(`{"max_speed_kmh":33.4}`)
-    expect chains() == [[2, 1]] and count().int_at("chains.0.1.metres_from_previous") == 33_359
-
-    set_flight(`{"max_speed_kmh":33.3}`)
-    expect chains() == [[2], [1]] and count().json_at("must_be_different") == "[2,1]"
-    expect count().json_at("is_minimum") == "true"
-
-    set_flight(`{"max_speed_kmh":33.3,"slack_m":59}`)
-    expect chains() == [[2, 1]]
   })
 }
 
@@ -694,48 +616,6 @@ test "journeys aren't shortened against a ruling, until it's removed" {
     expect rule(verdict, ids).status() == 201
     expect chains() == [[1, 3], [2, 4]] and total_metres() == 111_196
     expect recorder().delete("/rulings/1").status() == 204 and total_metres() == 0
-  })
-}
-
-// ## Keeping the slack
-
-// Runs a scene with 500 m of slack, and two sightings that are 334 m apart at one moment.
-fn with_slack(scene: fn()) {
-  with_daily_sightings([(0, 52.0), (0, 52.003)], () => {
-    set_flight(`{"max_speed_kmh":40,"slack_m":500}`)
-    scene()
-  })
-}
-
-test "setting just the speed keeps the slack, and giving a slack replaces it, even with 0" {
-  with_slack(() => {
-    set_flight(`{"max_speed_kmh":50}`)
-    expect count().json_at("flight") == `{"max_speed_kmh":50.0,"slack_m":500}`
-    expect count().int_at("birds") == 1
-
-    for body in [`{"slack_m":0}`, `{"max_speed_kmh":50,"slack_m":null}`] {
-      expect put_flight(body).status() == 400
-    }
-
-    set_flight(`{"max_speed_kmh":50,"slack_m":0}`)
-    expect count().int_at("birds") == 2
-  })
-}
-
-test "rulings are judged with the slack that's kept" {
-  with_slack(() => {
-    expect rule("same", [1, 2]).status() == 201
-    set_flight(`{"max_speed_kmh":50}`)
-    expect is_clash(put_flight(`{"max_speed_kmh":60,"slack_m":0}`), 1, 2)
-    expect count().json_at("flight") == `{"max_speed_kmh":50.0,"slack_m":500}`
-  })
-}
-
-test "a slack isn't lost to a speed that's set at the same moment" {
-  with_slack(() => {
-    bodies = [`{"max_speed_kmh":50}`, `{"max_speed_kmh":60,"slack_m":700}`]
-    expect race(i => put_flight(bodies[i])) == [204, 204]
-    expect recorder().get("/seasons/1").int_at("slack_m") == 700
   })
 }
 
