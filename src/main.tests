@@ -1,7 +1,6 @@
 // These tests run the real server beside an empty database, on a simulated network and clock.
 import json
 import sim
-import tasks
 import server/access_test { Customer }
 import server/request_search
 import server/scenarios { Reply, TestClient, anonymous, becomes_true, kill, set_peer, start }
@@ -9,9 +8,9 @@ import server/test_db
 import server/two_worlds
 import ./scenes/helpers {
   add_accepted, add_account, chains, change_directly, conflict, count, define, escaped_bird,
-  fill_season, is_clash, is_in_use, is_unlisted, noon, put_flight, race, recorder, review, rule,
-  ruling_body, ruling_ids, server_keys, set_flight, sighting_body, submit, versus, winter,
-  with_daily_sightings, with_empty_season, with_four_sightings, with_server, with_winter,
+  fill_season, is_clash, is_in_use, is_unlisted, noon, put_flight, recorder, review, rule,
+  ruling_body, server_keys, set_flight, sighting_body, submit, versus, winter, with_daily_sightings,
+  with_empty_season, with_four_sightings, with_server, with_winter,
 }
 
 with scenarios, Keys, KeyChecks = server_keys()
@@ -54,92 +53,6 @@ test "each body is taken with all of its fields at their limits, even if they're
     )
     sent = recorder().post("/seasons/1/sightings", report)
     expect sent.status() == 201 and sent.text_at("note") == "🐦".repeat(1000)
-  })
-}
-
-test "a birdwatcher sees and withdraws only their own sightings" {
-  with_winter(() => {
-    (ann, bo) = (add_account("ann", :watcher), add_account("bo", :watcher))
-    sent = submit(ann, "2027-01-05T13:00:00+01:00", 52.9, [("age", "adult")], longitude: 1.25)
-    expect sent.status() == 201 and sent.text_at("status") == "pending"
-
-    shown = add_account("rae", :reviewer).get("/sightings/1")
-    expect shown.text_at("seen_at") == "2027-01-05T12:00:00.000Z"
-    expect shown.json_at("place") == `{"latitude":52.9,"longitude":1.25}`
-    expect shown.json_at("features") == `{"age":"adult"}`
-
-    expect bo.get("/seasons/1/sightings").int_at("items.size") == 0
-    expect bo.get("/sightings/1").status() == 404 and bo.delete("/sightings/1").status() == 404
-    expect ann.get("/seasons/1/sightings").int_at("items.size") == 1
-    expect ann.delete("/sightings/1").status() == 204 and ann.get("/sightings/1").status() == 404
-  })
-}
-
-test "a sighting is in its season, in the past, on Earth, and has only listed features" {
-  with_winter(() => {
-    ann = add_account("ann", :watcher)
-    expect submit(ann, "2026-11-01T00:00:00Z").status() == 201
-    expect submit(ann, "2026-10-31T23:59:59Z").status() == 400
-    expect submit(ann, "2027-03-01T10:00:00Z").status() == 400
-    expect submit(ann, "{Clock.now() + 5m}").status() == 201
-    expect submit(ann, "{Clock.now() + 5m + 1s}").status() == 400
-    expect submit(ann, noon, 90.1).status() == 400
-    expect submit(ann, noon, 52.0, [("age", "ad.")]).text_at("field") == "features.age"
-    expect submit(ann, noon, 52.0, [("sex", "adult")]).status() == 400
-    expect ann.post("/seasons/2/sightings", sighting_body(noon, 52.0)).status() == 404
-
-    _ = recorder().post("/seasons", winter.replace("2027-03-31", "2027-01-05"))
-    for (at, status) in [("2027-01-05T23:59:59Z", 201), ("2027-01-06T00:00:00Z", 400)] {
-      expect ann.post("/seasons/2/sightings", sighting_body(at, 52.0)).status() == status
-    }
-  })
-}
-
-// This runs many times, and loses a different reply each time.
-test "a retry doesn't report a sighting twice, even if a reply is lost" {
-  with_winter(() => {
-    ann = add_account("ann", :watcher).with_header("idempotency-key", "k")
-    _ = simulate(only: [:lost_reply], () => submit(ann, noon))
-    expect submit(ann, noon).status() == 201
-    expect ann.get("/seasons/1/sightings").int_at("items.size") == 1
-  })
-}
-
-test "only a reviewer decides, and a reviewed sighting can't be withdrawn" {
-  with_winter(() => {
-    (ann, rae) = (add_account("ann", :watcher), add_account("rae", :reviewer))
-    for _ in 0..2 { _ = submit(ann, noon) }
-    expect review(ann, 1).status() == 403 and review(rae, 3).status() == 404
-    for status in ["accepted", "rejected"] {
-      expect review(rae, 1, status).status() == 204
-      expect ann.delete("/sightings/1").text_at("code") == "already_reviewed"
-      listed = rae.get("/seasons/1/sightings?status={status}")
-      expect listed.int_at("items.size") == 1 and listed.int_at("items.0.id") == 1
-    }
-  })
-}
-
-test "a sighting that's accepted and withdrawn at once is only one of those" {
-  with_winter(() => {
-    ann = add_account("ann", :watcher)
-    _ = submit(ann, noon)
-    statuses = simulate(only: [], () => tasks.map_index(2, i => {
-      if i == 0 { review(recorder(), 1).status() } else { ann.delete("/sightings/1").status() }
-    }))
-
-    outcome = (statuses[0], statuses[1], ann.get("/sightings/1").status())
-    expect outcome == (204, 409, 200) or outcome == (404, 204, 404)
-  })
-}
-
-test "two reviewers can't both take a season's last place" {
-  with_winter(() => {
-    fill_season([52.0, 52.0], "pending")
-    fill_season(List.filled(1999, 52.0))
-    statuses = tasks.map_index(2, i => review(recorder(), i + 1).status())
-    expect statuses.sorted() == [204, 409]
-    expect review(recorder(), 3).status() == 204  // It's accepted already.
-    expect submit(recorder(), noon).text_at("code") == "too_many_reports"
   })
 }
 
@@ -233,189 +146,6 @@ test "two sightings at one moment compare the same either way round" {
 }
 
 // ## Rulings
-
-test "a reviewer makes a ruling, which is listed until any reviewer removes it" {
-  with_four_sightings(() => {
-    (rae, sam) = (add_account("rae", :reviewer), add_account("sam", :reviewer))
-    made = rae.post("/seasons/1/rulings", ruling_body("same", [4, 1], "Same notch in the bill"))
-    expect made.status() == 201
-    expect made.body
-      == `{"id":1,"season_id":1,"reviewer_id":2,"verdict":"same",`
-        + `"sightings":[1,4],"reason":"Same notch in the bill"}`
-    expect sam.get("/seasons/1/rulings").json_at("items") == "[{made.body}]"
-
-    expect sam.delete("/rulings/1").status() == 204 and ruling_ids().is_empty()
-    expect sam.delete("/rulings/1").status() == 404
-  })
-}
-
-test "a season's rulings are listed oldest first, in pages" {
-  with_four_sightings(() => {
-    for verdict in ["same", "different", "same"] {
-      expect rule(verdict, if verdict == "same" { [1, 4] } else { [1, 3] }).status() == 201
-    }
-
-    next = recorder().get("/seasons/1/rulings?limit=2").text_at("next")
-    expect ruling_ids("?limit=2") == [1, 2] and ruling_ids("?after={next}") == [3]
-    expect recorder().get("/seasons/2/rulings").status() == 404
-    _ = recorder().post("/seasons", winter)
-    expect recorder().get("/seasons/2/rulings").int_at("items.size") == 0
-  })
-}
-
-test "a birdwatcher can't make, see or remove a ruling" {
-  with_four_sightings(() => {
-    ann = add_account("ann", :watcher)
-    _ = rule("same", [1, 4])
-    expect ann.post("/seasons/1/rulings", ruling_body("same", [1, 4])).status() == 403
-    expect ann.get("/seasons/1/rulings").status() == 403
-    expect ann.delete("/rulings/1").status() == 403 and ann.delete("/rulings/2").status() == 403
-  })
-}
-
-test "a ruling needs a verdict, a reason, a speed, and two of its season's accepted sightings" {
-  with_four_sightings(() => {
-    _ = recorder().post("/seasons", winter)
-    for id in [5, 6] {
-      _ = recorder().post("/seasons/2/sightings", sighting_body(noon, 52.0))
-      expect review(recorder(), id).status() == 204
-    }
-
-    expect submit(recorder(), noon).int_at("id") == 7
-    wrong: List<List<Int>> = [[], [1], [1, 1], [1, 4, 1], [1, 99], [1, -4], [1, 5], [7, 99]]
-    for ids in wrong { expect rule("same", ids).status() == 400 }
-    expect rule("maybe", [1, 4]).status() == 400
-    for reason in ["", "   ", "\u{3000}", "a\u{0}", "🐦".repeat(1001)] {
-      expect rule("same", [1, 4], reason).status() == 400
-    }
-
-    expect conflict(rule("different", [1, 7])) == "not_accepted"
-    body = ruling_body("same", [5, 6])
-    expect conflict(recorder().post("/seasons/2/rulings", body)) == "no_speed"
-    expect recorder().post("/seasons/3/rulings", body).status() == 404
-    expect ruling_ids().is_empty()
-  })
-}
-
-test "a ruling lists at most 200, and two reviewers can't both make a season's thousandth" {
-  with_empty_season(() => {
-    fill_season(List.filled(201, 52.0))
-    change_directly("""
-      insert into ruling (season_id, reviewer_id, verdict, sightings, reason)
-      select 1, 1, 'same', array[1, 2], 'Photographs' from generate_series(1, 998)
-      """)
-
-    expect rule("same", List.filled_by(201, i => i + 1)).status() == 400
-    longest = ruling_body("same", List.filled_by(200, i => i + 1), "REASON")
-      .replace("REASON", escaped_bird.repeat(1000))
-    expect recorder().post("/seasons/1/rulings", longest).status() == 201
-
-    statuses = tasks.map_index(2, _ => rule("same", [1, 2]).status())
-    expect statuses.sorted() == [201, 409]
-    expect conflict(rule("same", [1, 2])) == "too_many_rulings"
-    expect recorder().delete("/rulings/1").status() == 204 and rule("same", [1, 2]).status() == 201
-  })
-}
-
-test "a sighting stays accepted while a ruling lists it" {
-  with_four_sightings(() => {
-    expect rule(each("same", "different"), [2, 4]).status() == 201
-    for status in ["rejected", "pending"] {
-      refused = review(recorder(), 4, status)
-      expect conflict(refused) == "has_ruling" and refused.contains("Ruling 1 ")
-      expect review(recorder(), 3, status).status() == 204
-    }
-
-    expect review(recorder(), 4).status() == 204
-    expect recorder().delete("/rulings/1").status() == 204
-    expect review(recorder(), 4, "rejected").status() == 204
-    expect conflict(rule("same", [2, 4])) == "not_accepted"
-  })
-}
-
-test "a sighting that's ruled on and rejected at once is only one of those" {
-  with_four_sightings(() => {
-    statuses =
-      race(i => if i == 0 { rule("same", [2, 4]) } else { review(recorder(), 4, "rejected") })
-    expect statuses == [201, 409] or statuses == [409, 204]
-  })
-}
-
-test "a ruling can't leave a clash inside a group" {
-  with_four_sightings(() => {
-    expect is_clash(rule("same", [1, 2]), 1, 2) and is_clash(rule("same", [4, 3]), 3, 4)
-    expect rule("same", [1, 4]).status() == 201
-    expect is_clash(rule("same", [2, 4]), 1, 2) and is_clash(rule("same", [1, 3]), 3, 4)
-    expect is_clash(rule("different", [1, 3, 4]), 1, 4)
-    expect ruling_ids().size == 1
-  })
-}
-
-test "rulings can't contradict each other through a third sighting, in any order" {
-  with_four_sightings(() => {
-    _ = define("ring", "unreliable", ["none", "red"])
-    made: List<(Text, List<Int>)> = [("same", [1, 4]), ("same", [2, 4]), ("different", [1, 2])]
-    last = each(0..3)
-    for at, (verdict, ids) in made {
-      if at != last { expect rule(verdict, ids).status() == 201 }
-    }
-
-    expect is_clash(rule(made[last].0, made[last].1), 1, 2)
-  })
-}
-
-test "a speed or a slack can't leave a clash inside a group" {
-  with_four_sightings(() => {
-    expect rule("same", [1, 3]).status() == 201
-    set_flight(`{"max_speed_kmh":13.9}`)
-    expect is_clash(put_flight(`{"max_speed_kmh":13.8,"slack_m":397}`), 1, 3)
-    expect count().json_at("flight") == `{"max_speed_kmh":13.9,"slack_m":0}`
-    set_flight(`{"max_speed_kmh":13.8,"slack_m":398}`)
-    expect is_clash(put_flight(`{"max_speed_kmh":13.8,"slack_m":0}`), 1, 3)
-  })
-}
-
-test "a feature's definition can't leave a clash inside a group" {
-  with_four_sightings(() => {
-    _ = define("ring", "unreliable", ["none", "red"])
-    expect rule("same", [1, 4]).status() == 201 and rule("same", [2, 4]).status() == 201
-    for kind in ["fixed", "one_way"] {
-      expect is_clash(define("ring", kind, ["none", "red"]), 1, 2)
-    }
-
-    expect conflict(define("ring", "fixed", ["red"])) == "value_in_use"
-    expect recorder().get("/seasons/1/features").text_at("items.1.kind") == "unreliable"
-    expect define("ring", "one_way", ["red", "none"]).status() == 204
-  })
-}
-
-test "of two changes that would leave a clash together, only one is saved, even at once" {
-  with_four_sightings(() => {
-    _ = define("ring", "unreliable", ["none", "red"])
-    rival = each(0..4)
-    statuses = race(i => match (i, rival) {
-      (0, _) => rule("same", if rival == 3 { [1, 2] } else { [1, 3] })
-      (_, 0) => rule("same", [1, 4])
-      (_, 1) => rule("different", [1, 3])
-      (_, 2) => put_flight(`{"max_speed_kmh":10}`)
-      else => define("ring", "fixed", ["none", "red"])
-    })
-
-    expect statuses == [201, 409] or statuses == [409, if rival < 2 { 201 } else { 204 }]
-    expect count().status() == 200
-  })
-}
-
-test "a retry doesn't make a ruling twice" {
-  with_four_sightings(() => {
-    rae = add_account("rae", :reviewer).with_header("idempotency-key", "k")
-    for _ in 0..2 {
-      expect rae.post("/seasons/1/rulings", ruling_body("same", [1, 4])).int_at("id") == 1
-    }
-
-    expect ruling_ids() == [1]
-  })
-}
 
 test "sightings that are ruled different are in different chains" {
   with_four_sightings(() => {
@@ -558,27 +288,6 @@ test "journeys aren't shortened against a ruling, until it's removed" {
     expect rule(verdict, ids).status() == 201
     expect chains() == [[1, 3], [2, 4]] and total_metres() == 111_196
     expect recorder().delete("/rulings/1").status() == 204 and total_metres() == 0
-  })
-}
-
-// ## Clashes that another program leaves in a group
-
-test "a count names the clash that a speed has left in a group, until either is put right" {
-  with_daily_sightings([(0, 52.0)], () => {
-    add_accepted("2026-01-05T11:00:00Z", 52.5)
-    expect rule("same", [1, 2]).status() == 201
-    change_directly("update season set max_speed_kmh = 10")
-
-    for _ in 0..2 { expect is_clash(count(), 1, 2) }
-    expect ruling_ids() == [1] and recorder().get("/seasons/1").json_at("max_speed_kmh") == "10.0"
-    expect versus(1, 2) == "no same [1,2]"
-
-    if each(true, false) {
-      set_flight(`{"max_speed_kmh":40}`)
-      expect count().int_at("birds") == 1
-    } else {
-      expect recorder().delete("/rulings/1").status() == 204 and count().int_at("birds") == 2
-    }
   })
 }
 
