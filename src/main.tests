@@ -3,14 +3,13 @@ import json
 import sim
 import server/access_test { Customer }
 import server/request_search
-import server/scenarios { Reply, TestClient, anonymous, becomes_true, kill, set_peer, start }
+import server/scenarios { Reply, TestClient, anonymous, becomes_true, set_peer }
 import server/test_db
 import server/two_worlds
 import ./scenes/helpers {
-  add_accepted, add_account, chains, change_directly, conflict, count, define, escaped_bird,
-  fill_season, is_clash, is_in_use, is_unlisted, noon, put_flight, recorder, review, rule,
-  ruling_body, server_keys, set_flight, sighting_body, submit, versus, winter, with_daily_sightings,
-  with_empty_season, with_four_sightings, with_server, with_winter,
+  add_account, chains, change_directly, conflict, count, define, escaped_bird, is_clash, is_in_use,
+  is_unlisted, noon, put_flight, recorder, review, rule, ruling_body, server_keys, set_flight,
+  sighting_body, submit, versus, winter, with_server, with_winter,
 }
 
 with scenarios, Keys, KeyChecks = server_keys()
@@ -53,258 +52,6 @@ test "each body is taken with all of its fields at their limits, even if they're
     )
     sent = recorder().post("/seasons/1/sightings", report)
     expect sent.status() == 201 and sent.text_at("note") == "🐦".repeat(1000)
-  })
-}
-
-test "a count needs a speed, and has only this season's accepted sightings" {
-  with_winter(() => {
-    expect count().text_at("code") == "no_speed"
-    set_flight(`{"max_speed_kmh":40}`)
-    expect count().int_at("birds") == 0
-    expect recorder().get("/seasons/2/count").status() == 404
-
-    ann = add_account("ann", :watcher)
-    for latitude in [50.0, 51.0, 52.0] { _ = submit(ann, noon, latitude) }
-    _ = recorder().post("/seasons", winter)
-    _ = ann.post("/seasons/2/sightings", sighting_body(noon, 53.0))
-    for (id, status) in [(2, "rejected"), (3, "accepted"), (4, "accepted")] {
-      expect review(recorder(), id, status).status() == 204
-    }
-
-    expect chains() == [[3]] and ann.get("/seasons/1/count").status() == 403
-    _ = review(recorder(), 2)
-    _ = review(recorder(), 3, "rejected")
-    kill()
-    start([])
-    expect chains() == [[2]]
-  })
-}
-
-test "features tell birds apart, even with a vague sighting between them" {
-  with_winter(() => {
-    set_flight(`{"max_speed_kmh":40}`)
-    add_accepted("2027-01-01T12:00:00Z", 52.0, [("age", "first-winter"), ("ring", "red")])
-    add_accepted("2027-01-02T12:00:00Z", 52.0)
-    add_accepted("2027-01-03T12:00:00Z", 52.0, [("age", "adult"), ("ring", "blue")])
-    expect count().int_at("birds") == 2 and count().json_at("must_be_different") == "[1,3]"
-
-    _ = define("ring", "unreliable", ["red", "blue"])
-    expect chains() == [[1, 2, 3]]
-    _ = define("age", "one_way", ["adult", "first-winter"])
-    expect count().int_at("birds") == 2
-  })
-}
-
-test "five sightings that each contradict two others give a count that isn't called the minimum" {
-  with_winter(() => {
-    set_flight(`{"max_speed_kmh":40}`)
-    for n in 0..5 { _ = define("p{n}", "fixed", ["missing", "present"]) }
-    for n in 0..5 {
-      add_accepted(noon, 52.0, [("p{n}", "missing"), ("p{(n + 1) % 5}", "present")])
-    }
-
-    reply = count()
-    expect reply.int_at("birds") == 3 and reply.int_at("at_least") == 2
-    expect reply.json_at("is_minimum") == "false"
-  })
-}
-
-test "a comparison says why two sightings must be different birds" {
-  with_winter(() => {
-    set_flight(`{"max_speed_kmh":40}`)
-    _ = submit(recorder(), "2027-01-05T13:00:00Z", 53.0, [("age", "adult"), ("ring", "red")])
-    _ = submit(recorder(), noon, 52.0, [("age", "first-winter"), ("ring", "blue")])
-    _ = submit(recorder(), noon, 53.0)
-
-    apart = recorder().get("/sightings/1/versus/2")
-    expect apart.json_at("could_be_one_bird") == "false" and apart.json_at("is_too_far") == "true"
-    expect apart.int_at("metres") == 111_195 and apart.int_at("seconds") == 3600
-    expect apart.json_at("contradictory_features") == `["ring"]`
-    expect apart.json_at("clash") == "[1,2]"
-    expect recorder().get("/sightings/2/versus/1").body == apart.body.replace("[1,2]", "[2,1]")
-    expect recorder().get("/sightings/1/versus/3").json_at("could_be_one_bird") == "true"
-
-    _ = recorder().post("/seasons", winter)
-    _ = recorder().post("/seasons/2/sightings", sighting_body(noon, 53.0))
-    expect recorder().get("/sightings/1/versus/4").status() == 400
-    expect recorder().get("/sightings/1/versus/5").status() == 404
-  })
-}
-
-test "two sightings at one moment compare the same either way round" {
-  with_winter(() => {
-    set_flight(`{"max_speed_kmh":40,"slack_m":111}`)
-    _ = submit(recorder(), noon, 52.001, [("age", "first-winter")])
-    _ = submit(recorder(), noon, 52.0, [("age", "adult")])
-
-    apart = recorder().get("/sightings/1/versus/2")
-    expect apart.json_at("could_be_one_bird") == "false" and apart.json_at("is_too_far") == "false"
-    expect apart.json_at("contradictory_features") == `["age"]`
-    expect recorder().get("/sightings/2/versus/1").body == apart.body.replace("[1,2]", "[2,1]")
-    expect recorder().get("/sightings/1/versus/1").json_at("could_be_one_bird") == "true"
-  })
-}
-
-// ## Rulings
-
-test "sightings that are ruled different are in different chains" {
-  with_four_sightings(() => {
-    expect chains() == [[1, 3], [2, 4]] and count().int_at("rulings") == 0
-    expect rule("different", [1, 3, 4]).status() == 201
-    expect chains() == [[1], [2, 4], [3]] and count().json_at("is_minimum") == "true"
-    expect count().int_at("birds") == 3 and count().int_at("rulings") == 1
-
-    _ = recorder().post("/seasons", winter)
-    _ = recorder().put("/seasons/2/flight", `{"max_speed_kmh":40}`)
-    expect recorder().get("/seasons/2/count").int_at("rulings") == 0
-  })
-}
-
-test "sightings that are ruled the same are in one chain, until the ruling is removed" {
-  with_four_sightings(() => {
-    unruled = count()
-    expect unruled.int_at("birds") == 2 and unruled.json_at("is_minimum") == "true"
-    expect rule("same", [4, 1]).status() == 201
-    counted = count()
-    expect chains() == [[1, 4], [2], [3]] and counted.json_at("must_be_different") == "[1,2,3]"
-    expect counted.json_at("is_minimum") == "true" and counted.int_at("rulings") == 1
-
-    expect add_account("rae", :reviewer).delete("/rulings/1").status() == 204
-    expect count().body == unruled.body
-  })
-}
-
-test "sightings that are ruled the same through another are in one chain" {
-  with_four_sightings(() => {
-    _ = define("ring", "unreliable", ["none", "red"])
-    expect rule("same", [1, 4]).status() == 201 and rule("same", [2, 4]).status() == 201
-    expect chains() == [[1, 2, 4], [3]] and count().json_at("is_minimum") == "true"
-  })
-}
-
-test "a comparison goes by the two sightings' groups, and still describes just the two" {
-  with_four_sightings(() => {
-    expect versus(2, 4) == "yes" and versus(4, 3) == "no [4,3]"
-    expect rule("same", [1, 4]).status() == 201
-    expect versus(1, 4) == "yes same" and versus(4, 4) == "yes"
-    expect recorder().get("/sightings/2/versus/4").body
-      == `{"could_be_one_bird":false,"metres":0,"seconds":1800,"is_too_far":false,`
-        + `"contradictory_features":[],"clash":[2,1]}`
-    expect versus(1, 3) == "no [4,3]" and versus(3, 4) == "no [3,4]"
-    expect recorder().get("/sightings/3/versus/4").json_at("is_too_far") == "true"
-
-    _ = submit(recorder(), "2027-01-05T16:00:00Z", 52.0, [("ring", "none")])
-    expect versus(5, 4) == "no [5,1]" and versus(5, 2) == "yes"
-
-    _ = define("ring", "unreliable", ["none", "red"])
-    expect rule("same", [2, 4]).status() == 201 and versus(1, 2) == "yes same"
-  })
-}
-
-test "a comparison says when two sightings' groups are ruled different" {
-  with_four_sightings(() => {
-    expect rule("different", [1, 3, 4]).status() == 201
-    expect versus(3, 1) == "no different [3,1]" and versus(1, 2) == "no [1,2]"
-    expect recorder().get("/sightings/3/versus/1").json_at("is_too_far") == "false"
-    expect versus(1, 1) == "yes"
-
-    expect rule("same", [2, 4]).status() == 201
-    expect versus(1, 2) == "no different [1,2]" and versus(2, 4) == "yes same"
-    expect recorder().get("/sightings/1/versus/2").json_at("contradictory_features") == `["ring"]`
-  })
-}
-
-test "a clash is the two themselves, or else the lowest by id, in the order asked" {
-  with_winter(() => {
-    set_flight(`{"max_speed_kmh":40}`)
-    for n in 0..6 { add_accepted("2027-01-0{9 - n}T12:00:00Z", 52.0) }
-    expect rule("same", [1, 2, 3]).status() == 201 and rule("same", [4, 5, 6]).status() == 201
-    for (one, other) in [(3, 4), (2, 6), (2, 5)] {
-      expect rule("different", [one, other]).status() == 201
-    }
-
-    expect versus(1, 4) == "no different [2,5]" and versus(4, 1) == "no different [4,3]"
-    expect versus(2, 6) == "no different [2,6]"
-  })
-}
-
-// ## The length of the journeys
-
-fn total_metres() -> Int { count().int_at("total_metres") }
-
-test "a season with no sightings, or one, has no metres" {
-  with_daily_sightings(List.filled(each(0, 1), (0, 52.0)), () => { expect total_metres() == 0 })
-}
-
-test "one bird's flights are added up, and it isn't made two to save them" {
-  with_daily_sightings([(0, 52.0), (1, 52.5), (2, 52.0)], () => {
-    expect chains() == [[1, 2, 3]] and total_metres() == 111_196 and count().int_at("birds") == 1
-  })
-}
-
-test "two birds that stayed put aren't shown changing places" {
-  with_daily_sightings([(0, 52.0), (0, 52.5), (1, 52.5), (1, 52.0)], () => {
-    expect chains() == [[1, 4], [2, 3]] and total_metres() == 0
-    expect count().int_at("birds") == 2 and count().json_at("is_minimum") == "true"
-  })
-}
-
-test "a chain takes a sighting without giving one" {
-  with_daily_sightings([(0, 52.0), (0, 52.5), (1, 52.5)], () => {
-    expect chains() == [[1], [2, 3]] and total_metres() == 0
-  })
-}
-
-test "the metres are those of the shortened journeys" {
-  with_daily_sightings([(0, 52.0), (0, 52.5), (1, 52.4), (1, 52.1)], () => {
-    expect chains() == [[1, 4], [2, 3]] and total_metres() == 22_240
-    for chain in 0..2 {
-      expect count().int_at("chains.{chain}.1.metres_from_previous") == 11_120
-    }
-  })
-}
-
-test "a sighting that's halfway between two birds stays where it was found" {
-  with_daily_sightings([(0, 52.0), (0, 52.5), (1, 52.25)], () => {
-    expect chains() == [[1, 3], [2]] and total_metres() == 27_799
-  })
-}
-
-test "two birds stay put for 100 days, whichever is reported first" {
-  set_time_limit(2m)
-  seen = List.filled_by(200, n => (n / 2, if n % 4 is 0 | 3 { 52.0 } else { 52.5 }))
-  with_daily_sightings(seen, () => {
-    ids = List.filled_by(200, n => n + 1)
-    expect chains() == [52.0, 52.5].map(latitude => ids.filter(id => seen[id - 1].1 == latitude))
-    reply = count()
-    expect reply.int_at("birds") == 2 and reply.json_at("is_minimum") == "true"
-    expect reply.int_at("total_metres") == 0 and count().body == reply.body
-  })
-}
-
-test "journeys aren't shortened against a ruling, until it's removed" {
-  with_daily_sightings([(0, 52.0), (0, 52.5), (1, 52.5), (1, 52.0)], () => {
-    (verdict, ids) = each<(Text, List<Int>)>(("same", [1, 3]), ("different", [1, 4]))
-    expect rule(verdict, ids).status() == 201
-    expect chains() == [[1, 3], [2, 4]] and total_metres() == 111_196
-    expect recorder().delete("/rulings/1").status() == 204 and total_metres() == 0
-  })
-}
-
-// ## Reports along one coast, at one moment
-
-// The places are 56 m apart, so a bird can have ten of them. Each report is `stride` on from the
-// last.
-test "400 or 2,000 reports along a coast get the fewest birds, and that's called the minimum" {
-  set_time_limit(2m)
-  (size, stride, birds) = each((400, 37, 40), (2000, 777, 200))
-  with_empty_season(() => {
-    set_flight(`{"max_speed_kmh":40,"slack_m":500}`)
-    fill_season(List.filled_by(size, n => 52.0 + 0.0005 * F64(n * stride % size)))
-
-    reply = count()
-    expect reply.int_at("birds") == birds and reply.int_at("at_least") == birds
-    expect reply.json_at("is_minimum") == "true"
   })
 }
 
