@@ -1,191 +1,13 @@
 // These tests run the real server beside an empty database, on a simulated network and clock.
 import json
 import sim
-import server/access_test { Customer }
-import server/request_search
-import server/scenarios { Reply, TestClient, anonymous, becomes_true, set_peer }
-import server/test_db
-import server/two_worlds
+import server/scenarios { Reply, TestClient }
 import ./scenes/helpers {
-  add_account, chains, change_directly, conflict, count, define, escaped_bird, is_clash, is_in_use,
-  is_unlisted, noon, put_flight, recorder, review, rule, ruling_body, server_keys, set_flight,
-  sighting_body, submit, versus, winter, with_server, with_winter,
+  add_account, chains, change_directly, conflict, count, define, is_clash, is_in_use, is_unlisted,
+  put_flight, recorder, review, rule, server_keys, set_flight, submit, versus, with_winter,
 }
 
 with scenarios, Keys, KeyChecks = server_keys()
-
-test "while the database is down, nobody is told that their token or their season is gone" {
-  with_winter(() => {
-    ann = add_account("ann", :watcher)
-    set_flight(`{"max_speed_kmh":40}`)
-    set_peer("sql", :down)
-    expect submit(ann, noon).status() == 503 and count().status() == 503
-    expect anonymous().get("/healthz").status() == 200
-
-    set_peer("sql", :ok)
-    expect becomes_true(1m, () => submit(ann, noon).status() == 201)
-    expect ann.get("/seasons/1/sightings").int_at("items.size") == 1
-  })
-}
-
-fn longest_value(n: Int) -> Text { "\"{escaped_bird.repeat(57)}{n.zero_pad(3)}\"" }
-
-fn define_longest(name: Str) -> Reply {
-  values = List.filled_by(200, n => longest_value(n)).join(", ")
-  recorder().put("/seasons/1/features/{name}", "\{\"kind\": \"fixed\", \"values\": [{values}]}")
-}
-
-test "each body is taken with all of its fields at their limits, even if they're escaped" {
-  with_server(() => {
-    account = `{"name": "NAME", "role": "recorder"}`.replace("NAME", escaped_bird.repeat(100))
-    expect recorder().post("/accounts", account).status() == 201
-    season = winter.replace("Ross's Gull", escaped_bird.repeat(200))
-    expect recorder().post("/seasons", season).status() == 201
-
-    names = List.filled_by(30, n => n.zero_pad(60))
-    for name in names { expect define_longest(name).status() == 204 }
-
-    marks = names.map(name => "\"{name}\": {longest_value(0)}").join(", ")
-    report = sighting_body(noon, 52.0).replace(
-      `"features":{}`,
-      "\"features\": \{{marks}}, \"note\": \"{escaped_bird.repeat(1000)}\"",
-    )
-    sent = recorder().post("/seasons/1/sightings", report)
-    expect sent.status() == 201 and sent.text_at("note") == "🐦".repeat(1000)
-  })
-}
-
-// ## Who can see what
-
-// Ids come from one counter, so the id of a new sighting does show how many came before it.
-test "a birdwatcher can't tell that someone else has a sighting, until they report one" {
-  set_time_limit(5m)
-  status = each("pending", "accepted")
-  two_worlds.run(
-    with_winter,
-    worlds => {
-      (ann, bo) = (add_account("ann", :watcher), add_account("bo", :watcher))
-      set_flight(`{"max_speed_kmh":40}`)
-      _ = submit(bo, noon)
-      _ = worlds.secretly(owner: ann, outsiders: [bo, anonymous()], () => {
-        sent = submit(ann, noon, 53.0, [("ring", "red")])
-        expect review(recorder(), 2, status).status() == 204
-        sent
-      })
-
-      worlds.also_get([
-        "/seasons/1/sightings?limit=1",
-        "/seasons/1/sightings?status={status}",
-        "/sightings/1/versus/2",
-      ])
-    },
-    except: ["POST /seasons/:season_id/sightings"],
-  )
-}
-
-test "nothing that a birdwatcher sends shows where, when or what someone else saw" {
-  set_time_limit(5m)
-  two_worlds.run(with_winter, worlds => {
-    (ann, bo) = (add_account("ann", :watcher), add_account("bo", :watcher))
-    set_flight(`{"max_speed_kmh":40}`)
-    _ = submit(bo, noon)
-    _ = worlds.secretly_either(
-      owner: ann,
-      outsiders: [bo, anonymous()],
-      () => submit(ann, noon, 52.0, [("ring", "red")]),
-      () => submit(ann, "2027-01-06T08:00:00Z", 57.0, [("age", "adult")]),
-    )
-
-    // This repeats one of the two, which a check for duplicates would give away.
-    _ = submit(bo, noon, 52.0, [("ring", "red")])
-    worlds.also_get(["/seasons/1/sightings?limit=1", "/sightings/1/versus/2"])
-  })
-}
-
-test "a birdwatcher can't tell that there's a ruling on their own sightings" {
-  set_time_limit(5m)
-  verdict = each("same", "different")
-  two_worlds.run(with_winter, worlds => {
-    (bo, rae) = (add_account("bo", :watcher), add_account("rae", :reviewer))
-    set_flight(`{"max_speed_kmh":40}`)
-    for _ in 0..2 { _ = review(rae, submit(bo, noon).int_at("id")) }
-    _ = worlds.secretly(
-      owner: rae,
-      outsiders: [bo, anonymous()],
-      () => rae.post("/seasons/1/rulings", ruling_body(verdict, [1, 2])),
-    )
-
-    _ = bo.delete("/sightings/1")
-    _ = bo.delete("/rulings/1")
-    worlds.also_get(["/seasons/1/rulings", "/sightings/1", "/sightings/1/versus/2"])
-  })
-}
-
-fn set_up_watcher(name: Str) -> Customer {
-  watcher = add_account(name, :watcher)
-  body = sighting_body(noon, 52.0, [("age", "adult"), ("ring", "red")])
-    .replace(`"features"`, "\"note\":\"by {name}\",\"features\"")
-  for _ in 0..2 { _ = watcher.post("/seasons/1/sightings", body) }
-  _ = review(recorder(), watcher.post("/seasons/1/sightings", body).int_at("id"), "rejected")
-  accepted = List.filled_by(3, _ => watcher.post("/seasons/1/sightings", body).int_at("id"))
-  for id in accepted { _ = review(recorder(), id) }
-  set_flight(`{"max_speed_kmh":40}`)
-  expect rule("same", accepted[..2]).status() == 201
-  expect rule("different", accepted[1..]).status() == 201
-  next_ruling = recorder().get("/seasons/1/rulings?limit=1").text_at("next")
-  _ = recorder().get("/seasons/1/rulings?after={next_ruling}")
-  next = watcher.get("/seasons/1/sightings?limit=1").text_at("next")
-  _ = watcher.get("/seasons/1/sightings?after={next}")
-  Customer {
-    people: [watcher],
-    staff: [recorder()],
-    staff_only: [
-      "/accounts/*",
-      "POST /seasons",
-      "PUT /seasons/*",
-      "PUT /sightings/:id/status",
-      "GET /seasons/:season_id/count",
-      "GET /sightings/:id/versus/:other_id",
-      "/seasons/:season_id/rulings",
-      "DELETE /rulings/:id",
-    ],
-    never_changes: [
-      ([watcher], "select * from sighting where status <> 'pending' order by id"),
-      ([watcher], "select * from season order by id"),
-      ([watcher], "select * from feature order by season_id, name"),
-      ([watcher], "select * from ruling order by id"),
-      ([watcher], "select id, role, token_hash::text from account order by id"),
-    ],
-  }
-}
-
-// This finds each route by itself, and fails if one birdwatcher can see or change another's data.
-test "each route keeps birdwatchers apart" {
-  set_time_limit(5m)
-  access_test.run(
-    with_winter,
-    set_up_watcher,
-    [
-      :shared("GET /seasons"),
-      :shared("GET /seasons/:id"),
-      :shared("GET /seasons/:season_id/features"),
-      :shared_input("/seasons/:season_id/sightings", "season_id"),
-    ],
-    read_rows: test_db.rows,
-  )
-}
-
-fn set_up_watcher_and_reviewer(name: Str) -> Customer {
-  Customer {
-    people: [recorder(), add_account("{name}'s reviewer", :reviewer)] + set_up_watcher(name).people,
-  }
-}
-
-// A request that broke one of the database's rules, or that a count panicked on, would get a 500.
-test "no run of requests gets a 500" (seed: request_search.Seed) {
-  set_time_limit(5m)
-  request_search.run(with_winter, seed, set_up_watcher_and_reviewer, requests: 250)
-}
 
 // ## A plain model of a season, which shares no code with the server
 

@@ -5,6 +5,7 @@ import keys { FakeKeys }
 import sql
 import tasks
 import time
+import server/access_test { Customer }
 import server/db { Schema }
 import server/scenarios { Reply, TestClient, as_user }
 import server/test_db
@@ -218,4 +219,46 @@ pub fn fill_season(latitudes: [F64], status: Str = "accepted") {
     where season.id = 1
     order by n
     """)
+}
+
+// ## For the tests that find each route by themselves
+
+// Adds a birdwatcher with sightings of each status, and rulings on those, and says what they can't
+// do.
+pub fn set_up_watcher(name: Str) -> Customer {
+  watcher = add_account(name, :watcher)
+  body = sighting_body(noon, 52.0, [("age", "adult"), ("ring", "red")])
+    .replace(`"features"`, "\"note\":\"by {name}\",\"features\"")
+  for _ in 0..2 { _ = watcher.post("/seasons/1/sightings", body) }
+  _ = review(recorder(), watcher.post("/seasons/1/sightings", body).int_at("id"), "rejected")
+  accepted = List.filled_by(3, _ => watcher.post("/seasons/1/sightings", body).int_at("id"))
+  for id in accepted { _ = review(recorder(), id) }
+  set_flight(`{"max_speed_kmh":40}`)
+  expect rule("same", accepted[..2]).status() == 201
+  expect rule("different", accepted[1..]).status() == 201
+  next_ruling = recorder().get("/seasons/1/rulings?limit=1").text_at("next")
+  _ = recorder().get("/seasons/1/rulings?after={next_ruling}")
+  next = watcher.get("/seasons/1/sightings?limit=1").text_at("next")
+  _ = watcher.get("/seasons/1/sightings?after={next}")
+  Customer {
+    people: [watcher],
+    staff: [recorder()],
+    staff_only: [
+      "/accounts/*",
+      "POST /seasons",
+      "PUT /seasons/*",
+      "PUT /sightings/:id/status",
+      "GET /seasons/:season_id/count",
+      "GET /sightings/:id/versus/:other_id",
+      "/seasons/:season_id/rulings",
+      "DELETE /rulings/:id",
+    ],
+    never_changes: [
+      ([watcher], "select * from sighting where status <> 'pending' order by id"),
+      ([watcher], "select * from season order by id"),
+      ([watcher], "select * from feature order by season_id, name"),
+      ([watcher], "select * from ruling order by id"),
+      ([watcher], "select id, role, token_hash::text from account order by id"),
+    ],
+  }
 }
