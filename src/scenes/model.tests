@@ -1,15 +1,16 @@
-// These tests run the real server beside an empty database, on a simulated network and clock.
+// A plain model of a season, which shares no code with the server, and runs that compare the two.
 import json
+import keys
 import sim
 import server/scenarios { Reply, TestClient }
-import ./scenes/helpers {
+import ./helpers {
   add_account, chains, change_directly, conflict, count, define, is_clash, is_in_use, is_unlisted,
   put_flight, recorder, review, rule, server_keys, set_flight, submit, versus, with_winter,
 }
 
-with scenarios, Keys, KeyChecks = server_keys()
+with scenarios, Keys, keys.KeyChecks = server_keys()
 
-// ## A plain model of a season, which shares no code with the server
+// ## The season, and what the rules say of it
 
 table Site | latitude: F64 | longitude: F64 {
   harbour  | 60.0          | 0.0
@@ -123,6 +124,8 @@ fn Model.has_swap_left(self, one: [Int], other: [Int]) -> Bool {
   })
 }
 
+// ## What the server should answer
+
 fn Model.expect_count(self) {
   accepted = @ids_where(seen => seen.status == "accepted")
   (reply, found) = (count(), chains())
@@ -187,6 +190,8 @@ fn Model.expect_saved_unless_clash(self, reply: Reply, status: Int) -> Bool {
 
   clashes.is_empty()
 }
+
+// ## Steps, which are taken in both
 
 fn Model.rule(edit self) {
   ids = Set.of(List.filled_by(2 + Sim.below(2), _ => 1 + Sim.below(@last_id))).keys()
@@ -317,6 +322,8 @@ fn Model.meddle(edit self) {
     }
   }
 }
+
+// ## Generated runs
 
 test "the server agrees with a plain model, whoever does what" (_seed: sim.Seed) {
   set_time_limit(2m)
