@@ -1,4 +1,5 @@
 // Accounts and their tokens.
+import json
 import keys
 import tasks
 import server/scenarios { anonymous, wait }
@@ -7,6 +8,22 @@ import ./helpers {
 }
 
 with scenarios, Keys, keys.KeyChecks = server_keys()
+
+test "an account needs a role, and a name of 1 to 100 characters" {
+  with_server(() => {
+    for (size, role, status) in [
+      (0, "watcher", 400),
+      (101, "watcher", 400),
+      (3, "admin", 400),
+      (100, "watcher", 201),
+    ] {
+      body = json.object().put("name", "a".repeat(size)).put("role", role).finish()
+      expect recorder().post("/accounts", body).status() == status
+    }
+
+    expect recorder().post("/accounts/99/token", "").status() == 404
+  })
+}
 
 test "only the recorder hands out tokens, and a new token ends the last one" {
   with_server(() => {

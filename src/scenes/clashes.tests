@@ -3,7 +3,8 @@ import keys
 import server/scenarios
 import ./helpers {
   add_accepted, change_directly, conflict, count, define, is_clash, put_flight, race, recorder,
-  rule, ruling_ids, server_keys, set_flight, versus, with_daily_sightings, with_four_sightings,
+  rule, ruling_ids, server_keys, set_flight, versus, with_daily_sightings, with_empty_season,
+  with_four_sightings,
 }
 
 with scenarios, Keys, keys.KeyChecks = server_keys()
@@ -75,6 +76,20 @@ test "of two changes that would leave a clash together, only one is saved, even 
 
 // ## Clashes that another program leaves
 
+// Runs a scene in which the speed has been lowered to 10 km/h in the database. Ruling 1 joins
+// sightings 1 and 2, which need 28 km/h, and ruling 2 joins 3 and 4, which need 14.
+fn with_two_clashes(scene: fn()) {
+  with_empty_season(() => {
+    add_accepted("2026-01-05T09:00:00Z", 52.0)
+    add_accepted("2026-01-05T11:00:00Z", 52.5)
+    add_accepted("2026-01-06T09:00:00Z", 52.0)
+    add_accepted("2026-01-06T13:00:00Z", 52.5)
+    expect rule("same", [1, 2]).status() == 201 and rule("same", [3, 4]).status() == 201
+    change_directly("update season set max_speed_kmh = 10")
+    scene()
+  })
+}
+
 test "a count names the clash that a speed has left in a group, until either is put right" {
   with_daily_sightings([(0, 52.0)], () => {
     add_accepted("2026-01-05T11:00:00Z", 52.5)
@@ -91,5 +106,25 @@ test "a count names the clash that a speed has left in a group, until either is 
     } else {
       expect recorder().delete("/rulings/1").status() == 204 and count().int_at("birds") == 2
     }
+  })
+}
+
+test "a sighting that's compared with itself shows the clash in its group" {
+  with_two_clashes(() => {
+    expect versus(1, 1) == "no [1,2]"
+    expect recorder().get("/sightings/1/versus/1").int_at("metres") == 0
+  })
+}
+
+test "a speed that puts one clash right is refused while it leaves another" {
+  with_two_clashes(() => {
+    refused = put_flight(`{"max_speed_kmh":20}`)
+    expect is_clash(refused, 1, 2) and refused.contains(" would be ruled one bird, and yet clash.")
+    expect recorder().get("/seasons/1").json_at("max_speed_kmh") == "10.0"
+
+    expect recorder().delete("/rulings/1").status() == 204
+    expect is_clash(count(), 3, 4) and count().contains(" are ruled one bird, and yet clash.")
+    set_flight(`{"max_speed_kmh":20}`)
+    expect count().int_at("birds") == 2 and count().json_at("is_minimum") == "true"
   })
 }

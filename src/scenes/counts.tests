@@ -113,3 +113,16 @@ test "sightings that are ruled the same through another are in one chain" {
     expect chains() == [[1, 2, 4], [3]] and count().json_at("is_minimum") == "true"
   })
 }
+
+test "a group is in order of time and not of id, and its earliest sighting stands for it" {
+  with_empty_season(() => {
+    add_accepted("2026-01-05T11:00:00Z", 52.0)
+    add_accepted("2026-01-05T09:00:00Z", 52.0)
+    add_accepted("2026-01-05T10:00:00Z", 53.0)
+    expect rule("same", [1, 2]).status() == 201
+
+    reply = count()
+    expect chains() == [[2, 1], [3]] and reply.json_at("must_be_different") == "[2,3]"
+    expect reply.json_at("is_minimum") == "true" and reply.int_at("total_metres") == 0
+  })
+}

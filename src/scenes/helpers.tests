@@ -143,9 +143,13 @@ pub fn rule(verdict: Str, ids: List<Int>, reason: Str = "Photographs") -> Reply 
   recorder().post("/seasons/1/rulings", ruling_body(verdict, ids, reason))
 }
 
+// The ids in a page of any list.
+pub fn item_ids(page: Reply) -> List<Int> {
+  List.filled_by(page.int_at("items.size"), i => page.int_at("items.{i}.id"))
+}
+
 pub fn ruling_ids(query: Str = "") -> List<Int> {
-  listed = recorder().get("/seasons/1/rulings{query}")
-  List.filled_by(listed.int_at("items.size"), i => listed.int_at("items.{i}.id"))
+  item_ids(recorder().get("/seasons/1/rulings{query}"))
 }
 
 pub fn count() -> Reply { recorder().get("/seasons/1/count") }

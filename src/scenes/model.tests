@@ -5,7 +5,8 @@ import sim
 import server/scenarios { Reply, TestClient }
 import ./helpers {
   add_account, chains, change_directly, conflict, count, define, is_clash, is_in_use, is_unlisted,
-  put_flight, recorder, review, rule, server_keys, set_flight, submit, versus, with_winter,
+  item_ids, put_flight, recorder, review, rule, server_keys, set_flight, submit, versus,
+  with_winter,
 }
 
 with scenarios, Keys, keys.KeyChecks = server_keys()
@@ -351,9 +352,7 @@ test "the server agrees with a plain model, whoever does what" (_seed: sim.Seed)
       if step % 4 < 3 { continue }
       model.expect_count()
       visible = model.ids_where(seen => caller == 2 or seen.owner == caller)
-      listed = clients[caller].get("/seasons/1/sightings")
-      expect List.filled_by(listed.int_at("items.size"), i => listed.int_at("items.{i}.id"))
-        == visible
+      expect item_ids(clients[caller].get("/seasons/1/sightings")) == visible
     }
   })
 }

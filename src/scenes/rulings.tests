@@ -4,9 +4,9 @@ import keys
 import tasks
 import server/scenarios
 import ./helpers {
-  add_account, change_directly, conflict, escaped_bird, fill_season, noon, race, recorder, review,
-  rule, ruling_body, ruling_ids, server_keys, sighting_body, submit, winter, with_empty_season,
-  with_four_sightings,
+  add_accepted, add_account, change_directly, conflict, escaped_bird, fill_season, noon, race,
+  recorder, review, rule, ruling_body, ruling_ids, server_keys, set_flight, sighting_body, submit,
+  winter, with_empty_season, with_four_sightings, with_winter,
 }
 
 with scenarios, Keys, keys.KeyChecks = server_keys()
@@ -71,6 +71,18 @@ test "a ruling needs a verdict, a reason, a speed, and two of its season's accep
     expect conflict(recorder().post("/seasons/2/rulings", body)) == "no_speed"
     expect recorder().post("/seasons/3/rulings", body).status() == 404
     expect ruling_ids().is_empty()
+  })
+}
+
+test "a ruling is refused for a pending sighting, then for having no speed, and then for a clash" {
+  with_winter(() => {
+    add_accepted(noon, 52.0)
+    _ = submit(recorder(), noon, 53.0)
+    expect conflict(rule("same", [1, 2])) == "not_accepted"
+    expect review(recorder(), 2).status() == 204
+    expect conflict(rule("same", [1, 2])) == "no_speed"
+    set_flight(`{"max_speed_kmh":40}`)
+    expect conflict(rule("same", [1, 2])) == "ruling_conflict"
   })
 }
 

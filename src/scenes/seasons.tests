@@ -2,8 +2,8 @@
 import keys
 import server/scenarios
 import ./helpers {
-  add_accepted, add_account, chains, count, is_clash, noon, put_flight, race, recorder, rule,
-  server_keys, set_flight, winter, with_daily_sightings, with_server, with_winter,
+  add_accepted, add_account, chains, count, is_clash, item_ids, noon, put_flight, race, recorder,
+  rule, server_keys, set_flight, winter, with_daily_sightings, with_server, with_winter,
 }
 
 with scenarios, Keys, keys.KeyChecks = server_keys()
@@ -15,6 +15,15 @@ test "the recorder opens a season, which can't end before it starts" {
     expect recorder().post("/seasons", winter.replace("2027", "2025")).status() == 400
     expect recorder().post("/seasons", winter.replace("Ross's Gull", " ")).status() == 400
     expect add_account("rae", :reviewer).post("/seasons", winter).status() == 403
+  })
+}
+
+test "seasons are listed in pages" {
+  with_server(() => {
+    for _ in 0..3 { expect recorder().post("/seasons", winter).status() == 201 }
+    first = recorder().get("/seasons?limit=2")
+    last = recorder().get("/seasons?limit=2&after={first.text_at("next")}")
+    expect item_ids(first) == [1, 2] and item_ids(last) == [3] and not last.contains(`"next"`)
   })
 }
 

@@ -3,8 +3,8 @@ import keys
 import tasks
 import server/scenarios
 import ./helpers {
-  add_account, fill_season, noon, recorder, review, server_keys, sighting_body, submit, winter,
-  with_winter,
+  add_account, conflict, fill_season, noon, recorder, review, server_keys, sighting_body, submit,
+  winter, with_empty_season, with_server, with_winter,
 }
 
 with scenarios, Keys, keys.KeyChecks = server_keys()
@@ -47,6 +47,15 @@ test "a sighting is in its season, in the past, on Earth, and has only listed fe
   })
 }
 
+test "a season's days are in UTC, whatever offset a report gives" {
+  with_server(() => {
+    season = `{"species":"Ross's Gull","starts_on":"2026-01-05","ends_on":"2026-01-05"}`
+    expect recorder().post("/seasons", season).status() == 201
+    expect submit(recorder(), "2026-01-06T00:30:00+01:00").status() == 201
+    expect submit(recorder(), "2026-01-05T00:30:00+01:00").status() == 400
+  })
+}
+
 // This runs many times, and loses a different reply each time.
 test "a retry doesn't report a sighting twice, even if a reply is lost" {
   with_winter(() => {
@@ -70,6 +79,27 @@ test "only a reviewer decides, and a reviewed sighting can't be withdrawn" {
       listed = rae.get("/seasons/1/sightings?status={status}")
       expect listed.int_at("items.size") == 1 and listed.int_at("items.0.id") == 1
     }
+  })
+}
+
+test "a rejected sighting can be withdrawn once it's pending again" {
+  with_empty_season(() => {
+    (ann, rae) = (add_account("ann", :watcher), add_account("rae", :reviewer))
+    id = submit(ann, "2026-01-05T09:00:00Z").int_at("id")
+    expect review(rae, id, "rejected").status() == 204
+    expect conflict(ann.delete("/sightings/{id}")) == "already_reviewed"
+    expect review(rae, id, "pending").status() == 204
+    expect ann.delete("/sightings/{id}").status() == 204
+    expect rae.get("/sightings/{id}").status() == 404
+  })
+}
+
+test "a reviewer can accept their own sighting" {
+  with_empty_season(() => {
+    rae = add_account("rae", :reviewer)
+    id = submit(rae, "2026-01-05T09:00:00Z").int_at("id")
+    expect review(rae, id).status() == 204
+    expect rae.get("/sightings/{id}").text_at("status") == "accepted"
   })
 }
 
