@@ -99,7 +99,7 @@ test "a ruling lists at most 200, and two reviewers can't both make a season's t
       .replace("REASON", escaped_bird.repeat(1000))
     expect recorder().post("/seasons/1/rulings", longest).status() == 201
 
-    statuses = tasks.map_index(2, _ => rule("same", [1, 2]).status())
+    statuses = race(_ => rule("same", [1, 2]))
     expect statuses.sorted() == [201, 409]
     expect conflict(rule("same", [1, 2])) == "too_many_rulings"
     expect recorder().delete("/rulings/1").status() == 204 and rule("same", [1, 2]).status() == 201
