@@ -4,88 +4,47 @@
 A withdrawal makes room in the season's quota, but the record of each write is kept for a day, in
 case it's retried.
 """
-import http.client
 import itertools
-import json
-import os
 import secrets
-import subprocess
-import time
 from collections import Counter
 from concurrent.futures import ThreadPoolExecutor
 
-TOKEN = secrets.token_hex(16)
+from harness.server import add_watcher, call, open_season, send, with_server
+
 WRITES_A_DAY = 10_000
 WRITERS = 4
-SEASON = {"species": "Gull", "starts_on": "2020-01-01", "ends_on": "2020-12-31"}
 REPORT = {"seen_at": "2020-06-01T12:00:00Z", "place": {"latitude": 52, "longitude": 1}}
-
-
-class Client:
-    def __init__(self, token):
-        self.token = token
-        self.connection = http.client.HTTPConnection("127.0.0.1", int(os.environ["PORT"]), timeout=60)
-
-    def call(self, method, path, body=None):
-        self.connection.request(method, path, body and json.dumps(body).encode(), {
-            "authorization": f"Bearer {self.token}",
-            "content-type": "application/json",
-            "idempotency-key": secrets.token_hex(16),
-        })
-        reply = self.connection.getresponse()
-        return reply.status, json.loads(reply.read() or "null")
-
-
-def sign_in_as_recorder():
-    for _ in range(300):
-        try:
-            recorder = Client(TOKEN)
-            recorder.call("GET", "/seasons")
-            return recorder
-        except ConnectionError:
-            time.sleep(0.1)
-    raise TimeoutError("the server didn't start")
-
-
-def add_watcher(recorder):
-    _, account = recorder.call("POST", "/accounts", {"name": "A watcher", "role": "watcher"})
-    return recorder.call("POST", f"/accounts/{account['id']}/token")[1]["token"]
 
 
 def report_and_withdraw(token, season):
     """Yields the status of each request, until a report is refused."""
-    watcher = Client(token)
+    def write(method, path, body=None):
+        return send(method, path, body, token, idempotency_key=secrets.token_hex(16))
+
     while True:
-        status, sighting = watcher.call("POST", f"/seasons/{season}/sightings", REPORT)
+        status, sighting = write("POST", f"{season}/sightings", REPORT)
         yield status
         if status != 201:
             return
-        yield watcher.call("DELETE", f"/sightings/{sighting['id']}")[0]
+        yield write("DELETE", f"/sightings/{sighting['id']}")[0]
 
 
-def main():
-    server = subprocess.Popen([os.environ["PROGRAM"]], env={**os.environ, "ADMIN_TOKEN": TOKEN})
-    try:
-        recorder = sign_in_as_recorder()
-        flooder, other = add_watcher(recorder), add_watcher(recorder)
-        seasons = [recorder.call("POST", "/seasons", SEASON)[1]["id"] for _ in range(WRITERS)]
+def run_flood():
+    flooder, other = add_watcher(), add_watcher()
+    seasons = [open_season("Gull") for _ in range(WRITERS)]
 
-        def flood(season):
-            return Counter(itertools.islice(report_and_withdraw(flooder, season), WRITES_A_DAY // 2))
+    def flood(season):
+        return Counter(itertools.islice(report_and_withdraw(flooder, season), WRITES_A_DAY // 2))
 
-        with ThreadPoolExecutor(WRITERS) as pool:
-            statuses = sum(pool.map(flood, seasons), Counter())
+    with ThreadPoolExecutor(WRITERS) as pool:
+        statuses = sum(pool.map(flood, seasons), Counter())
 
-        # All of the allowance can be used, and no more, whichever seasons and cores it's spread over.
-        assert statuses[201] + statuses[204] == WRITES_A_DAY, statuses
-        assert set(statuses) == {201, 204, 429}, statuses
+    # All of the allowance can be used, and no more, whichever seasons and cores it's spread over.
+    assert statuses[201] + statuses[204] == WRITES_A_DAY, statuses
+    assert set(statuses) == {201, 204, 429}, statuses
 
-        path = f"/seasons/{seasons[0]}/sightings"
-        assert Client(flooder).call("GET", path)[0] == 200
-        assert Client(other).call("POST", path, REPORT)[0] == 201
-    finally:
-        server.terminate()
-        server.wait()
+    call("GET", f"{seasons[0]}/sightings", status=200, token=flooder)
+    call("POST", f"{seasons[0]}/sightings", REPORT, status=201, token=other)
 
 
-main()
+with_server(run_flood)

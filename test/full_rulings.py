@@ -1,18 +1,13 @@
 #!/usr/bin/env python3
 """Gives full seasons 1,000 rulings through the built server, and checks its counts independently."""
 import itertools
-import os
 import random
-import subprocess
-import sys
 import time
-from concurrent.futures import ThreadPoolExecutor
 
-sys.path.insert(0, os.path.dirname(__file__))
 from full_season import (
-    LONGEST_FEATURES, ROAMING_FEATURES, SIGHTINGS, TOKEN, Sighting, call, compare, fixed, invent,
-    invent_roaming, wait_until_up,
+    LONGEST_FEATURES, ROAMING_FEATURES, SIGHTINGS, Sighting, compare, fixed, invent, invent_roaming,
 )
+from harness.server import call, open_season, with_server
 
 RULINGS = 1000
 
@@ -20,8 +15,7 @@ RULINGS = 1000
 class Season:
     def __init__(self, species, flight, features, reports):
         self.species, self.flight, self.features = species, flight, features
-        dates = {"starts_on": "2020-01-01", "ends_on": "2020-12-31"}
-        self.path = "/seasons/%d" % call("POST", "/seasons", {"species": species, **dates}, 201)["id"]
+        self.path = open_season(species)
         call("PUT", f"{self.path}/flight", flight, 204)
         for name, feature in features.items():
             call("PUT", f"{self.path}/features/{name}", feature, 204)
@@ -131,17 +125,5 @@ def run_one_group():
     assert call("PUT", f"{season.path}/flight", {"max_speed_kmh": 1}, 409)["code"] == "ruling_conflict"
 
 
-def main():
-    server = subprocess.Popen([os.environ["PROGRAM"]], env={**os.environ, "ADMIN_TOKEN": TOKEN})
-    try:
-        wait_until_up()
-        with ThreadPoolExecutor() as pool:
-            for running in [pool.submit(run) for run in (run_roaming, run_vague, run_one_group)]:
-                running.result()
-    finally:
-        server.terminate()
-        server.wait()
-
-
 if __name__ == "__main__":
-    main()
+    with_server(run_roaming, run_vague, run_one_group)

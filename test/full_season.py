@@ -1,40 +1,15 @@
 #!/usr/bin/env python3
 """Fills seasons to their limits through the built server, and checks its counts independently."""
-import http.client
 import itertools
-import json
 import math
-import os
 import random
-import secrets
-import subprocess
 import time
-from concurrent.futures import ThreadPoolExecutor
 from datetime import datetime, timedelta, timezone
 
-TOKEN = secrets.token_hex(16)
+from harness.server import ADMIN_TOKEN, add_watcher, call, open_season, with_server
+
 START = datetime(2020, 1, 1, tzinfo=timezone.utc)
 SIGHTINGS = 2000
-
-
-def call(method, path, body=None, status=200, token=TOKEN):
-    connection = http.client.HTTPConnection("127.0.0.1", int(os.environ["PORT"]), timeout=60)
-    headers = {"authorization": f"Bearer {token}", "content-type": "application/json"}
-    connection.request(method, path, body and json.dumps(body, ensure_ascii=False).encode(), headers)
-    reply = connection.getresponse()
-    text = reply.read()
-    connection.close()
-    assert reply.status == status, (method, path, reply.status, text[:300])
-    return json.loads(text) if text.startswith(b"{") else None
-
-
-def wait_until_up():
-    for _ in range(300):
-        try:
-            return call("GET", "/seasons")
-        except ConnectionError:
-            time.sleep(0.1)
-    raise TimeoutError("the server didn't start")
 
 
 def invent(birds, features, chance):
@@ -160,21 +135,19 @@ def check_count(count, flight, features, accepted):
 
 
 def run_season(species, flight, features, reports, unaccepted=()):
-    dates = {"starts_on": "2020-01-01", "ends_on": "2020-12-31"}
-    season = "/seasons/%d" % call("POST", "/seasons", {"species": species, **dates}, 201)["id"]
+    season = open_season(species)
     call("PUT", f"{season}/flight", flight, 204)
     for name, feature in features.items():
         call("PUT", f"{season}/features/{name}", feature, 204)
 
-    def add(body, decisions, token=TOKEN):
+    def add(body, decisions, token=ADMIN_TOKEN):
         sighting = call("POST", f"{season}/sightings", body, 201, token)["id"]
         for status in decisions:
             call("PUT", f"/sightings/{sighting}/status", {"status": status}, 204)
         return sighting, Sighting(body)
 
     # These come from someone else, since the accepted ones use up the recorder's quota.
-    account = call("POST", "/accounts", {"name": species, "role": "watcher"}, 201)["id"]
-    token = call("POST", f"/accounts/{account}/token", status=201)["token"]
+    token = add_watcher()
     histories = itertools.cycle([[], ["rejected"], ["accepted", "rejected"], ["accepted", "pending"]])
     left_out = dict(add(body, history, token) for body, history in zip(unaccepted, histories))
     accepted = dict(add(body, ["accepted"]) for body in reports)
@@ -204,40 +177,34 @@ def run_season(species, flight, features, reports, unaccepted=()):
     return count
 
 
-def run_meridian(species, birds, features, chance):
+def count_meridian(species, birds, features, chance):
     flight = {"max_speed_kmh": 20, "slack_m": 0}
     count = run_season(species, flight, features, invent(birds, features, chance))
     assert count["birds"] <= birds
     return count
 
 
-def run_roaming(species, birds):
+def run_few():
+    features = {f"mark_{n}": fixed(["a", "b", "c"]) for n in range(6)}
+    assert count_meridian("A few birds", 12, features, chance=0.3)["is_minimum"]
+
+
+def run_longest():
+    assert count_meridian("The longest reports", 2000, LONGEST_FEATURES, chance=1)["is_minimum"]
+
+
+def run_vague():
+    """There are so many birds, seen so poorly, that the searches run out of steps."""
+    features = {f"mark_{n}": fixed(["a", "b", "c"]) for n in range(30)}
+    assert not count_meridian("Vague reports", 2000, features, chance=0.15)["is_minimum"]
+
+
+def run_roaming():
     flight = {"max_speed_kmh": 20.5, "slack_m": 800}
-    reports, unaccepted = invent_roaming(birds, SIGHTINGS, seed=1), invent_roaming(40, 400, seed=2)
-    return run_season(species, flight, ROAMING_FEATURES, reports, unaccepted)
-
-
-def main():
-    server = subprocess.Popen([os.environ["PROGRAM"]], env={**os.environ, "ADMIN_TOKEN": TOKEN})
-    try:
-        wait_until_up()
-        plain = {f"mark_{n}": fixed(["a", "b", "c"]) for n in range(6)}
-        many = {f"mark_{n}": fixed(["a", "b", "c"]) for n in range(30)}
-        with ThreadPoolExecutor() as pool:
-            few = pool.submit(run_meridian, "A few birds", 12, plain, chance=0.3)
-            full = pool.submit(run_meridian, "The longest reports", 2000, LONGEST_FEATURES, chance=1)
-            # There are so many birds, seen so poorly, that the searches run out of steps.
-            vague = pool.submit(run_meridian, "Vague reports", 2000, many, chance=0.15)
-            roaming = pool.submit(run_roaming, "Roaming birds", 12)
-
-        assert few.result()["is_minimum"] and full.result()["is_minimum"]
-        assert not vague.result()["is_minimum"]
-
-        assert roaming.result()["birds"] == 12 and roaming.result()["is_minimum"]
-    finally:
-        server.terminate()
-        server.wait()
+    reports, unaccepted = invent_roaming(12, SIGHTINGS, seed=1), invent_roaming(40, 400, seed=2)
+    count = run_season("Roaming birds", flight, ROAMING_FEATURES, reports, unaccepted)
+    assert count["birds"] == 12 and count["is_minimum"]
 
 
 if __name__ == "__main__":
-    main()
+    with_server(run_few, run_longest, run_vague, run_roaming)

@@ -1,18 +1,12 @@
 #!/usr/bin/env python3
 """Has the built server shorten large seasons' journeys, and checks them independently."""
 import itertools
-import os
 import random
-import subprocess
-import sys
-from concurrent.futures import ThreadPoolExecutor
 from datetime import timedelta
 
-sys.path.insert(0, os.path.dirname(__file__))
-from full_season import (
-    ROAMING_FEATURES, SIGHTINGS, START, TOKEN, check_count, invent_roaming, metres_between, wait_until_up,
-)
 from full_rulings import Season
+from full_season import ROAMING_FEATURES, SIGHTINGS, START, check_count, invent_roaming, metres_between
+from harness.server import with_server
 
 FLIGHT = {"max_speed_kmh": 40, "slack_m": 800}
 
@@ -87,16 +81,4 @@ def run_out_of_steps():
     assert count["birds"] == 1000 and count["total_metres"] < 55_000
 
 
-def main():
-    server = subprocess.Popen([os.environ["PROGRAM"]], env={**os.environ, "ADMIN_TOKEN": TOKEN})
-    try:
-        wait_until_up()
-        with ThreadPoolExecutor() as pool:
-            for running in [pool.submit(run) for run in (run_largest_finished, run_stayers, run_out_of_steps)]:
-                running.result()
-    finally:
-        server.terminate()
-        server.wait()
-
-
-main()
+with_server(run_largest_finished, run_stayers, run_out_of_steps)
