@@ -3,15 +3,13 @@
 import random
 
 from full_rulings import Season
-from full_season import SIGHTINGS, START, check_count
+from full_season import check_count
+from harness.invented import SIGHTINGS, plain_report
 from harness.server import call, with_server
 
 
 def check_coast(species, places, slacks):
-    reports = [
-        {"seen_at": START.isoformat(), "place": {"latitude": latitude, "longitude": longitude}, "features": {}}
-        for latitude, longitude in places
-    ]
+    reports = [plain_report(0, latitude, longitude) for latitude, longitude in places]
     season = Season(species, {"max_speed_kmh": 40}, {}, reports)
     for slack in slacks:
         flight = {"max_speed_kmh": 40, "slack_m": slack}

@@ -4,8 +4,9 @@ import itertools
 import random
 import time
 
-from full_season import (
-    LONGEST_FEATURES, ROAMING_FEATURES, SIGHTINGS, Sighting, compare, fixed, invent, invent_roaming,
+from full_season import Sighting, compare
+from harness.invented import (
+    LONGEST_FEATURES, ROAMING_FEATURES, SIGHTINGS, invent, invent_roaming, plain_features,
 )
 from harness.server import call, open_season, with_server
 
@@ -96,7 +97,7 @@ def run_roaming():
 
 def run_vague():
     """So many are ruled different, and so few follow from that, that the searches run out of steps."""
-    rng, features = random.Random(1), {f"mark_{n}": fixed(["a", "b", "c"]) for n in range(30)}
+    rng, features = random.Random(1), plain_features(30)
     flight = {"max_speed_kmh": 20, "slack_m": 0}
     season = Season("Vague reports", flight, features, invent(2000, features, chance=0.15))
     for n in range(RULINGS):

@@ -2,68 +2,13 @@
 """Fills seasons to their limits through the built server, and checks its counts independently."""
 import itertools
 import math
-import random
 import time
-from datetime import datetime, timedelta, timezone
+from datetime import datetime
 
+from harness.invented import (
+    LONGEST_FEATURES, ROAMING_FEATURES, SIGHTINGS, invent, invent_roaming, plain_features,
+)
 from harness.server import ADMIN_TOKEN, add_watcher, call, open_season, with_server
-
-START = datetime(2020, 1, 1, tzinfo=timezone.utc)
-SIGHTINGS = 2000
-
-
-def invent(birds, features, chance):
-    """Sightings of birds that wander along one meridian, at under 10 km/h."""
-    rng = random.Random(1)
-    looks = [{name: rng.choice(f["values"]) for name, f in features.items()} for _ in range(birds)]
-    homes = [50 + 3 * rng.random() for _ in range(birds)]
-    for _ in range(SIGHTINGS):
-        bird, second = rng.randrange(birds), rng.randrange(90 * 86400)
-        yield {
-            "seen_at": (START + timedelta(seconds=second)).isoformat(),
-            "place": {"latitude": homes[bird] + math.sin(second / 21000 + bird) / 2, "longitude": 1},
-            "features": {name: value for name, value in looks[bird].items() if rng.random() < chance},
-            "note": "🐦" * 1000,
-        }
-
-
-def fixed(values):
-    return {"kind": "fixed", "values": values}
-
-
-LONGEST_FEATURES = {
-    f"{n:060}": fixed(["🐦" * 57 + f"{v:03}" for v in range(200)]) for n in range(30)
-}
-
-# The ages aren't in alphabetical order, and nor are the features.
-ROAMING_FEATURES = {
-    "ring": fixed(["none", "red", "blue"]),
-    "age": {"kind": "one_way", "values": ["juvenile", "first-winter", "adult"]},
-    "oiled": {"kind": "unreliable", "values": ["yes", "no"]},
-}
-
-
-def invent_roaming(birds, size, seed):
-    """Sightings of birds that circle about the date line at 65° north, at under 20 km/h, and age.
-
-    Each place is up to 400 m out. They're all seen on the hour, so many share a moment.
-    """
-    rng = random.Random(seed)
-    for _ in range(size):
-        bird, hour = rng.randrange(birds), rng.randrange(240)
-        turn = hour * 0.4 + bird
-        north_km = 45 * math.sin(turn) + rng.uniform(-0.25, 0.25)
-        east_km = 45 * math.cos(turn) + 10 * (bird % 4) + rng.uniform(-0.25, 0.25)
-        features = {
-            "ring": ROAMING_FEATURES["ring"]["values"][bird % 3],
-            "age": ROAMING_FEATURES["age"]["values"][min((hour + 17 * bird) // 160, 2)],
-            "oiled": rng.choice(["yes", "no"]),
-        }
-        yield {
-            "seen_at": (START + timedelta(hours=hour)).isoformat(),
-            "place": {"latitude": 65 + north_km / 111.2, "longitude": east_km / 47 % 360 - 180},
-            "features": {name: value for name, value in features.items() if rng.random() < 0.7},
-        }
 
 
 class Sighting:
@@ -185,8 +130,7 @@ def count_meridian(species, birds, features, chance):
 
 
 def run_few():
-    features = {f"mark_{n}": fixed(["a", "b", "c"]) for n in range(6)}
-    assert count_meridian("A few birds", 12, features, chance=0.3)["is_minimum"]
+    assert count_meridian("A few birds", 12, plain_features(6), chance=0.3)["is_minimum"]
 
 
 def run_longest():
@@ -195,8 +139,7 @@ def run_longest():
 
 def run_vague():
     """There are so many birds, seen so poorly, that the searches run out of steps."""
-    features = {f"mark_{n}": fixed(["a", "b", "c"]) for n in range(30)}
-    assert not count_meridian("Vague reports", 2000, features, chance=0.15)["is_minimum"]
+    assert not count_meridian("Vague reports", 2000, plain_features(30), chance=0.15)["is_minimum"]
 
 
 def run_roaming():

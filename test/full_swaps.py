@@ -2,18 +2,13 @@
 """Has the built server shorten large seasons' journeys, and checks them independently."""
 import itertools
 import random
-from datetime import timedelta
 
 from full_rulings import Season
-from full_season import ROAMING_FEATURES, SIGHTINGS, START, check_count, invent_roaming, metres_between
+from full_season import check_count, metres_between
+from harness.invented import ROAMING_FEATURES, SIGHTINGS, invent_roaming, plain_report
 from harness.server import with_server
 
 FLIGHT = {"max_speed_kmh": 40, "slack_m": 800}
-
-
-def report(hour, latitude):
-    seen_at = (START + timedelta(hours=hour)).isoformat()
-    return {"seen_at": seen_at, "place": {"latitude": latitude, "longitude": 1}, "features": {}}
 
 
 def checked_count(season):
@@ -64,7 +59,7 @@ def run_largest_finished():
 def run_stayers():
     """Twenty birds stay put for 100 days, and are reported in a new order each day."""
     rng, homes = random.Random(1), [50 + n / 4 for n in range(20)]
-    reports = [report(24 * day, home) for day in range(100) for home in rng.sample(homes, 20)]
+    reports = [plain_report(24 * day, home) for day in range(100) for home in rng.sample(homes, 20)]
     count, _ = checked_count(Season("Twenty stayers", FLIGHT, {}, reports))
     assert (count["sightings"], count["birds"], count["total_metres"]) == (SIGHTINGS, 20, 0)
 
@@ -72,9 +67,9 @@ def run_stayers():
 def run_out_of_steps():
     """There are too many spans to try between 1,000 birds that are seen once and two that stay."""
     rng = random.Random(1)
-    reports = [report(0, 40 + n / 50) for n in range(1000)]
+    reports = [plain_report(0, 40 + n / 50) for n in range(1000)]
     for day in range(500):
-        reports += [report(100 + 8 * day, home + rng.random() / 10_000) for home in rng.sample([52, 52.5], 2)]
+        reports += [plain_report(100 + 8 * day, home + rng.random() / 10_000) for home in rng.sample([52, 52.5], 2)]
     count, _ = checked_count(Season("A passing flock", FLIGHT, {}, reports))
 
     # The two are 55 km apart, so they never change places.
