@@ -2,20 +2,17 @@
 """Has the built server count full seasons at one moment and one longitude, which get the minimum."""
 import random
 
-from full_rulings import Season
-from full_season import check_count
 from harness.invented import SIGHTINGS, plain_report
-from harness.server import call, with_server
+from harness.season import Season
+from harness.server import with_server
 
 
 def check_coast(species, places, slacks):
     reports = [plain_report(0, latitude, longitude) for latitude, longitude in places]
     season = Season(species, {"max_speed_kmh": 40}, {}, reports)
     for slack in slacks:
-        flight = {"max_speed_kmh": 40, "slack_m": slack}
-        call("PUT", f"{season.path}/flight", flight, 204)
-        count, _ = season.count()
-        check_count(count, flight, {}, season.accepted)
+        season.set_flight({"max_speed_kmh": 40, "slack_m": slack})
+        count = season.checked_count()
         assert count["is_minimum"], (species, slack, count["at_least"], count["birds"])
 
 

@@ -3,32 +3,20 @@
 import itertools
 import random
 
-from full_rulings import Season
-from full_season import check_count, metres_between
+from harness.checker import chains_of
 from harness.invented import ROAMING_FEATURES, SIGHTINGS, invent_roaming, plain_report
+from harness.season import Season
 from harness.server import with_server
 
 FLIGHT = {"max_speed_kmh": 40, "slack_m": 800}
 
 
-def checked_count(season):
-    count, chains = season.count()
-    assert season.count()[0] == count
-    check_count(count, season.flight, season.features, season.accepted)
-    return count, chains
-
-
-def has_swap_left(season, one, other):
-    def second(sighting):
-        return season.accepted[sighting].second
+def has_swap_left(checker, one, other):
+    def second(id):
+        return checker.sightings[id].second
 
     def length(chain):
-        stops = [season.accepted[sighting] for sighting in chain]
-        return sum(map(metres_between, stops, stops[1:]))
-
-    def is_one_bird(chain):
-        is_whole = all(season.groups[sighting].issubset(chain) for sighting in chain)
-        return chain and is_whole and not any(season.clash(*pair) for pair in itertools.combinations(chain, 2))
+        return sum(checker.legs(chain))
 
     times, before = sorted(set(map(second, one + other))), length(one) + length(other)
     for first, last in itertools.combinations_with_replacement(times, 2):
@@ -38,7 +26,7 @@ def has_swap_left(season, one, other):
             + [s for s in keeper if last < second(s)]
             for keeper, giver in [(one, other), (other, one)]
         ]
-        if sum(map(length, swapped)) < before and all(map(is_one_bird, swapped)):
+        if sum(map(length, swapped)) < before and all(map(checker.is_one_bird, swapped)):
             return True
     return False
 
@@ -47,12 +35,13 @@ def run_largest_finished():
     """200 sightings, which is the most that are sure to have no swap left, with rulings and without."""
     rng = random.Random(1)
     season = Season("200 sightings", FLIGHT, ROAMING_FEATURES, invent_roaming(12, 200, seed=3))
+    checker = season.checker
     for _ in range(3):
-        _, chains = checked_count(season)
-        assert not any(has_swap_left(season, *pair) for pair in itertools.combinations(chains, 2))
+        chains = chains_of(season.checked_count())
+        assert not any(has_swap_left(checker, *pair) for pair in itertools.combinations(chains, 2))
         for _ in range(20):
-            a, b = rng.sample(list(season.accepted), 2)
-            if not season.lowest_clash(a, b) and b not in season.groups[a]:
+            a, b = rng.sample(checker.accepted, 2)
+            if checker.could_be_one(a, b) and b not in checker.groups[a]:
                 season.rule(rng.choice(["same", "different"]), [a, b])
 
 
@@ -60,7 +49,7 @@ def run_stayers():
     """Twenty birds stay put for 100 days, and are reported in a new order each day."""
     rng, homes = random.Random(1), [50 + n / 4 for n in range(20)]
     reports = [plain_report(24 * day, home) for day in range(100) for home in rng.sample(homes, 20)]
-    count, _ = checked_count(Season("Twenty stayers", FLIGHT, {}, reports))
+    count = Season("Twenty stayers", FLIGHT, {}, reports).checked_count()
     assert (count["sightings"], count["birds"], count["total_metres"]) == (SIGHTINGS, 20, 0)
 
 
@@ -70,7 +59,7 @@ def run_out_of_steps():
     reports = [plain_report(0, 40 + n / 50) for n in range(1000)]
     for day in range(500):
         reports += [plain_report(100 + 8 * day, home + rng.random() / 10_000) for home in rng.sample([52, 52.5], 2)]
-    count, _ = checked_count(Season("A passing flock", FLIGHT, {}, reports))
+    count = Season("A passing flock", FLIGHT, {}, reports).checked_count()
 
     # The two are 55 km apart, so they never change places.
     assert count["birds"] == 1000 and count["total_metres"] < 55_000
