@@ -11,7 +11,7 @@ pub fn max_steps_for(sightings: Size) -> Int {
 }
 
 // A step is about the work of trying one span. It takes this many to set up for two short chains.
-const steps_per_sweep = 10
+const steps_per_pair = 10
 
 // Both ends are included.
 type Span { from: Moment, to: Moment }
@@ -20,14 +20,15 @@ fn Span.cover(edit self, other: Span) {
   (@from, @to) = (min(@from, other.from), max(@to, other.to))
 }
 
-type Stop {
+// What the swaps need to know of a sighting.
+type Waypoint {
   seen_at: Moment,
   group: Size,                // Its group's position in the conflicts.
   group_span: Span,           // From its group's first sighting to its last.
   metres_from: List<Metres>,  // The distance from each earlier sighting.
 }
 
-fn stops_of(sightings: [Sighting], groups: [List<Size>]) -> List<Stop> {
+fn waypoints_of(sightings: [Sighting], groups: [List<Size>]) -> List<Waypoint> {
   var group_of = List.filled(sightings.size, Size(0))
   for group, members in groups {
     for at in members { group_of[at] = group }
@@ -36,7 +37,7 @@ fn stops_of(sightings: [Sighting], groups: [List<Size>]) -> List<Stop> {
   List.filled_by(sightings.size, at => {
     members = groups[group_of[at]]
     (first, last) = (sightings[members[0]], sightings[members[members.size - 1]])
-    Stop {
+    Waypoint {
       seen_at: sightings[at].seen_at,
       group: group_of[at],
       group_span: Span { from: first.seen_at, to: last.seen_at },
@@ -50,21 +51,21 @@ fn stops_of(sightings: [Sighting], groups: [List<Size>]) -> List<Stop> {
 type Cut { one: Size, other: Size }
 
 // The cuts before, between and after the instants at which either chain has a sighting.
-fn cuts_of(stops: [Stop], one: [Size], other: [Size]) -> List<Cut> {
+fn cuts_of(waypoints: [Waypoint], one: [Size], other: [Size]) -> List<Cut> {
   var cut = Cut { one: 0, other: 0 }, cuts: List<Cut> = [cut]
-  while instant_after(stops, one, other, cut) is some(now) {
-    while one.get(cut.one) is some(at) and stops[at].seen_at == now { cut.one += 1 }
-    while other.get(cut.other) is some(at) and stops[at].seen_at == now { cut.other += 1 }
+  while instant_after(waypoints, one, other, cut) is some(now) {
+    while one.get(cut.one) is some(at) and waypoints[at].seen_at == now { cut.one += 1 }
+    while other.get(cut.other) is some(at) and waypoints[at].seen_at == now { cut.other += 1 }
     cuts.push(cut)
   }
 
   cuts
 }
 
-fn instant_after(stops: [Stop], one: [Size], other: [Size], cut: Cut) -> Moment? {
-  a = one.get(cut.one) else return stops[try other.get(cut.other)].seen_at
-  b = other.get(cut.other) else return stops[a].seen_at
-  stops[min(a, b)].seen_at
+fn instant_after(waypoints: [Waypoint], one: [Size], other: [Size], cut: Cut) -> Moment? {
+  a = one.get(cut.one) else return waypoints[try other.get(cut.other)].seen_at
+  b = other.get(cut.other) else return waypoints[a].seen_at
+  waypoints[min(a, b)].seen_at
 }
 
 // A sighting can only change chains together with the rest of its group, and with all that it
@@ -73,7 +74,7 @@ fn instant_after(stops: [Stop], one: [Size], other: [Size], cut: Cut) -> Moment?
 type Instant { at: Moment, needs: Span }
 
 fn instants_of(
-  stops: [Stop],
+  waypoints: [Waypoint],
   conflicts: Conflicts,
   one: [Size],
   other: [Size],
@@ -81,44 +82,55 @@ fn instants_of(
 ) -> List<Instant> {
   List.filled_by(cuts.size - 1, i => {
     (from, to) = (cuts[i], cuts[i + 1])
-    at = instant_after(stops, one, other, from) else panic("only the last cut has none after it")
+    at = instant_after(waypoints, one, other, from)
+      else panic("only the last cut has none after it")
     var needs = Span { from: at, to: at }
-    add_needs(edit needs, stops, conflicts, one[from.one..to.one], other)
-    add_needs(edit needs, stops, conflicts, other[from.other..to.other], one)
+    add_needs(edit needs, waypoints, conflicts, one[from.one..to.one], other)
+    add_needs(edit needs, waypoints, conflicts, other[from.other..to.other], one)
     Instant { at, needs }
   })
 }
 
-fn add_needs(edit needs: Span, stops: [Stop], conflicts: Conflicts, moved: [Size], into: [Size]) {
+fn add_needs(
+  edit needs: Span,
+  waypoints: [Waypoint],
+  conflicts: Conflicts,
+  moved: [Size],
+  into: [Size],
+) {
   for at in moved {
-    needs.cover(stops[at].group_span)
-    rivals = conflicts.of(stops[at].group)
+    needs.cover(waypoints[at].group_span)
+    rivals = conflicts.of(waypoints[at].group)
     for other in into {
-      if rivals.has(stops[other].group) { needs.cover(stops[other].group_span) }
+      if rivals.has(waypoints[other].group) { needs.cover(waypoints[other].group_span) }
     }
   }
 }
 
 // There's no flight before a chain's first sighting, or after its last.
-fn leg(stops: [Stop], from: Size?, to: Size?) -> Metres {
-  if from is some(earlier) and to is some(later) { stops[later].metres_from[earlier] } else { 0 }
+fn leg(waypoints: [Waypoint], from: Size?, to: Size?) -> Metres {
+  if from is some(earlier) and to is some(later) {
+    waypoints[later].metres_from[earlier]
+  } else {
+    0
+  }
 }
 
 // How much further a bird flies to get to `guest` and back than to what it has in `from..to`. The
 // flights inside either are left out, since a swap only moves those to another chain.
-fn detour(stops: [Stop], chain: [Size], from: Size, to: Size, guest: [Size]) -> Int {
+fn detour(waypoints: [Waypoint], chain: [Size], from: Size, to: Size, guest: [Size]) -> Int {
   (before, after) = (chain.get(from - 1), chain.get(to))
-  joins(stops, before, guest, after) - joins(stops, before, chain[from..to], after)
+  joins(waypoints, before, guest, after) - joins(waypoints, before, chain[from..to], after)
 }
 
-fn joins(stops: [Stop], before: Size?, middle: [Size], after: Size?) -> Int {
-  if middle.is_empty() { return leg(stops, before, after) }
-  leg(stops, before, middle.first()) + leg(stops, middle.last(), after)
+fn joins(waypoints: [Waypoint], before: Size?, middle: [Size], after: Size?) -> Int {
+  if middle.is_empty() { return leg(waypoints, before, after) }
+  leg(waypoints, before, middle.first()) + leg(waypoints, middle.last(), after)
 }
 
 // The cut at which to end the swap that saves most, of those that begin at the cut `start`.
 fn best_end(
-  stops: [Stop],
+  waypoints: [Waypoint],
   one: [Size],
   other: [Size],
   cuts: [Cut],
@@ -137,8 +149,8 @@ fn best_end(
     (ones, others) = (one[from.one..to.one], other[from.other..to.other])
     if ones.size - others.size == one.size or others.size - ones.size == other.size { continue }
 
-    saving = -detour(stops, one, from.one, to.one, others)
-      - detour(stops, other, from.other, to.other, ones)
+    saving = -detour(waypoints, one, from.one, to.one, others)
+      - detour(waypoints, other, from.other, to.other, ones)
     if saving > most { (best, most) = (to, saving) }
   }
 
@@ -150,25 +162,25 @@ type Spans = from_the_start | anywhere
 
 // Goes through the two chains once, and makes the swaps that begin at each instant, best first.
 // Returns true if it made any.
-fn sweep(
-  stops: [Stop],
+fn shorten_pair(
+  waypoints: [Waypoint],
   conflicts: Conflicts,
   spans: Spans,
   edit one: List<Size>,
   edit other: List<Size>,
   edit steps_left: Int,
 ) -> Bool {
-  var cuts = cuts_of(stops, one, other), has_swapped = false
-  instants = instants_of(stops, conflicts, one, other, cuts)
-  steps_left -= steps_per_sweep + one.size * other.size + instants.size
+  var cuts = cuts_of(waypoints, one, other), has_swapped = false
+  instants = instants_of(waypoints, conflicts, one, other, cuts)
+  steps_left -= steps_per_pair + one.size * other.size + instants.size
   for start in 0..(if spans == :anywhere { instants.size } else { 1 }) {
-    while best_end(stops, one, other, cuts, instants, start, edit steps_left) is some(to) {
+    while best_end(waypoints, one, other, cuts, instants, start, edit steps_left) is some(to) {
       from = cuts[start]
       (one, other) = (
         one[..from.one] + other[from.other..to.other] + one[to.one..],
         other[..from.other] + one[from.one..to.one] + other[to.other..],
       )
-      cuts = cuts_of(stops, one, other)
+      cuts = cuts_of(waypoints, one, other)
       has_swapped = true
       steps_left -= one.size + other.size
       if steps_left <= 0 { return true }
@@ -178,27 +190,27 @@ fn sweep(
   has_swapped
 }
 
-fn length(stops: [Stop], chain: [Size]) -> Int {
-  List.filled_by(chain.size, i => leg(stops, chain.get(i - 1), chain[i])).sum()
+fn length(waypoints: [Waypoint], chain: [Size]) -> Int {
+  List.filled_by(chain.size, i => leg(waypoints, chain.get(i - 1), chain[i])).sum()
 }
 
-// Sweeps every two chains, as far as the steps allow. Returns true if that made any swap.
-fn sweep_all(
-  stops: [Stop],
+// Shortens every two chains, as far as the steps allow. Returns true if that made any swap.
+fn shorten_pairs(
+  waypoints: [Waypoint],
   conflicts: Conflicts,
   spans: Spans,
   edit chains: List<List<Size>>,
   edit steps_left: Int,
 ) -> Bool {
   // The steps go first to the journeys that have the most to save, and none to two with nothing.
-  chains.sort_by_int(chain => -length(stops, chain))
-  moving = chains.count(chain => length(stops, chain) > 0)
+  chains.sort_by_int(chain => -length(waypoints, chain))
+  moving = chains.count(chain => length(waypoints, chain) > 0)
   var has_swapped = false
   for c in 0..chains.size {
     for d in 0..min(c, moving) {
       if steps_left <= 0 { return has_swapped }
       chains.edit_two(d, c, (one, other) => {
-        if sweep(stops, conflicts, spans, edit one, edit other, edit steps_left) {
+        if shorten_pair(waypoints, conflicts, spans, edit one, edit other, edit steps_left) {
           has_swapped = true
         }
       })
@@ -217,10 +229,10 @@ pub fn shorten(
   take chains: List<List<Size>>,
   max_steps: Int,
 ) -> List<List<Size>> {
-  stops = stops_of(sightings, groups)
+  waypoints = waypoints_of(sightings, groups)
   var steps_left = max_steps
   for spans in Spans.all {
-    while sweep_all(stops, conflicts, spans, edit chains, edit steps_left) {}
+    while shorten_pairs(waypoints, conflicts, spans, edit chains, edit steps_left) {}
   }
 
   chains
