@@ -3,7 +3,7 @@ import format
 import json { Json }
 import ./core/flight { Metres, metres_between }
 import ./core/sighting { contradicts }
-import ./core/ties { Verdict, are_ruled_apart }
+import ./core/ruling { Verdict, are_ruled_apart }
 import ./criteria {
   Criteria, agree_on, could_be_one, could_lead_to, do_clash, in_one_group, is_clash_between,
   is_in_reach, numbering_loses_nothing,
@@ -45,7 +45,7 @@ pub fn compare(criteria: Criteria, members: [Report], one: Report, other: Report
   claim do_clash(criteria, one, other)
     == (pair.is_too_far
       or not pair.contradictory_features.is_empty()
-      or are_ruled_apart(criteria.ties.rulings, id, other_id))
+      or are_ruled_apart(criteria.rulings.all, id, other_id))
 
   claim if one.seen_at <= other.seen_at {
     has_reasons(pair, criteria, one, other)
@@ -53,7 +53,7 @@ pub fn compare(criteria: Criteria, members: [Report], one: Report, other: Report
     has_reasons(pair, criteria, other, one)
   }
 
-  claim result.ruled == criteria.ties.verdict_on(id, other_id)
+  claim result.ruled == criteria.rulings.verdict_on(id, other_id)
 
   clash = if is_clash(criteria, one, other) {
     some((one.id.value, other.id.value))
@@ -72,7 +72,7 @@ pub fn compare(criteria: Criteria, members: [Report], one: Report, other: Report
   Comparison {
     could_be_one_bird: clash is none,
     pair: format.Flat(described),
-    ruled: criteria.ties.verdict_on(one.id.value, other.id.value),
+    ruled: criteria.rulings.verdict_on(one.id.value, other.id.value),
     clash,
   }
 }
@@ -108,7 +108,7 @@ fn lowest_clash(criteria: Criteria, members: [Report], one: Int, other: Int) -> 
   claim is_lowest_clash(result, criteria, members, one, other)
 
   (rules, sightings) = criteria.number(members)
-  rules.lowest_clash(sightings, criteria.ties.group_of(one), criteria.ties.group_of(other))
+  rules.lowest_clash(sightings, criteria.rulings.group_of(one), criteria.rulings.group_of(other))
 }
 
 spec fn has_reasons(found: Pair, criteria: Criteria, earlier: Report, later: Report) -> Bool {
@@ -127,7 +127,7 @@ fn describe(criteria: Criteria, earlier: Report, later: Report) -> Pair {
   claim could_lead_to(criteria, earlier, later)
     == (not result.is_too_far
       and result.contradictory_features.is_empty()
-      and not are_ruled_apart(criteria.ties.rulings, earlier.id.value, later.id.value))
+      and not are_ruled_apart(criteria.rulings.all, earlier.id.value, later.id.value))
 
   (first, second) = (criteria.sighting(earlier), criteria.sighting(later))
   proof numbering_loses_nothing(criteria, criteria.rules(), earlier, later, first, second)

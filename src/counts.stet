@@ -62,7 +62,7 @@ fn show_comparison(
     current = read_criteria(reviewer, edit tx, asked.season_id)
     features.check_still_listed(current.features, id, asked.features.value)
     features.check_still_listed(current.features, other_id, other_asked.features.value)
-    in_groups = reports.with_ids(reviewer, edit tx, current.ties.with_groups([id, other_id]))
+    in_groups = reports.with_ids(reviewer, edit tx, current.rulings.with_groups([id, other_id]))
     (current, in_groups, asked, other_asked)
   })
 

@@ -5,13 +5,13 @@ import server/db { Tx }
 import ./access { Reviewer }
 import ./core/flight { Flight, is_in_range, metres_between }
 import ./core/sighting { Rules, Sighting, could_follow, is_consistent }
-import ./core/ties { Ties, are_joined, are_ruled_apart, is_listing }
+import ./core/ruling { RulingIndex, are_joined, are_ruled_apart, is_listing }
 import ./features { Feature }
 import ./reports { Report }
 import ./rulings
 import ./seasons
 
-pub data Criteria { flight: Flight, features: List<Feature>, ties: Ties }
+pub data Criteria { flight: Flight, features: List<Feature>, rulings: RulingIndex }
 
 pub fn read_criteria(reviewer: Reviewer, edit tx: Tx, season_id: Int) -> Criteria {
   season = seasons.find(edit tx, season_id)
@@ -20,7 +20,7 @@ pub fn read_criteria(reviewer: Reviewer, edit tx: Tx, season_id: Int) -> Criteri
   Criteria {
     flight: Flight { max_speed_kmh, slack_m: season.slack_m },
     features: features.of_season(edit tx, season_id),
-    ties: rulings.of_season(reviewer, edit tx, season_id),
+    rulings: RulingIndex(rulings.of_season(reviewer, edit tx, season_id)),
   }
 }
 
@@ -51,7 +51,7 @@ pub spec fn could_lead_to(criteria: Criteria, earlier: Report, later: Report) ->
   opaque
   is_in_reach(criteria.flight, earlier, later)
     and every feature in criteria.features { agree_on(feature, earlier, later) }
-    and not are_ruled_apart(criteria.ties.rulings, earlier.id.value, later.id.value)
+    and not are_ruled_apart(criteria.rulings.all, earlier.id.value, later.id.value)
 }
 
 pub spec fn do_clash(criteria: Criteria, one: Report, other: Report) -> Bool {
@@ -59,7 +59,7 @@ pub spec fn do_clash(criteria: Criteria, one: Report, other: Report) -> Bool {
 }
 
 pub spec fn in_one_group(criteria: Criteria, one: Int, other: Int) -> Bool {
-  are_joined(criteria.ties.rulings, one, other)
+  are_joined(criteria.rulings.all, one, other)
 }
 
 // `a` is in the group of the sighting `one`, `b` is in that of `other`, and they clash.
@@ -90,9 +90,9 @@ pub spec fn are_rules_of(rules: Rules, criteria: Criteria) -> Bool {
 
 pub spec fn stands_for(sighting: Sighting, report: Report, criteria: Criteria) -> Bool {
   sighting.id == report.id.value
-    and sighting.group == criteria.ties.group_of(sighting.id)
+    and sighting.group == criteria.rulings.group_of(sighting.id)
     and (every at: Int {
-      sighting.listings.has(at) == is_listing(criteria.ties.rulings, at, sighting.id)
+      sighting.listings.has(at) == is_listing(criteria.rulings.all, at, sighting.id)
     })
     and sighting.seen_at == report.seen_at
     and identical(sighting.place, report.place)
@@ -117,8 +117,8 @@ pub fn Criteria.sighting(self, report: Report) -> Sighting {
     seen_at: report.seen_at,
     place: report.place,
     marks: @features.map(feature => feature.position_in(report.features.value)),
-    group: @ties.group_of(id),
-    listings: @ties.listings_of(id),
+    group: @rulings.group_of(id),
+    listings: @rulings.listings_of(id),
   }
 }
 
@@ -151,7 +151,7 @@ pub spec fn judges_alike(
   sightings.size == reports.size
     and (every at, report in reports {
       sightings[at].id == report.id.value
-        and sightings[at].group == criteria.ties.group_of(report.id.value)
+        and sightings[at].group == criteria.rulings.group_of(report.id.value)
         and identical(sightings[at].place, report.place)
     })
     and every i in 0..reports.size, j in 0..reports.size {

@@ -6,7 +6,7 @@ import server/db { Tx }
 import server/http
 import ./access { Reviewer }
 import ./core/sighting { clash }
-import ./core/ties { Ruling }
+import ./core/ruling { Ruling }
 import ./criteria { Criteria, do_clash, in_one_group, read_criteria }
 import ./reports { Report }
 
@@ -16,16 +16,16 @@ pub const options = http.Options { cpu: 3s }
 // Fails with 409 if any of the season's groups holds a clash.
 pub fn check_all(reviewer: Reviewer, edit tx: Tx, season_id: Int) {
   criteria = read_criteria(reviewer, edit tx, season_id)
-  refuse_clash(criteria, reports.with_ids(reviewer, edit tx, criteria.ties.joined()))
+  refuse_clash(criteria, reports.with_ids(reviewer, edit tx, criteria.rulings.joined()))
 }
 
 // Fails with 409 if adding this ruling would cause a clash. It only looks where one could be new.
 pub fn check_ruling(reviewer: Reviewer, edit tx: Tx, take criteria: Criteria, ruling: Ruling) {
-  is_one_group = Set.of(ruling.sightings.map(id => criteria.ties.group_of(id))).size == 1
-  criteria.ties.add(ruling)
+  is_one_group = Set.of(ruling.sightings.map(id => criteria.rulings.group_of(id))).size == 1
+  criteria.rulings.add(ruling)
   affected = match ruling.verdict {
     :same if is_one_group => return
-    :same => criteria.ties.with_groups(ruling.sightings)
+    :same => criteria.rulings.with_groups(ruling.sightings)
     :different => ruling.sightings
   }
 

@@ -10,7 +10,7 @@ import server/row
 import server/row_ids { Id }
 import server/verbs { Verbs }
 import ./access { Reviewer, Rulings }
-import ./core/ties { Ruling, Ties, Verdict }
+import ./core/ruling { Ruling, Verdict }
 import ./criteria { read_criteria }
 import ./groups
 import ./reports { Status }
@@ -37,12 +37,12 @@ data Entry is Json, Row {
   reason: Text,
 }
 
-pub fn of_season(reviewer: Reviewer, edit tx: Tx, season_id: Int) -> Ties {
-  Ties(tx.all<Ruling>("""
+pub fn of_season(reviewer: Reviewer, edit tx: Tx, season_id: Int) -> List<Ruling> {
+  tx.all<Ruling>("""
     select verdict, sightings from {access.rulings(reviewer)}
     where season_id = {season_id}
     order by id
-    """))
+    """)
 }
 
 type Listed = List<Int> where 2 <= it.size <= 200, "must have 2 to 200 sightings"
@@ -60,7 +60,7 @@ fn add_ruling(reviewer: Reviewer, edit tx: Tx, season_id: Int, new: NewRuling) -
   ids = new.sightings.sorted()
   check_accepted(reviewer, edit tx, season_id, ids)
   criteria = read_criteria(reviewer, edit tx, season_id)
-  if criteria.ties.rulings.size >= max_rulings {
+  if criteria.rulings.all.size >= max_rulings {
     fail error.conflict("A season can have {max_rulings} rulings.", code: "too_many_rulings")
   }
 

@@ -9,7 +9,7 @@ import ./core/answer {
 import ./core/sighting { Rules, Sighting, could_follow }
 import ./core/count
 import ./core/flight { Flight, Metres, Place, metres_between }
-import ./core/ties { Ruling, are_ruled_apart }
+import ./core/ruling { Ruling, are_ruled_apart }
 import ./criteria { Criteria, could_be_one, could_lead_to, do_clash, in_one_group, judges_alike }
 import ./reports { Report }
 
@@ -161,13 +161,13 @@ pub fn summarize(criteria: Criteria, accepted: [Report]) -> Summary {
 
   claim is_explanation(result.chains, criteria, accepted)
   claim are_incompatible(result.must_be_different, criteria, accepted)
-  claim every ruling in criteria.ties.rulings { obeys(result.chains, ruling) }
+  claim every ruling in criteria.rulings.all { obeys(result.chains, ruling) }
   claim every chain in result.chains, one in chain, other in chain {
     could_be_one(criteria, accepted, one.id, other.id)
   }
 
   claim result.flight == criteria.flight and result.sightings == accepted.size
-  claim result.rulings == criteria.ties.rulings.size
+  claim result.rulings == criteria.rulings.all.size
   claim result.birds == result.chains.size and result.at_least == result.must_be_different.size
   claim result.at_least <= result.birds
   claim result.is_minimum == (result.must_be_different.size == result.birds)
@@ -197,7 +197,7 @@ pub fn summarize(criteria: Criteria, accepted: [Report]) -> Summary {
   proof chains_carry_over(rules, sightings, found.chains, criteria, accepted, chains)
   proof distinct_carry_over(rules, sightings, found.distinct, criteria, accepted, must_be_different)
   proof metres_carry_over(sightings, found.chains, accepted, chains)
-  prove every at in 0..criteria.ties.rulings.size { obeys(chains, criteria.ties.rulings[at]) } by {
+  prove every at in 0..criteria.rulings.all.size { obeys(chains, criteria.rulings.all[at]) } by {
     ruling_is_obeyed(chains, criteria, accepted, at)
   }
 
@@ -216,7 +216,7 @@ pub fn summarize(criteria: Criteria, accepted: [Report]) -> Summary {
   Summary {
     flight: criteria.flight,
     sightings: accepted.size,
-    rulings: criteria.ties.rulings.size,
+    rulings: criteria.rulings.all.size,
     birds: chains.size,
     at_least: must_be_different.size,
     is_minimum: counted.is_minimum,

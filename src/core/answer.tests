@@ -1,5 +1,5 @@
 import ./samples { different, gull_rules, ruled, same, seen }
-import ./ties { Ruling }
+import ./ruling { Ruling }
 
 // Two birds with different rings, and between them one whose ring wasn't seen.
 fn is_right(

@@ -1,7 +1,7 @@
 import random
 import ./flight { Flight, Place }
 import ./samples { different, gull_rules, ruled, same, seen }
-import ./ties { Ruling }
+import ./ruling { Ruling }
 
 fn count_gulls(sightings: [Sighting], rulings: List<Ruling> = []) -> Count {
   count_birds(gull_rules(), ruled(sightings, rulings))

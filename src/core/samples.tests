@@ -2,7 +2,7 @@
 import bitset { BitSet }
 import ./flight { Flight, Place }
 import ./sighting { Rules, Sighting }
-import ./ties { Ruling, Ties }
+import ./ruling { Ruling, RulingIndex }
 
 // The features are a ring, an age and the state of the plumage.
 pub fn gull_rules() -> Rules {
@@ -18,12 +18,12 @@ pub fn seen(hour: Int, km: Int, take marks: List<Int?> = []) -> Sighting {
 
 // Gives each sighting its position as its id, and applies the rulings.
 pub fn ruled(sightings: [Sighting], take rulings: List<Ruling> = []) -> List<Sighting> {
-  ties = Ties(rulings)
+  index = RulingIndex(rulings)
   List.filled_by(sightings.size, id => Sighting {
     ..sightings[id],
     id,
-    group: ties.group_of(id),
-    listings: ties.listings_of(id),
+    group: index.group_of(id),
+    listings: index.listings_of(id),
   })
 }
 

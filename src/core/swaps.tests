@@ -1,7 +1,7 @@
 import random
 import ./answer { Answer }
 import ./samples { different, gull_rules, ruled, same, seen }
-import ./ties { Ruling }
+import ./ruling { Ruling }
 
 // The sightings have to be in order of time.
 fn shortened(

@@ -194,10 +194,10 @@ proof fn chain_is_one_bird(
 
 proof fn ruling_is_obeyed(chains: [List<Stop>], criteria: Criteria, accepted: [Report], at: Size) {
   require have_unique_ids(accepted), is_explanation(chains, criteria, accepted)
-  require at < criteria.ties.rulings.size
-  claim obeys(chains, criteria.ties.rulings[at])
+  require at < criteria.rulings.all.size
+  claim obeys(chains, criteria.rulings.all[at])
 
-  ruling = criteria.ties.rulings[at]
+  ruling = criteria.rulings.all[at]
   if ruling.verdict == :same {
     prove every one in ruling.sightings, other in ruling.sightings {
       in_one_group(criteria, one, other)
@@ -205,7 +205,7 @@ proof fn ruling_is_obeyed(chains: [List<Stop>], criteria: Criteria, accepted: [R
   } else {
     prove every c in 0..chains.size, a in 0..accepted.size, b in 0..accepted.size {
       if has_stop(chains[c], accepted[a].id.value) and has_stop(chains[c], accepted[b].id.value) {
-        not are_ruled_apart(criteria.ties.rulings, accepted[a].id.value, accepted[b].id.value)
+        not are_ruled_apart(criteria.rulings.all, accepted[a].id.value, accepted[b].id.value)
       }
     } by {
       chain_has_no_clash(chains[c], criteria, accepted, a, b)

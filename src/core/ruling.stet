@@ -44,35 +44,35 @@ spec fn are_named_for_members(groups: Map<Int, Int>) -> Bool {
   every id: Int { groups.get(id) is not some(group) or groups.has(group) }
 }
 
-// The rulings, arranged so that asking about two sightings is quick.
-pub type Ties {
-  pub readonly rulings: List<Ruling> = [],
+// A season's rulings, arranged so that asking about two sightings is quick.
+pub type RulingIndex {
+  pub readonly all: List<Ruling> = [],
   groups: Map<Int, Int> = Map(),       // The group of each sighting that isn't by itself.
   listings: Map<Int, BitSet> = Map(),  // The positions of the `different` rulings that list each.
 }
   claim are_named_for_members(@groups)
   claim every one: Int, other: Int {
-    (group_in(@groups, one) == group_in(@groups, other)) == are_joined(@rulings, one, other)
+    (group_in(@groups, one) == group_in(@groups, other)) == are_joined(@all, one, other)
   }
-  claim every at: Int, id: Int { is_noted(@listings, at, id) == is_listing(@rulings, at, id) }
+  claim every at: Int, id: Int { is_noted(@listings, at, id) == is_listing(@all, at, id) }
 
-pub fn Ties.new(take rulings: List<Ruling>) -> Ties {
-  claim result.rulings == old rulings
+pub fn RulingIndex.new(take rulings: List<Ruling>) -> RulingIndex {
+  claim result.all == old rulings
 
-  var ties = Ties {}
-  for ruling in take rulings { ties.add(ruling) }
-  ties
+  var index = RulingIndex {}
+  for ruling in take rulings { index.add(ruling) }
+  index
 }
 
-pub fn Ties.add(edit self, take ruling: Ruling) {
-  claim @rulings == old @rulings + [old ruling]
+pub fn RulingIndex.add(edit self, take ruling: Ruling) {
+  claim @all == old @all + [old ruling]
 
   match ruling.verdict {
     :same => join(edit @groups, ruling.sightings)
-    :different => note(edit @listings, @rulings.size, ruling.sightings)
+    :different => note(edit @listings, @all.size, ruling.sightings)
   }
 
-  @rulings.push(ruling)
+  @all.push(ruling)
 }
 
 // Records that the `different` ruling at this position lists these sightings.
@@ -146,21 +146,21 @@ fn rename(edit groups: Map<Int, Int>, merged: Set<Int>, joined: Int) {
   }
 }
 
-pub fn Ties.group_of(self, id: Int) -> Int { group_in(@groups, id) }
+pub fn RulingIndex.group_of(self, id: Int) -> Int { group_in(@groups, id) }
 
 // The sightings that aren't a group by themselves.
-pub fn Ties.joined(self) -> List<Int> {
+pub fn RulingIndex.joined(self) -> List<Int> {
   claim every one: Int, other: Int {
-    if one != other and are_joined(@rulings, one, other) { result.has(one) }
+    if one != other and are_joined(@all, one, other) { result.has(one) }
   }
 
   @groups.keys()
 }
 
 // These sightings, and the others in their groups.
-pub fn Ties.with_groups(self, ids: [Int]) -> List<Int> {
+pub fn RulingIndex.with_groups(self, ids: [Int]) -> List<Int> {
   claim every other: Int {
-    result.has(other) == any id in ids { are_joined(@rulings, id, other) }
+    result.has(other) == any id in ids { are_joined(@all, id, other) }
   }
 
   wanted = Set.of(ids.map(id => @group_of(id)))
@@ -182,27 +182,27 @@ pub fn Ties.with_groups(self, ids: [Int]) -> List<Int> {
 }
 
 // The positions of the `different` rulings that list this sighting.
-pub fn Ties.listings_of(self, id: Int) -> BitSet {
-  claim every at: Int { result.has(at) == is_listing(@rulings, at, id) }
+pub fn RulingIndex.listings_of(self, id: Int) -> BitSet {
+  claim every at: Int { result.has(at) == is_listing(@all, at, id) }
 
   @listings.get(id) else BitSet.new()
 }
 
 // What's been ruled of these two, or of their groups.
-pub fn Ties.verdict_on(self, one: Int, other: Int) -> Verdict? {
-  claim (result == some(:same)) == (one != other and are_joined(@rulings, one, other))
+pub fn RulingIndex.verdict_on(self, one: Int, other: Int) -> Verdict? {
+  claim (result == some(:same)) == (one != other and are_joined(@all, one, other))
   claim (result == some(:different))
-    == (not are_joined(@rulings, one, other) and any ruling in @rulings {
+    == (not are_joined(@all, one, other) and any ruling in @all {
       ruling.verdict == :different
-        and (any id in ruling.sightings { are_joined(@rulings, one, id) })
-        and any id in ruling.sightings { are_joined(@rulings, other, id) }
+        and (any id in ruling.sightings { are_joined(@all, one, id) })
+        and any id in ruling.sightings { are_joined(@all, other, id) }
     })
 
   if one == other { return none }
   (group, other_group) = (@group_of(one), @group_of(other))
   if group == other_group { return :same }
 
-  is_apart = @rulings.any(ruling => {
+  is_apart = @all.any(ruling => {
     ruling.verdict == :different
       and ruling.sightings.any(id => @group_of(id) == group)
       and ruling.sightings.any(id => @group_of(id) == other_group)
