@@ -80,10 +80,11 @@ pub fn compare(criteria: Criteria, members: [Report], one: Report, other: Report
 fn is_clash(criteria: Criteria, one: Report, other: Report) -> Bool {
   claim result == do_clash(criteria, one, other)
 
-  (rules, first, second) = (criteria.rules(), criteria.sighting(one), criteria.sighting(other))
-  proof numbering_loses_nothing(criteria, rules, one, other, first, second)
-  proof numbering_loses_nothing(criteria, rules, other, one, second, first)
-  rules.is_clash(first, second)
+  (tolerances, first, second) =
+    (criteria.tolerances(), criteria.sighting(one), criteria.sighting(other))
+  proof numbering_loses_nothing(criteria, tolerances, one, other, first, second)
+  proof numbering_loses_nothing(criteria, tolerances, other, one, second, first)
+  tolerances.is_clash(first, second)
 }
 
 // Of the clashes between the two groups, this has the lowest first id, and then the lowest second.
@@ -107,8 +108,12 @@ spec fn is_lowest_clash(
 fn lowest_clash(criteria: Criteria, members: [Report], one: Int, other: Int) -> (Int, Int)? {
   claim is_lowest_clash(result, criteria, members, one, other)
 
-  (rules, sightings) = criteria.number(members)
-  rules.lowest_clash(sightings, criteria.rulings.group_of(one), criteria.rulings.group_of(other))
+  (tolerances, sightings) = criteria.number(members)
+  tolerances.lowest_clash(
+    sightings,
+    criteria.rulings.group_of(one),
+    criteria.rulings.group_of(other),
+  )
 }
 
 spec fn has_reasons(found: Pair, criteria: Criteria, earlier: Report, later: Report) -> Bool {
@@ -130,7 +135,7 @@ fn describe(criteria: Criteria, earlier: Report, later: Report) -> Pair {
       and not are_ruled_apart(criteria.rulings.all, earlier.id.value, later.id.value))
 
   (first, second) = (criteria.sighting(earlier), criteria.sighting(later))
-  proof numbering_loses_nothing(criteria, criteria.rules(), earlier, later, first, second)
+  proof numbering_loses_nothing(criteria, criteria.tolerances(), earlier, later, first, second)
 
   var contradictory_features = List<Text>()
   for at, feature in criteria.features {

@@ -4,7 +4,7 @@ import error
 import server/db { Tx }
 import ./access { Reviewer }
 import ./core/flight { Flight, is_in_range, metres_between }
-import ./core/sighting { Rules, Sighting, could_follow, is_consistent }
+import ./core/sighting { Tolerances, Sighting, could_follow, is_consistent }
 import ./core/ruling { RulingIndex, are_joined, are_ruled_apart, is_listing }
 import ./features { Feature }
 import ./reports { Report }
@@ -82,10 +82,10 @@ pub spec fn could_be_one(criteria: Criteria, reports: [Report], one: Int, other:
 
 // ## Numbering them
 
-pub spec fn are_rules_of(rules: Rules, criteria: Criteria) -> Bool {
-  rules.flight == criteria.flight
-    and rules.kinds.size == criteria.features.size
-    and every at, feature in criteria.features { rules.kinds[at] == feature.kind }
+pub spec fn are_tolerances_of(tolerances: Tolerances, criteria: Criteria) -> Bool {
+  tolerances.flight == criteria.flight
+    and tolerances.kinds.size == criteria.features.size
+    and every at, feature in criteria.features { tolerances.kinds[at] == feature.kind }
 }
 
 pub spec fn stands_for(sighting: Sighting, report: Report, criteria: Criteria) -> Bool {
@@ -102,10 +102,10 @@ pub spec fn stands_for(sighting: Sighting, report: Report, criteria: Criteria) -
     }
 }
 
-pub fn Criteria.rules(self) -> Rules {
-  claim are_rules_of(result, self)
+pub fn Criteria.tolerances(self) -> Tolerances {
+  claim are_tolerances_of(result, self)
 
-  Rules { flight: @flight, kinds: @features.map(feature => feature.kind) }
+  Tolerances { flight: @flight, kinds: @features.map(feature => feature.kind) }
 }
 
 pub fn Criteria.sighting(self, report: Report) -> Sighting {
@@ -125,25 +125,25 @@ pub fn Criteria.sighting(self, report: Report) -> Sighting {
 // The core decides of two sightings just what the rules say of their reports.
 pub proof fn numbering_loses_nothing(
   criteria: Criteria,
-  rules: Rules,
+  tolerances: Tolerances,
   earlier: Report,
   later: Report,
   first: Sighting,
   second: Sighting,
 ) {
-  require are_rules_of(rules, criteria)
+  require are_tolerances_of(tolerances, criteria)
   require stands_for(first, earlier, criteria), stands_for(second, later, criteria)
   claim every at, feature in criteria.features {
     is_consistent(feature.kind, at, first, second) == agree_on(feature, earlier, later)
   }
 
-  claim could_follow(rules, first, second) == could_lead_to(criteria, earlier, later)
+  claim could_follow(tolerances, first, second) == could_lead_to(criteria, earlier, later)
   claim (first.group == second.group) == in_one_group(criteria, earlier.id.value, later.id.value)
 }
 
 // The core was given these reports, in this order, and judges each pair as the rules do.
 pub spec fn judges_alike(
-  rules: Rules,
+  tolerances: Tolerances,
   sightings: [Sighting],
   criteria: Criteria,
   reports: [Report],
@@ -155,21 +155,22 @@ pub spec fn judges_alike(
         and identical(sightings[at].place, report.place)
     })
     and every i in 0..reports.size, j in 0..reports.size {
-      could_follow(rules, sightings[i], sightings[j])
+      could_follow(tolerances, sightings[i], sightings[j])
         == could_lead_to(criteria, reports[i], reports[j])
     }
 }
 
-pub fn Criteria.number(self, reports: [Report]) -> (Rules, List<Sighting>) {
+pub fn Criteria.number(self, reports: [Report]) -> (Tolerances, List<Sighting>) {
   claim judges_alike(result.0, result.1, self, reports)
 
-  (rules, sightings) = (@rules(), reports.map(report => @sighting(report)))
+  (tolerances, sightings) = (@tolerances(), reports.map(report => @sighting(report)))
   prove every i in 0..reports.size, j in 0..reports.size {
-    could_follow(rules, sightings[i], sightings[j]) == could_lead_to(self, reports[i], reports[j])
+    could_follow(tolerances, sightings[i], sightings[j])
+      == could_lead_to(self, reports[i], reports[j])
   } by {
     // It's true of any two reports.
-    numbering_loses_nothing(self, rules, reports[i], reports[j], sightings[i], sightings[j])
+    numbering_loses_nothing(self, tolerances, reports[i], reports[j], sightings[i], sightings[j])
   }
 
-  (rules, sightings)
+  (tolerances, sightings)
 }

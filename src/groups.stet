@@ -70,9 +70,9 @@ fn first_clash(criteria: Criteria, members: [Report]) -> (Int, Int)? {
     }
   }
 
-  (rules, sightings) = criteria.number(members)
+  (tolerances, sightings) = criteria.number(members)
   prove every j in 0..members.size, i in 0..j {
-    (sightings[i].group == sightings[j].group and clash(rules, sightings[i], sightings[j]))
+    (sightings[i].group == sightings[j].group and clash(tolerances, sightings[i], sightings[j]))
       == is_inner_clash(criteria, members[i], members[j])
   }
 
@@ -84,7 +84,7 @@ fn first_clash(criteria: Criteria, members: [Report]) -> (Int, Int)? {
     for i, one in sightings[..j] {
       invariant every done in 0..i { not is_inner_clash(criteria, members[done], members[j]) }
 
-      if one.group == other.group and rules.is_clash(one, other) { return (one.id, other.id) }
+      if one.group == other.group and tolerances.is_clash(one, other) { return (one.id, other.id) }
     }
   }
 

@@ -6,7 +6,7 @@ import json { Json }
 import ./core/answer {
   are_distinct, explains, is_journey, metres_along, metres_flown, stands_apart, times_used,
 }
-import ./core/sighting { Rules, Sighting, could_follow }
+import ./core/sighting { Tolerances, Sighting, could_follow }
 import ./core/count
 import ./core/flight { Flight, Metres, Place, metres_between }
 import ./core/ruling { Ruling, are_ruled_apart }
@@ -188,14 +188,16 @@ pub fn summarize(criteria: Criteria, accepted: [Report]) -> Summary {
   claim result.must_be_different == unshortened.distinct.map(at => accepted[at].id.value)
   claim result.total_metres <= metres_flown(numbered.1, unshortened.chains)
 
-  (rules, sightings) = criteria.number(accepted)
-  counted = count.count_birds(rules, sightings)
+  (tolerances, sightings) = criteria.number(accepted)
+  counted = count.count_birds(tolerances, sightings)
   found = counted.answer
   chains = found.chains.map(chain => journey(accepted, chain))
   must_be_different = found.distinct.map(at => accepted[at].id.value)
 
-  proof chains_carry_over(rules, sightings, found.chains, criteria, accepted, chains)
-  proof distinct_carry_over(rules, sightings, found.distinct, criteria, accepted, must_be_different)
+  proof chains_carry_over(tolerances, sightings, found.chains, criteria, accepted, chains)
+  proof distinct_carry_over(
+    tolerances, sightings, found.distinct, criteria, accepted, must_be_different,
+  )
   proof metres_carry_over(sightings, found.chains, accepted, chains)
   prove every at in 0..criteria.rulings.all.size { obeys(chains, criteria.rulings.all[at]) } by {
     ruling_is_obeyed(chains, criteria, accepted, at)

@@ -1,6 +1,6 @@
 // What makes an answer right, and a check of that. Finding one is left to other modules.
 import ./flight { metres_between }
-import ./sighting { Rules, Sighting, clash, could_follow }
+import ./sighting { Tolerances, Sighting, clash, could_follow }
 
 // Each number is a position in the season's list of sightings.
 pub data Answer {
@@ -10,10 +10,10 @@ pub data Answer {
 
 // Every sighting is compared with all that come after it, and not just with the next, so a vague
 // one can't join two that contradict each other.
-pub spec fn is_journey(rules: Rules, sightings: [Sighting], chain: [Size]) -> Bool {
+pub spec fn is_journey(tolerances: Tolerances, sightings: [Sighting], chain: [Size]) -> Bool {
   chain.size > 0 and (every at in chain { at < sightings.size }) and every later in 0..chain.size {
     every earlier in 0..later {
-      could_follow(rules, sightings[chain[earlier]], sightings[chain[later]])
+      could_follow(tolerances, sightings[chain[earlier]], sightings[chain[later]])
     }
   }
 }
@@ -32,29 +32,39 @@ pub spec fn share_no_group(sightings: [Sighting], chain: [Size], other: [Size]) 
 
 // The chains are possible journeys, each sighting is in exactly one of them, once, and no group is
 // split between two.
-pub spec fn explains(rules: Rules, sightings: [Sighting], chains: [List<Size>]) -> Bool {
-  (every chain in chains { is_journey(rules, sightings, chain) })
+pub spec fn explains(tolerances: Tolerances, sightings: [Sighting], chains: [List<Size>]) -> Bool {
+  (every chain in chains { is_journey(tolerances, sightings, chain) })
     and every at in 0..sightings.size { times_used(chains, at) == 1 }
     and every d in 0..chains.size, c in 0..d { share_no_group(sightings, chains[c], chains[d]) }
 }
 
 // A member of one group clashes with a member of the other.
-pub spec fn groups_clash(rules: Rules, sightings: [Sighting], group: Int, other: Int) -> Bool {
+pub spec fn groups_clash(
+  tolerances: Tolerances,
+  sightings: [Sighting],
+  group: Int,
+  other: Int,
+) -> Bool {
   opaque
   any a in sightings, b in sightings {
-    a.group == group and b.group == other and clash(rules, a, b)
+    a.group == group and b.group == other and clash(tolerances, a, b)
   }
 }
 
 // The `i`th that's chosen isn't any of the others, and its group clashes with each of theirs.
-pub spec fn stands_apart(rules: Rules, sightings: [Sighting], chosen: [Size], i: Int) -> Bool {
+pub spec fn stands_apart(
+  tolerances: Tolerances,
+  sightings: [Sighting],
+  chosen: [Size],
+  i: Int,
+) -> Bool {
   0 <= i < chosen.size
     and (every at in chosen { at < sightings.size })
     and every j in 0..chosen.size {
       i == j
         or (chosen[i] != chosen[j]
           and groups_clash(
-            rules,
+            tolerances,
             sightings,
             sightings[chosen[i]].group,
             sightings[chosen[j]].group,
@@ -63,8 +73,8 @@ pub spec fn stands_apart(rules: Rules, sightings: [Sighting], chosen: [Size], i:
 }
 
 // No two of these could be one bird.
-pub spec fn are_distinct(rules: Rules, sightings: [Sighting], chosen: [Size]) -> Bool {
-  every i in 0..chosen.size { stands_apart(rules, sightings, chosen, i) }
+pub spec fn are_distinct(tolerances: Tolerances, sightings: [Sighting], chosen: [Size]) -> Bool {
+  every i in 0..chosen.size { stands_apart(tolerances, sightings, chosen, i) }
 }
 
 // The length of the flights from each sighting in the chain to the next.
@@ -85,13 +95,15 @@ fn count_uses(chains: [List<Size>], at: Int) -> Int {
   chains.sum(chain => chain.count(member => member == at))
 }
 
-fn check_journey(rules: Rules, sightings: [Sighting], chain: [Size]) -> Bool {
-  claim result == is_journey(rules, sightings, chain)
+fn check_journey(tolerances: Tolerances, sightings: [Sighting], chain: [Size]) -> Bool {
+  claim result == is_journey(tolerances, sightings, chain)
 
   if chain.is_empty() or chain.any(at => at >= sightings.size) { return false }
   for later in 0..chain.size {
     for earlier in 0..later {
-      if not rules.can_follow(sightings[chain[earlier]], sightings[chain[later]]) { return false }
+      if not tolerances.can_follow(sightings[chain[earlier]], sightings[chain[later]]) {
+        return false
+      }
     }
   }
 
@@ -107,7 +119,7 @@ fn check_unsplit(sightings: [Sighting], chain: [Size], other: [Size]) -> Bool {
 }
 
 proof fn members_clash(
-  rules: Rules,
+  tolerances: Tolerances,
   sightings: [Sighting],
   group: Int,
   other: Int,
@@ -116,24 +128,24 @@ proof fn members_clash(
 ) {
   require identical(ones, sightings.filter(member => member.group == group))
   require identical(others, sightings.filter(member => member.group == other))
-  claim groups_clash(rules, sightings, group, other)
-    == any a in ones, b in others { clash(rules, a, b) }
+  claim groups_clash(tolerances, sightings, group, other)
+    == any a in ones, b in others { clash(tolerances, a, b) }
 }
 
-fn check_distinct(rules: Rules, sightings: [Sighting], chosen: [Size]) -> Bool {
-  claim result == are_distinct(rules, sightings, chosen)
+fn check_distinct(tolerances: Tolerances, sightings: [Sighting], chosen: [Size]) -> Bool {
+  claim result == are_distinct(tolerances, sightings, chosen)
 
   if chosen.any(at => at >= sightings.size) { return false }
   groups = chosen.map(at => sightings.filter(member => member.group == sightings[at].group))
   for i in 0..chosen.size {
-    invariant every done in 0..i { stands_apart(rules, sightings, chosen, done) }
+    invariant every done in 0..i { stands_apart(tolerances, sightings, chosen, done) }
 
     for j in 0..chosen.size {
       invariant every done in 0..j {
         i == done
           or (chosen[i] != chosen[done]
             and groups_clash(
-              rules,
+              tolerances,
               sightings,
               sightings[chosen[i]].group,
               sightings[chosen[done]].group,
@@ -142,23 +154,23 @@ fn check_distinct(rules: Rules, sightings: [Sighting], chosen: [Size]) -> Bool {
 
       if i == j { continue }
       proof members_clash(
-        rules,
+        tolerances,
         sightings,
         sightings[chosen[i]].group,
         sightings[chosen[j]].group,
         groups[i],
         groups[j],
       )
-      if chosen[i] == chosen[j] or not rules.has_clash(groups[i], groups[j]) { return false }
+      if chosen[i] == chosen[j] or not tolerances.has_clash(groups[i], groups[j]) { return false }
     }
   }
 
   true
 }
 
-pub fn Answer.is_right(self, rules: Rules, sightings: [Sighting]) -> Bool {
+pub fn Answer.is_right(self, tolerances: Tolerances, sightings: [Sighting]) -> Bool {
   claim result
-    == (explains(rules, sightings, @chains) and are_distinct(rules, sightings, @distinct))
+    == (explains(tolerances, sightings, @chains) and are_distinct(tolerances, sightings, @distinct))
 
   for at in 0..sightings.size {
     invariant every done in 0..at { times_used(@chains, done) == 1 }
@@ -167,18 +179,18 @@ pub fn Answer.is_right(self, rules: Rules, sightings: [Sighting]) -> Bool {
   }
 
   for d, chain in @chains {
-    invariant every done in 0..d { is_journey(rules, sightings, @chains[done]) }
+    invariant every done in 0..d { is_journey(tolerances, sightings, @chains[done]) }
     invariant every done in 0..d, c in 0..done {
       share_no_group(sightings, @chains[c], @chains[done])
     }
 
-    if not check_journey(rules, sightings, chain) { return false }
+    if not check_journey(tolerances, sightings, chain) { return false }
     for c in 0..d {
       if not check_unsplit(sightings, @chains[c], chain) { return false }
     }
   }
 
-  check_distinct(rules, sightings, @distinct)
+  check_distinct(tolerances, sightings, @distinct)
 }
 
 fn measure(sightings: [Sighting], chains: [List<Size>]) -> Int {
@@ -221,12 +233,12 @@ spec fn chain_of(chains: [List<Size>], at: Int) -> Int {
 
 // However the sightings are explained, it takes a bird for each of those that must be different.
 pub proof fn needs_a_bird_each(
-  rules: Rules,
+  tolerances: Tolerances,
   sightings: [Sighting],
   chosen: [Size],
   chains: [List<Size>],
 ) {
-  require are_distinct(rules, sightings, chosen), explains(rules, sightings, chains)
+  require are_distinct(tolerances, sightings, chosen), explains(tolerances, sightings, chains)
   claim chosen.size <= chains.size
 
   prove every at in chosen {
@@ -240,7 +252,7 @@ pub proof fn needs_a_bird_each(
     chain_of(chains, chosen[i]) != chain_of(chains, chosen[j])
   } by {
     clashing_groups_are_apart(
-      rules,
+      tolerances,
       sightings,
       chains,
       chosen[i],
@@ -258,14 +270,14 @@ proof fn counted_is_found(chains: [List<Size>], at: Size) {
 }
 
 proof fn chain_has_group(
-  rules: Rules,
+  tolerances: Tolerances,
   sightings: [Sighting],
   chains: [List<Size>],
   c: Int,
   at: Size,
   member: Size,
 ) {
-  require explains(rules, sightings, chains), 0 <= c < chains.size, chains[c].has(at)
+  require explains(tolerances, sightings, chains), 0 <= c < chains.size, chains[c].has(at)
   require at < sightings.size,
     member < sightings.size,
     sightings[member].group == sightings[at].group
@@ -275,31 +287,31 @@ proof fn chain_has_group(
 }
 
 proof fn clashing_groups_are_apart(
-  rules: Rules,
+  tolerances: Tolerances,
   sightings: [Sighting],
   chains: [List<Size>],
   one: Size,
   other: Size,
   c: Int,
 ) {
-  require explains(rules, sightings, chains),
+  require explains(tolerances, sightings, chains),
     0 <= c < chains.size,
     one < sightings.size,
     other < sightings.size
-  require groups_clash(rules, sightings, sightings[one].group, sightings[other].group)
+  require groups_clash(tolerances, sightings, sightings[one].group, sightings[other].group)
   claim not (chains[c].has(one) and chains[c].has(other))
 
   if chains[c].has(one) and chains[c].has(other) {
-    prove is_journey(rules, sightings, chains[c])
+    prove is_journey(tolerances, sightings, chains[c])
     prove every a in 0..sightings.size, b in 0..sightings.size {
       if sightings[a].group == sightings[one].group
           and sightings[b].group == sightings[other].group {
-        not clash(rules, sightings[a], sightings[b])
+        not clash(tolerances, sightings[a], sightings[b])
       }
     } by {
-      chain_has_group(rules, sightings, chains, c, one, a)
-      chain_has_group(rules, sightings, chains, c, other, b)
-      sighting.follows_itself(rules, sightings[a])
+      chain_has_group(tolerances, sightings, chains, c, one, a)
+      chain_has_group(tolerances, sightings, chains, c, other, b)
+      sighting.follows_itself(tolerances, sightings[a])
     }
   }
 }

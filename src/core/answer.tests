@@ -1,4 +1,4 @@
-import ./samples { different, gull_rules, ruled, same, seen }
+import ./samples { different, gull_tolerances, ruled, same, seen }
 import ./ruling { Ruling }
 
 // Two birds with different rings, and between them one whose ring wasn't seen.
@@ -8,7 +8,7 @@ fn is_right(
   rulings: List<Ruling> = [],
 ) -> Bool {
   sightings = ruled([seen(0, 0, [0]), seen(1, 0), seen(2, 0, [1])], rulings)
-  Answer { chains, distinct }.is_right(gull_rules(), sightings)
+  Answer { chains, distinct }.is_right(gull_tolerances(), sightings)
 }
 
 test "a vague sighting may go with either bird" {
@@ -33,7 +33,7 @@ test "sightings that could be one bird aren't distinct" {
 
 test "a chain can't need an impossible flight" {
   sightings = ruled([seen(0, 0), seen(1, 41)])
-  expect not Answer { chains: [[0, 1]], distinct: [] }.is_right(gull_rules(), sightings)
+  expect not Answer { chains: [[0, 1]], distinct: [] }.is_right(gull_tolerances(), sightings)
 }
 
 test "a group can't be split, and a chain can't join what's ruled different" {

@@ -4,32 +4,32 @@ import ./chains
 import ./conflicts { Conflicts }
 import ./distinct
 import ./matching
-import ./sighting { Rules, Sighting }
+import ./sighting { Tolerances, Sighting }
 import ./swaps
 
 pub data Count { answer: Answer, is_minimum: Bool }
 
-pub fn count_birds(rules: Rules, sightings: [Sighting]) -> Count {
-  claim explains(rules, sightings, result.answer.chains)
-  claim are_distinct(rules, sightings, result.answer.distinct)
+pub fn count_birds(tolerances: Tolerances, sightings: [Sighting]) -> Count {
+  claim explains(tolerances, sightings, result.answer.chains)
+  claim are_distinct(tolerances, sightings, result.answer.distinct)
   claim result.answer.distinct.size <= result.answer.chains.size
   claim result.is_minimum == (result.answer.distinct.size == result.answer.chains.size)
-  claim is_shortening(sightings, propose(rules, sightings).unshortened, result.answer)
+  claim is_shortening(sightings, propose(tolerances, sightings).unshortened, result.answer)
 
   // The recorder is never told of a minimum that some other set of journeys would beat.
   claim every other: List<List<Size>> {
-    if result.is_minimum and explains(rules, sightings, other) {
+    if result.is_minimum and explains(tolerances, sightings, other) {
       other.size >= result.answer.chains.size
     }
   }
 
-  Proposal { unshortened, shortened: found } = propose(rules, sightings)
-  if not found.is_right(rules, sightings) { panic("the search found a wrong answer") }
+  Proposal { unshortened, shortened: found } = propose(tolerances, sightings)
+  if not found.is_right(tolerances, sightings) { panic("the search found a wrong answer") }
   if not found.shortens(sightings, unshortened) { panic("the swaps made the answer worse") }
   prove every other: List<List<Size>> {
-    if explains(rules, sightings, other) { found.distinct.size <= other.size }
+    if explains(tolerances, sightings, other) { found.distinct.size <= other.size }
   } by {
-    answer.needs_a_bird_each(rules, sightings, found.distinct, other)
+    answer.needs_a_bird_each(tolerances, sightings, found.distinct, other)
   }
 
   is_minimum = found.distinct.size == found.chains.size
@@ -41,7 +41,7 @@ pub data Proposal { unshortened: Answer, shortened: Answer }
 // The searches take each group for one sighting, at the time of its earliest, which also stands for
 // it among the distinct ones. Chains come in order of their first sightings, and every list is in
 // order of time.
-pub fn propose(rules: Rules, sightings: [Sighting]) -> Proposal {
+pub fn propose(tolerances: Tolerances, sightings: [Sighting]) -> Proposal {
   positions = List.filled_by(sightings.size, at => Size(at))
   by_time = positions.sorted_by(at => sightings[at].seen_at)
 
@@ -50,7 +50,7 @@ pub fn propose(rules: Rules, sightings: [Sighting]) -> Proposal {
   members = groups.map(group => group.map(at => sightings[by_time[at]]))
   conflicts = Conflicts.new(
     groups.size,
-    (earlier, later) => rules.has_clash(members[earlier], members[later]),
+    (earlier, later) => tolerances.has_clash(members[earlier], members[later]),
   )
   found = sweep(conflicts, northward(members), search(conflicts, most_ruled_apart(members)))
 

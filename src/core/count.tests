@@ -1,10 +1,10 @@
 import random
 import ./flight { Flight, Place }
-import ./samples { different, gull_rules, ruled, same, seen }
+import ./samples { different, gull_tolerances, ruled, same, seen }
 import ./ruling { Ruling }
 
 fn count_gulls(sightings: [Sighting], rulings: List<Ruling> = []) -> Count {
-  count_birds(gull_rules(), ruled(sightings, rulings))
+  count_birds(gull_tolerances(), ruled(sightings, rulings))
 }
 
 test "no sightings need no birds" {
@@ -42,8 +42,12 @@ test "if only flights tell birds apart, the count is the minimum" (reports: [(Ho
 // Each sighting contradicts only its two neighbours in a ring of five. So two birds aren't enough,
 // and yet no three sightings are mutually incompatible.
 test "a count isn't called the minimum without that many distinct sightings" {
-  rules = Rules { flight: Flight { max_speed_kmh: 40, slack_m: 0 }, kinds: List.filled(5, :fixed) }
-  count = count_birds(rules, ruled(List.filled_by(5, hour => {
+  tolerances = Tolerances {
+    flight: Flight { max_speed_kmh: 40, slack_m: 0 },
+    kinds: List.filled(5, :fixed),
+  }
+
+  count = count_birds(tolerances, ruled(List.filled_by(5, hour => {
     var marks = List<Int?>.filled(5, none)
     marks[hour] = 0
     marks[(hour + 1) % 5] = 1
@@ -197,9 +201,13 @@ fn invent(seed: Int, birds: Size, size: Size, rulings: Size) -> List<Sighting> {
 test "a count has no more birds than made the season's sightings" {
   set_time_limit(2m)
   (birds, size) = each((6, 100), (10, 300), (15, 500), (20, 600))
-  rules = Rules { flight: Flight { max_speed_kmh: 10, slack_m: 0 }, kinds: List.filled(4, :fixed) }
+  tolerances = Tolerances {
+    flight: Flight { max_speed_kmh: 10, slack_m: 0 },
+    kinds: List.filled(4, :fixed),
+  }
+
   sightings = invent(each(0..8), birds, size, rulings: each(0, size / 3))
-  expect count_birds(rules, sightings).answer.chains.size <= birds
+  expect count_birds(tolerances, sightings).answer.chains.size <= birds
 }
 
 // The season is so large and vague that the search wouldn't come across such a set by itself.
@@ -211,19 +219,23 @@ test "a count shows at least as many birds as one ruling says are different" {
     different(ids[..50])
   })
 
-  rules = Rules { flight: Flight { max_speed_kmh: 10, slack_m: 0 }, kinds: List.filled(30, :fixed) }
+  tolerances = Tolerances {
+    flight: Flight { max_speed_kmh: 10, slack_m: 0 },
+    kinds: List.filled(30, :fixed),
+  }
+
   sightings = List.filled_by(2000, hour => {
     seen(hour, 0, List.filled_by(30, _ => if rng.chance(0.15) { some(rng.below(3)) } else { none }))
   })
 
-  expect count_birds(rules, ruled(sightings, rulings)).answer.distinct.size >= 50
+  expect count_birds(tolerances, ruled(sightings, rulings)).answer.distinct.size >= 50
 }
 
 // ## Seasons at one moment and one longitude
 
 // The places are evenly spaced, scattered or bunched, over a few metres or from pole to pole. The
 // slack is anything from none to all of that.
-fn along_a_meridian(edit rng: random.Rng, size: Size) -> (Rules, List<Sighting>) {
+fn along_a_meridian(edit rng: random.Rng, size: Size) -> (Tolerances, List<Sighting>) {
   degrees = 180.0 / 10.0.powi(rng.below(7))
   south = (180.0 - degrees) * rng.float() - 90.0
   (spacing, longitude) = (rng.below(3), 360.0 * rng.float() - 180.0)
@@ -239,13 +251,13 @@ fn along_a_meridian(edit rng: random.Rng, size: Size) -> (Rules, List<Sighting>)
 
   rng.shuffle(edit sightings)
   slack_m = (111_195.0 * degrees / 500.0.pow(rng.float())).to_int() else panic("it's small")
-  (Rules { flight: Flight { max_speed_kmh: 40, slack_m }, kinds: [] }, ruled(sightings))
+  (Tolerances { flight: Flight { max_speed_kmh: 40, slack_m }, kinds: [] }, ruled(sightings))
 }
 
 test "a season at one moment and one longitude is counted at the minimum" (seed: u32) {
   set_time_limit(2m)
   var rng = random.new(seed)
   size = rng.between(1, 400)
-  (rules, sightings) = along_a_meridian(edit rng, size)
-  expect count_birds(rules, sightings).is_minimum
+  (tolerances, sightings) = along_a_meridian(edit rng, size)
+  expect count_birds(tolerances, sightings).is_minimum
 }

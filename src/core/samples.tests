@@ -1,12 +1,15 @@
-// Rules and sightings for the tests of this folder.
+// Tolerances, sightings and rulings for the tests of this folder.
 import bitset { BitSet }
 import ./flight { Flight, Place }
-import ./sighting { Rules, Sighting }
+import ./sighting { Tolerances, Sighting }
 import ./ruling { Ruling, RulingIndex }
 
 // The features are a ring, an age and the state of the plumage.
-pub fn gull_rules() -> Rules {
-  Rules { flight: Flight { max_speed_kmh: 40, slack_m: 0 }, kinds: [:fixed, :one_way, :unreliable] }
+pub fn gull_tolerances() -> Tolerances {
+  Tolerances {
+    flight: Flight { max_speed_kmh: 40, slack_m: 0 },
+    kinds: [:fixed, :one_way, :unreliable],
+  }
 }
 
 // A sighting on a straight coast that runs north from the equator.

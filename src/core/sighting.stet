@@ -13,8 +13,9 @@ pub type Kind =
 pub Kind is Json
 pub Kind is Row
 
-// A season's features are numbered, and so are each feature's values, in their order.
-pub data Rules { flight: Flight, kinds: List<Kind> }
+// How far two sightings of one bird may differ, in their place and in each feature. A season's
+// features are numbered, and so are each feature's values, in their order.
+pub data Tolerances { flight: Flight, kinds: List<Kind> }
 
 pub data Sighting {
   id: Int,
@@ -48,19 +49,19 @@ pub fn is_ruled_apart(one: Sighting, other: Sighting) -> Bool {
 }
 
 // One bird could be `earlier`, and then `later`, leaving aside the rest of their groups.
-pub spec fn could_follow(rules: Rules, earlier: Sighting, later: Sighting) -> Bool {
+pub spec fn could_follow(tolerances: Tolerances, earlier: Sighting, later: Sighting) -> Bool {
   metres = metres_between(earlier.place, later.place)
-  is_in_range(rules.flight, metres, earlier.seen_at, later.seen_at)
-    and every feature, kind in rules.kinds { is_consistent(kind, feature, earlier, later) }
+  is_in_range(tolerances.flight, metres, earlier.seen_at, later.seen_at)
+    and every feature, kind in tolerances.kinds { is_consistent(kind, feature, earlier, later) }
     and not is_ruled_apart(earlier, later)
 }
 
-pub spec fn clash(rules: Rules, one: Sighting, other: Sighting) -> Bool {
-  not could_follow(rules, one, other) and not could_follow(rules, other, one)
+pub spec fn clash(tolerances: Tolerances, one: Sighting, other: Sighting) -> Bool {
+  not could_follow(tolerances, one, other) and not could_follow(tolerances, other, one)
 }
 
-pub proof fn follows_itself(rules: Rules, sighting: Sighting) {
-  claim could_follow(rules, sighting, sighting)
+pub proof fn follows_itself(tolerances: Tolerances, sighting: Sighting) {
+  claim could_follow(tolerances, sighting, sighting)
 }
 
 pub fn contradicts(kind: Kind, feature: Int, earlier: Sighting, later: Sighting) -> Bool {
@@ -72,7 +73,7 @@ pub fn contradicts(kind: Kind, feature: Int, earlier: Sighting, later: Sighting)
   kind == :fixed or after < before or later.seen_at <= earlier.seen_at
 }
 
-pub fn Rules.can_follow(self, earlier: Sighting, later: Sighting) -> Bool {
+pub fn Tolerances.can_follow(self, earlier: Sighting, later: Sighting) -> Bool {
   claim result == could_follow(self, earlier, later)
 
   for feature, kind in @kinds {
@@ -83,7 +84,7 @@ pub fn Rules.can_follow(self, earlier: Sighting, later: Sighting) -> Bool {
     and not is_ruled_apart(earlier, later)
 }
 
-pub fn Rules.is_clash(self, one: Sighting, other: Sighting) -> Bool {
+pub fn Tolerances.is_clash(self, one: Sighting, other: Sighting) -> Bool {
   claim result == clash(self, one, other)
 
   // Two sightings of one moment could come in either order, and only one order is tried.
@@ -91,7 +92,7 @@ pub fn Rules.is_clash(self, one: Sighting, other: Sighting) -> Bool {
   not if one.seen_at <= other.seen_at { @can_follow(one, other) } else { @can_follow(other, one) }
 }
 
-pub fn Rules.has_clash(self, ones: [Sighting], others: [Sighting]) -> Bool {
+pub fn Tolerances.has_clash(self, ones: [Sighting], others: [Sighting]) -> Bool {
   claim result == any one in ones, other in others { clash(self, one, other) }
 
   ones.any(one => others.any(other => @is_clash(one, other)))
@@ -99,7 +100,7 @@ pub fn Rules.has_clash(self, ones: [Sighting], others: [Sighting]) -> Bool {
 
 // The ids of a member of each group that clash, with the lowest first id, and then the lowest
 // second.
-pub fn Rules.lowest_clash(self, sightings: [Sighting], group: Int, other: Int) -> (Int, Int)? {
+pub fn Tolerances.lowest_clash(self, sightings: [Sighting], group: Int, other: Int) -> (Int, Int)? {
   claim if result is some(ids) {
     any a in sightings, b in sightings {
       a.group == group and b.group == other and clash(self, a, b) and ids == (a.id, b.id)

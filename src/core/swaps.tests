@@ -1,6 +1,6 @@
 import random
 import ./answer { Answer }
-import ./samples { different, gull_rules, ruled, same, seen }
+import ./samples { different, gull_tolerances, ruled, same, seen }
 import ./ruling { Ruling }
 
 // The sightings have to be in order of time.
@@ -12,7 +12,7 @@ fn shortened(
   groups =
     List.filled_by(sightings.size, at => Size(at)).group_by(at => sightings[at].group).values()
   conflicts = Conflicts.new(groups.size, (g, h) => {
-    groups[g].any(a => groups[h].any(b => gull_rules().is_clash(sightings[a], sightings[b])))
+    groups[g].any(a => groups[h].any(b => gull_tolerances().is_clash(sightings[a], sightings[b])))
   })
 
   shorten(sightings, groups, conflicts, chains, max_steps).sorted()
@@ -84,7 +84,7 @@ fn metres_of(sightings: [Sighting], chains: [List<Size>]) -> Int {
 }
 
 fn is_possible(sightings: [Sighting], chains: List<List<Size>>) -> Bool {
-  Answer { chains, distinct: [] }.is_right(gull_rules(), sightings)
+  Answer { chains, distinct: [] }.is_right(gull_tolerances(), sightings)
 }
 
 fn has_swap_left(sightings: [Sighting], chains: List<List<Size>>) -> Bool {
@@ -120,7 +120,7 @@ fn invent(edit rng: random.Rng) -> (List<Sighting>, List<List<Size>>) {
       List.filled_by(2, _ => if rng.chance(0.3 * vagueness) { some(rng.below(2)) } else { none })
     sightings.push(seen(hour, 10 * rng.below(7), marks))
     fitting = List.filled_by(chains.size, c => c).filter(c => {
-      chains[c].all(other => not gull_rules().is_clash(sightings[other], sightings[at]))
+      chains[c].all(other => not gull_tolerances().is_clash(sightings[other], sightings[at]))
     })
 
     if rng.chance(0.9) and rng.choice(fitting) is some(c) {

@@ -28,15 +28,15 @@ proof fn id_is_counted(shown: [List<Stop>], chains: [List<Size>], accepted: [Rep
 }
 
 proof fn chains_carry_over(
-  rules: Rules,
+  tolerances: Tolerances,
   sightings: [Sighting],
   chains: [List<Size>],
   criteria: Criteria,
   accepted: [Report],
   shown: [List<Stop>],
 ) {
-  require have_unique_ids(accepted), judges_alike(rules, sightings, criteria, accepted)
-  require explains(rules, sightings, chains), show_chains(shown, chains, accepted)
+  require have_unique_ids(accepted), judges_alike(tolerances, sightings, criteria, accepted)
+  require explains(tolerances, sightings, chains), show_chains(shown, chains, accepted)
   claim is_explanation(shown, criteria, accepted)
 
   prove every at in 0..accepted.size { times_shown(shown, accepted[at].id.value) == 1 } by {
@@ -44,20 +44,21 @@ proof fn chains_carry_over(
   }
 
   prove every c in 0..shown.size { is_possible(shown[c], criteria, accepted) } by {
-    prove is_journey(rules, sightings, chains[c]) and shows_chain(shown[c], chains[c], accepted)
+    prove is_journey(tolerances, sightings, chains[c])
+      and shows_chain(shown[c], chains[c], accepted)
   }
 }
 
 proof fn distinct_carry_over(
-  rules: Rules,
+  tolerances: Tolerances,
   sightings: [Sighting],
   chosen: [Size],
   criteria: Criteria,
   accepted: [Report],
   ids: [Int],
 ) {
-  require have_unique_ids(accepted), judges_alike(rules, sightings, criteria, accepted)
-  require are_distinct(rules, sightings, chosen), ids.size == chosen.size
+  require have_unique_ids(accepted), judges_alike(tolerances, sightings, criteria, accepted)
+  require are_distinct(tolerances, sightings, chosen), ids.size == chosen.size
   require every i, at in chosen { at < accepted.size and ids[i] == accepted[at].id.value }
   claim are_incompatible(ids, criteria, accepted)
 }
