@@ -5,7 +5,7 @@ import server/db { Tx }
 import ./access { Reviewer }
 import ./core/flight { Flight, is_in_range, metres_between }
 import ./core/sighting { Tolerances, Sighting, could_follow, is_consistent }
-import ./core/ruling { RulingIndex, are_joined, are_ruled_apart, is_listing }
+import ./core/ruling { RulingIndex, are_joined, are_ruled_apart, is_different_ruling_on }
 import ./features { Feature }
 import ./reports { Report }
 import ./rulings
@@ -92,7 +92,8 @@ pub spec fn stands_for(sighting: Sighting, report: Report, criteria: Criteria) -
   sighting.id == report.id.value
     and sighting.group == criteria.rulings.group_of(sighting.id)
     and (every at: Int {
-      sighting.listings.has(at) == is_listing(criteria.rulings.all, at, sighting.id)
+      sighting.different_rulings.has(at)
+        == is_different_ruling_on(criteria.rulings.all, at, sighting.id)
     })
     and sighting.seen_at == report.seen_at
     and identical(sighting.place, report.place)
@@ -118,7 +119,7 @@ pub fn Criteria.sighting(self, report: Report) -> Sighting {
     place: report.place,
     marks: @features.map(feature => feature.position_in(report.features.value)),
     group: @rulings.group_of(id),
-    listings: @rulings.listings_of(id),
+    different_rulings: @rulings.different_rulings_on(id),
   }
 }
 

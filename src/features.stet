@@ -45,14 +45,14 @@ pub fn of_season(edit tx: Tx, season_id: Int) -> List<Feature> {
 }
 
 // Each feature that was seen is the season's, with one of its values.
-spec fn are_listed(features: [Feature], seen: Map<Text, Text>) -> Bool {
+spec fn are_values_listed(features: [Feature], seen: Map<Text, Text>) -> Bool {
   every name, value in seen {
     any feature in features { feature.name == name and feature.values.has(value) }
   }
 }
 
 fn first_unlisted(features: [Feature], seen: Map<Text, Text>) -> Text? {
-  claim (result is none) == are_listed(features, seen)
+  claim (result is none) == are_values_listed(features, seen)
 
   for name, value in seen {
     if not features.any(feature => feature.name == name and feature.values.has(value)) {
@@ -65,7 +65,7 @@ fn first_unlisted(features: [Feature], seen: Map<Text, Text>) -> Text? {
 
 // For a new report, which gets 400 if a value isn't listed.
 pub fn check_listed(features: [Feature], seen: Map<Text, Text>) {
-  claim succeeds == are_listed(features, seen)
+  claim succeeds == are_values_listed(features, seen)
 
   name = first_unlisted(features, seen) else return
   fail error.with_field(error.bad_request("isn't in the season's lists"), "features.{name}")
@@ -73,7 +73,7 @@ pub fn check_listed(features: [Feature], seen: Map<Text, Text>) {
 
 // For a stored one, which gets 409 if a value has been dropped since it was rejected.
 pub fn check_still_listed(features: [Feature], id: Int, seen: Map<Text, Text>) {
-  claim succeeds == are_listed(features, seen)
+  claim succeeds == are_values_listed(features, seen)
 
   name = first_unlisted(features, seen) else return
   fail error.with_field(

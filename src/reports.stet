@@ -24,7 +24,7 @@ pub fn add_routes(edit router: http.Router<Text>) {
 const max_reports = 2000
 
 // The reporter's clock may be this far ahead of ours.
-const clock_slack = 5m
+const max_clock_lead = 5m
 
 pub type Status = pending | accepted | rejected
 pub Status is Json
@@ -64,7 +64,7 @@ fn submit(reporter: Reporter, edit tx: Tx, season_id: Int, new: NewReport) -> Cr
 
   season = seasons.lock(edit tx, season_id)
   error.check(season.covers(new.seen_at), "That time is outside the season.")
-  error.check(new.seen_at <= Clock.now() + clock_slack, "That time is in the future.")
+  error.check(new.seen_at <= Clock.now() + max_clock_lead, "That time is in the future.")
   features.check_listed(features.of_season(edit tx, season_id), new.features)
 
   own = access.sightings_for_watcher(reporter.watcher)

@@ -41,12 +41,12 @@ fn review(reviewer: Reviewer, edit tx: Tx, id: Int, decision: Decision) {
       )
     }
   } else {
-    listed_by = tx.one<Int>("""
+    oldest_ruling = tx.one<Int>("""
       select id from {access.rulings(reviewer)}
       where season_id = {report.season_id} and {id} = any(sightings)
       order by id limit 1
       """)
-    if listed_by is some(ruling_id) {
+    if oldest_ruling is some(ruling_id) {
       fail error.conflict("Ruling {ruling_id} lists that sighting.", code: "has_ruling")
     }
   }

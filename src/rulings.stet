@@ -45,12 +45,12 @@ pub fn of_season(reviewer: Reviewer, edit tx: Tx, season_id: Int) -> List<Ruling
     """)
 }
 
-type Listed = List<Int> where 2 <= it.size <= 200, "must have 2 to 200 sightings"
+type SightingIds = List<Int> where 2 <= it.size <= 200, "must have 2 to 200 sightings"
 
 type Reason = Text
   where not it.is_blank() and it.char_count() <= 1000, "must have 1 to 1000 characters"
 
-data NewRuling is Json { verdict: Verdict, sightings: Listed, reason: Reason }
+data NewRuling is Json { verdict: Verdict, sightings: SightingIds, reason: Reason }
 
 fn add_ruling(reviewer: Reviewer, edit tx: Tx, season_id: Int, new: NewRuling) -> Created<Entry> {
   // What it checks is read under the lock, so it's still true at the commit.

@@ -76,14 +76,14 @@ fn in_order(journeys: [List<Size>], by_time: [Size]) -> List<List<Size>> {
 
 // The positions of the groups that the longest `different` ruling lists.
 fn most_ruled_apart(groups: [List<Sighting>]) -> List<Size> {
-  var listed = Map<Int, List<Size>>()
+  var by_ruling = Map<Int, List<Size>>()
   for at, group in groups {
     for member in group {
-      for ruling in member.listings.iter() { listed.get_or_insert(ruling, []).push(at) }
+      for ruling in member.different_rulings.iter() { by_ruling.get_or_insert(ruling, []).push(at) }
     }
   }
 
-  listed.values().max_by(apart => apart.size) else []
+  by_ruling.values().max_by(apart => apart.size) else []
 }
 
 // The positions of the groups, from south to north.

@@ -31,12 +31,12 @@ pub spec fn are_ruled_apart(rulings: [Ruling], one: Int, other: Int) -> Bool {
 }
 
 // The ruling at this position says `different`, and lists the sighting.
-pub spec fn is_listing(rulings: [Ruling], at: Int, id: Int) -> Bool {
+pub spec fn is_different_ruling_on(rulings: [Ruling], at: Int, id: Int) -> Bool {
   0 <= at < rulings.size and rulings[at].verdict == :different and rulings[at].sightings.has(id)
 }
 
-spec fn is_noted(listings: Map<Int, BitSet>, at: Int, id: Int) -> Bool {
-  listings.get(id) is some(positions) and positions.has(at)
+spec fn is_noted(different_rulings: Map<Int, BitSet>, at: Int, id: Int) -> Bool {
+  different_rulings.get(id) is some(positions) and positions.has(at)
 }
 
 // Each group is known by the id of one of its members.
@@ -47,14 +47,20 @@ spec fn are_named_for_members(groups: Map<Int, Int>) -> Bool {
 // A season's rulings, arranged so that asking about two sightings is quick.
 pub type RulingIndex {
   pub readonly all: List<Ruling> = [],
-  groups: Map<Int, Int> = Map(),       // The group of each sighting that isn't by itself.
-  listings: Map<Int, BitSet> = Map(),  // The positions of the `different` rulings that list each.
+
+  // The group of each sighting that isn't by itself.
+  groups: Map<Int, Int> = Map(),
+
+  // For each sighting, the positions of the `different` rulings that list it.
+  different_rulings: Map<Int, BitSet> = Map(),
 }
   claim are_named_for_members(@groups)
   claim every one: Int, other: Int {
     (group_in(@groups, one) == group_in(@groups, other)) == are_joined(@all, one, other)
   }
-  claim every at: Int, id: Int { is_noted(@listings, at, id) == is_listing(@all, at, id) }
+  claim every at: Int, id: Int {
+    is_noted(@different_rulings, at, id) == is_different_ruling_on(@all, at, id)
+  }
 
 pub fn RulingIndex.new(take rulings: List<Ruling>) -> RulingIndex {
   claim result.all == old rulings
@@ -69,26 +75,26 @@ pub fn RulingIndex.add(edit self, take ruling: Ruling) {
 
   match ruling.verdict {
     :same => join(edit @groups, ruling.sightings)
-    :different => note(edit @listings, @all.size, ruling.sightings)
+    :different => note(edit @different_rulings, @all.size, ruling.sightings)
   }
 
   @all.push(ruling)
 }
 
 // Records that the `different` ruling at this position lists these sightings.
-fn note(edit listings: Map<Int, BitSet>, position: Size, ids: [Int]) {
+fn note(edit different_rulings: Map<Int, BitSet>, position: Size, ids: [Int]) {
   claim every at: Int, id: Int {
-    is_noted(listings, at, id)
-      == (is_noted(old listings, at, id) or (at == position and ids.has(id)))
+    is_noted(different_rulings, at, id)
+      == (is_noted(old different_rulings, at, id) or (at == position and ids.has(id)))
   }
 
-  for done, listed in ids {
+  for done, next_id in ids {
     invariant every at: Int, id: Int {
-      is_noted(listings, at, id)
-        == (is_noted(old listings, at, id) or (at == position and ids[..done].has(id)))
+      is_noted(different_rulings, at, id)
+        == (is_noted(old different_rulings, at, id) or (at == position and ids[..done].has(id)))
     }
 
-    listings.get_or_insert(listed, BitSet.new()).add(position)
+    different_rulings.get_or_insert(next_id, BitSet.new()).add(position)
   }
 }
 
@@ -122,12 +128,12 @@ fn join(edit groups: Map<Int, Int>, ids: [Int]) {
 
   rename(edit groups, merged, joined)
   spec renamed = groups
-  for done, listed in ids {
+  for done, next_id in ids {
     invariant every id: Int {
       groups.get(id) == if ids[..done].has(id) { some(joined) } else { renamed.get(id) }
     }
 
-    groups[listed] = joined
+    groups[next_id] = joined
   }
 }
 
@@ -182,10 +188,10 @@ pub fn RulingIndex.with_groups(self, ids: [Int]) -> List<Int> {
 }
 
 // The positions of the `different` rulings that list this sighting.
-pub fn RulingIndex.listings_of(self, id: Int) -> BitSet {
-  claim every at: Int { result.has(at) == is_listing(@all, at, id) }
+pub fn RulingIndex.different_rulings_on(self, id: Int) -> BitSet {
+  claim every at: Int { result.has(at) == is_different_ruling_on(@all, at, id) }
 
-  @listings.get(id) else BitSet.new()
+  @different_rulings.get(id) else BitSet.new()
 }
 
 // What's been ruled of these two, or of their groups.

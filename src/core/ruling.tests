@@ -6,16 +6,16 @@ test "rulings join sightings directly or through others, and only if they say `s
   expect index.with_groups([3]).sorted() == [1, 2, 3, 4]
   expect index.with_groups([6, 7]).sorted() == [5, 6, 7]
   expect index.joined().sorted() == [1, 2, 3, 4, 5, 6]
-  expect index.listings_of(5).list() == [2] and index.listings_of(6).is_empty()
+  expect index.different_rulings_on(5).list() == [2] and index.different_rulings_on(6).is_empty()
 }
 
 type Small = Int where 0 <= it <= 11
 
 test "a group is all that can be reached through `same` rulings" (
-  listed: [(Verdict, Small, Small, Small)],
+  drawn: [(Verdict, Small, Small, Small)],
   start: Small,
 ) {
-  rulings = listed.map(((verdict, a, b, c)) => Ruling { verdict, sightings: [a, b, c] })
+  rulings = drawn.map(((verdict, a, b, c)) => Ruling { verdict, sightings: [a, b, c] })
   var reached = Set<Int>.of([start])
   for _ in rulings {
     for ruling in rulings {

@@ -16,7 +16,7 @@ pub fn gull_tolerances() -> Tolerances {
 pub fn seen(hour: Int, km: Int, take marks: List<Int?> = []) -> Sighting {
   place = Place { latitude: F64(km) / 111.195_080, longitude: 0.0 }
   seen_at = Moment.from_seconds(hour * 3600)
-  Sighting { id: 0, seen_at, place, marks, group: 0, listings: BitSet.new() }
+  Sighting { id: 0, seen_at, place, marks, group: 0, different_rulings: BitSet.new() }
 }
 
 // Gives each sighting its position as its id, and applies the rulings.
@@ -26,7 +26,7 @@ pub fn ruled(sightings: [Sighting], take rulings: List<Ruling> = []) -> List<Sig
     ..sightings[id],
     id,
     group: index.group_of(id),
-    listings: index.listings_of(id),
+    different_rulings: index.different_rulings_on(id),
   })
 }
 

@@ -21,9 +21,9 @@ pub data Sighting {
   id: Int,
   seen_at: Moment,
   place: Place,
-  marks: List<Int?>,  // The value of each feature, or none for one that wasn't seen.
-  group: Int,         // Those with the same number have been ruled to be one bird.
-  listings: BitSet,   // The numbers of the `different` rulings that list it.
+  marks: List<Int?>,          // The value of each feature, or none for one that wasn't seen.
+  group: Int,                 // The id that its group is known by.
+  different_rulings: BitSet,  // The positions of those that list it.
 }
 
 pub fn Sighting.mark(self, feature: Int) -> Int? {
@@ -45,7 +45,7 @@ pub spec fn is_consistent(kind: Kind, feature: Int, earlier: Sighting, later: Si
 
 // A `different` ruling lists both.
 pub fn is_ruled_apart(one: Sighting, other: Sighting) -> Bool {
-  one.id != other.id and one.listings.has_any(other.listings)
+  one.id != other.id and one.different_rulings.has_any(other.different_rulings)
 }
 
 // One bird could be `earlier`, and then `later`, leaving aside the rest of their groups.
