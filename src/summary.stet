@@ -4,7 +4,7 @@ part lemmas/summary
 
 import json { Json }
 import ./core/answer {
-  are_distinct, explains, is_journey, metres_along, metres_flown, stands_apart, times_used,
+  are_distinct, explains, is_journey, metres_along, metres_flown, is_distinct, times_used,
 }
 import ./core/sighting { Tolerances, Sighting, could_follow }
 import ./core/count

@@ -52,7 +52,7 @@ pub spec fn groups_clash(
 }
 
 // The `i`th that's chosen isn't any of the others, and its group clashes with each of theirs.
-pub spec fn stands_apart(
+pub spec fn is_distinct(
   tolerances: Tolerances,
   sightings: [Sighting],
   chosen: [Size],
@@ -74,7 +74,7 @@ pub spec fn stands_apart(
 
 // No two of these could be one bird.
 pub spec fn are_distinct(tolerances: Tolerances, sightings: [Sighting], chosen: [Size]) -> Bool {
-  every i in 0..chosen.size { stands_apart(tolerances, sightings, chosen, i) }
+  every i in 0..chosen.size { is_distinct(tolerances, sightings, chosen, i) }
 }
 
 // The length of the flights from each sighting in the chain to the next.
@@ -138,7 +138,7 @@ fn check_distinct(tolerances: Tolerances, sightings: [Sighting], chosen: [Size])
   if chosen.any(at => at >= sightings.size) { return false }
   groups = chosen.map(at => sightings.filter(member => member.group == sightings[at].group))
   for i in 0..chosen.size {
-    invariant every done in 0..i { stands_apart(tolerances, sightings, chosen, done) }
+    invariant every done in 0..i { is_distinct(tolerances, sightings, chosen, done) }
 
     for j in 0..chosen.size {
       invariant every done in 0..j {

@@ -1,20 +1,20 @@
-// Looks for the fewest chains with no conflict inside one. That's graph colouring, so there's no
-// fast way to be sure of it.
+// Looks for the fewest chains of groups with no conflict inside one. That's graph colouring, so
+// there's no fast way to be sure of it.
 import random
-import ./conflicts { Conflicts }
+import ./conflicts { Conflicts, Group }
 
-// The searches count steps and not time, so the same sightings always get the same answer.
+// The searches count steps and not time, so the same season always gets the same answer.
 const max_rounds = 300
-const max_moves_per_sighting = 50
+const max_moves_per_group = 50
 const max_steps = 100_000_000
 
-// Deals the sightings out again, a chain at a time in a new order (Culberson's iterated greedy).
+// Deals the groups out again, a chain at a time in a new order (Culberson's iterated greedy).
 // That never adds a chain, and often empties one. It stops once there are only `enough`.
-pub fn regroup(
+pub fn refit(
   conflicts: Conflicts,
-  take chains: List<List<Size>>,
+  take chains: List<List<Group>>,
   enough: Size,
-) -> List<List<Size>> {
+) -> List<List<Group>> {
   var rng = random.new(1)
   for round in 0..max_rounds {
     if chains.size <= enough { break }
@@ -30,26 +30,26 @@ pub fn regroup(
   chains
 }
 
-// Breaks up the shortest chain, and moves each of its sightings into another. Whatever conflicts
-// with it there is pushed out, and has to move in turn. A sighting gets heavier with each move, and
+// Breaks up the shortest chain, and moves each of its groups into another. Whatever conflicts
+// with it there is pushed out, and has to move in turn. A group gets heavier with each move, and
 // goes where it pushes out the least weight, so the ones that are hard to place come to stay put.
 // It goes on until there are only `enough` chains, or it's out of moves.
 pub fn squeeze(
   conflicts: Conflicts,
-  take chains: List<List<Size>>,
+  take chains: List<List<Group>>,
   enough: Size,
-) -> List<List<Size>> {
+) -> List<List<Group>> {
   var rng = random.new(1), weights = List.filled(conflicts.size(), 1)
-  var fewer = copy chains, waiting = List<Size>()
-  for _ in 0..max_moves_per_sighting * conflicts.size() {
+  var fewer = copy chains, waiting = List<Group>()
+  for _ in 0..max_moves_per_group * conflicts.size() {
     if chains.size <= max(enough, 1) { break }
     if waiting.is_empty() {
       shortest = fewer.find_min_by(chain => chain.size) else panic("there are two chains or more")
       waiting = fewer.swap_remove(shortest)
     }
 
-    sighting = waiting.swap_remove(rng.below(waiting.size))
-    rivals = conflicts.of(sighting)
+    group = waiting.swap_remove(rng.below(waiting.size))
+    rivals = conflicts.of(group)
 
     // The random number breaks ties. Multiplying is faster than an `if`, which is hard to predict.
     lightest = fewer.find_min_by(
@@ -59,61 +59,61 @@ pub fn squeeze(
     edit chain = fewer[lightest]
     waiting.append(chain.filter(other => rivals.has(other)))
     chain.retain(other => not rivals.has(other))
-    chain.push(sighting)
-    weights[sighting] += 1
+    chain.push(group)
+    weights[group] += 1
     if waiting.is_empty() { chains = fewer }
   }
 
   chains
 }
 
-// An attempt to fit every sighting into a fixed number of chains.
+// An attempt to fit every group into a fixed number of chains.
 type Attempt {
-  chains: List<List<Size>>,
+  chains: List<List<Group>>,
   is_placed: List<Bool>,
-  blockers: List<List<Int>>,  // For each chain and sighting, how many members conflict with it.
-  barred: List<Int>,          // For each sighting, how many chains it can't join.
+  blockers: List<List<Int>>,  // For each chain and group, how many members conflict with it.
+  barred: List<Int>,          // For each group, how many chains it can't join.
   steps: Int,
 }
 
-fn Attempt.place(edit self, conflicts: Conflicts, sighting: Size, chain: Size) {
-  @chains[chain].push(sighting)
-  @is_placed[sighting] = true
-  for other in conflicts.of(sighting).iter() {
+fn Attempt.place(edit self, conflicts: Conflicts, group: Group, chain: Size) {
+  @chains[chain].push(group)
+  @is_placed[group] = true
+  for other in conflicts.of(group).iter() {
     if @blockers[chain][other] == 0 { @barred[other] += 1 }
     @blockers[chain][other] += 1
   }
 }
 
 fn Attempt.take_back(edit self, conflicts: Conflicts, chain: Size) {
-  sighting = @chains[chain].pop() else panic("only what was placed is taken back")
-  @is_placed[sighting] = false
-  for other in conflicts.of(sighting).iter() {
+  group = @chains[chain].pop() else panic("only what was placed is taken back")
+  @is_placed[group] = false
+  for other in conflicts.of(group).iter() {
     @blockers[chain][other] -= 1
     if @blockers[chain][other] == 0 { @barred[other] -= 1 }
   }
 }
 
-// The unplaced sighting that has the fewest chains left to join (Brélaz's rule).
-fn Attempt.hardest(self) -> Size? {
-  var hardest: Size? = none, most = -1
-  for sighting, barred in @barred {
-    if barred > most and not @is_placed[sighting] { (hardest, most) = (sighting, barred) }
+// The unplaced group that has the fewest chains left to join (Brélaz's rule).
+fn Attempt.hardest(self) -> Group? {
+  var hardest: Group? = none, most = -1
+  for group, barred in @barred {
+    if barred > most and not @is_placed[group] { (hardest, most) = (group, barred) }
   }
 
   hardest
 }
 
 fn Attempt.place_the_rest(edit self, conflicts: Conflicts) -> Bool {
-  sighting = @hardest() else return true
+  group = @hardest() else return true
   for chain in 0..@chains.size {
-    if @blockers[chain][sighting] > 0 { continue }
+    if @blockers[chain][group] > 0 { continue }
     @steps += conflicts.size()
     if @steps > max_steps { return false }
 
-    @place(conflicts, sighting, chain)
+    @place(conflicts, group, chain)
 
-    // allow(may-not-terminate): each level places one more of the season's sightings
+    // allow(may-not-terminate): each level places one more of the season's groups
     if @place_the_rest(conflicts) { return true }
     @take_back(conflicts, chain)
 
@@ -127,14 +127,14 @@ fn Attempt.place_the_rest(edit self, conflicts: Conflicts) -> Bool {
 // Returns `chains` or fewer. Unless it runs out of steps, it tries every way to do with one less.
 pub fn backtrack(
   conflicts: Conflicts,
-  take chains: List<List<Size>>,
-  distinct: [Size],
-) -> List<List<Size>> {
+  take chains: List<List<Group>>,
+  distinct: [Group],
+) -> List<List<Group>> {
   var steps = 0
   while chains.size > distinct.size {
     (size, target) = (conflicts.size(), chains.size - 1)
     var attempt = Attempt {
-      chains: List.filled(target, List<Size>()),
+      chains: List.filled(target, List<Group>()),
       is_placed: List.filled(size, false),
       blockers: List.filled(target, List.filled(size, 0)),
       barred: List.filled(size, 0),
@@ -142,7 +142,7 @@ pub fn backtrack(
     }
 
     // These need a chain each, and it doesn't matter which.
-    for chain, sighting in distinct { attempt.place(conflicts, sighting, chain) }
+    for chain, group in distinct { attempt.place(conflicts, group, chain) }
     if not attempt.place_the_rest(conflicts) { break }
     steps = attempt.steps
     chains = attempt.chains.filter(chain => not chain.is_empty())

@@ -96,9 +96,9 @@ fn search(conflicts: Conflicts, ruled_apart: List<Size>) -> Answer {
   start = matching.fewest_paths(conflicts)
   known = if ruled_apart.size > start.distinct.size { ruled_apart } else { start.distinct }
   first = conflicts.first_fit(start.paths.flat_map(path => path))
-  regrouped = chains.regroup(conflicts, first, enough: known.size)
-  different = distinct.branch_and_bound(conflicts, known, enough: regrouped.size)
-  squeezed = chains.squeeze(conflicts, regrouped, enough: different.size)
+  refitted = chains.refit(conflicts, first, enough: known.size)
+  different = distinct.branch_and_bound(conflicts, known, enough: refitted.size)
+  squeezed = chains.squeeze(conflicts, refitted, enough: different.size)
   Answer { chains: chains.backtrack(conflicts, squeezed, different), distinct: different }
 }
 
@@ -109,7 +109,7 @@ fn sweep(conflicts: Conflicts, order: [Size], take found: Answer) -> Answer {
   claim result.chains.size <= (old found).chains.size
   claim result.distinct.size >= (old found).distinct.size
 
-  (fitted, apart) = (conflicts.first_fit(order), conflicts.first_apart(order))
+  (fitted, apart) = (conflicts.first_fit(order), conflicts.first_distinct(order))
   if fitted.size < found.chains.size { found.chains = fitted }
   if apart.size > found.distinct.size { found.distinct = apart }
   found

@@ -158,7 +158,7 @@ test "the exhaustive searches get the model's sizes, for any conflicts" (seed: u
   expect chains.backtrack(graph, List.filled_by(size, at => [at]), apart).size == fewest
 }
 
-test "squeezing loses no sighting and joins none that conflict, even if it's asked for too few" (
+test "squeezing loses no group and joins none that conflict, even if it's asked for too few" (
   seed: u32,
 ) {
   var rng = random.new(seed)

@@ -1,19 +1,19 @@
-// Links as many sightings as possible to a next one, which leaves the fewest paths. This looks only
+// Links as many groups as possible to a next one, which leaves the fewest paths. This looks only
 // at neighbours in a path. That's the whole answer when flights with no slack are all that tell
 // birds apart (Dilworth's theorem), and otherwise it's a start.
 import bitset { BitSet }
-import ./conflicts { Conflicts }
+import ./conflicts { Conflicts, Group }
 
 pub data Paths {
-  paths: List<List<Size>>,
-  distinct: List<Size>,  // Every two of these conflict, and there are at least as many as paths.
+  paths: List<List<Group>>,
+  distinct: List<Group>,  // Every two of these conflict, and there are at least as many as paths.
 }
 
-type Links { next: List<Size?>, previous: List<Size?> }
+type Links { next: List<Group?>, previous: List<Group?> }
 
-// Looks breadth first for a way to give `start` a next sighting, by moving other links along. It
-// takes each sighting that it tries as a next one out of `untried`.
-fn Links.extend(edit self, conflicts: Conflicts, start: Size, edit untried: BitSet) -> Bool {
+// Looks breadth first for a way to give `start` a next group, by moving other links along. It
+// takes each group that it tries as a next one out of `untried`.
+fn Links.extend(edit self, conflicts: Conflicts, start: Group, edit untried: BitSet) -> Bool {
   var queue = Deque<Size>(), reached_from = List.filled(conflicts.size(), start)
   queue.push_back(start)
   while queue.pop_front() is some(from) {
@@ -34,8 +34,8 @@ fn Links.extend(edit self, conflicts: Conflicts, start: Size, edit untried: BitS
   false
 }
 
-fn Links.relink(edit self, end: Size, reached_from: [Size]) {
-  var freed: Size? = end
+fn Links.relink(edit self, end: Group, reached_from: [Group]) {
+  var freed: Group? = end
   while freed is some(to) {
     from = reached_from[to]
     @previous[to] = from
@@ -43,18 +43,18 @@ fn Links.relink(edit self, end: Size, reached_from: [Size]) {
   }
 }
 
-fn Links.path_from(self, start: Size) -> List<Size> {
-  var path: List<Size> = [start], at = start
-  while @next[at] is some(next) {
+fn Links.path_from(self, start: Group) -> List<Group> {
+  var path: List<Group> = [start], group = start
+  while @next[group] is some(next) {
     path.push(next)
-    at = next
+    group = next
   }
 
   path
 }
 
 pub fn fewest_paths(conflicts: Conflicts) -> Paths {
-  unlinked = List<Size?>.filled(conflicts.size(), none)
+  unlinked = List<Group?>.filled(conflicts.size(), none)
   var links = Links { next: unlinked, previous: unlinked }
 
   // What a failed search has tried can't help a later one, so it's left out for good.
@@ -64,13 +64,13 @@ pub fn fewest_paths(conflicts: Conflicts) -> Paths {
     if not links.extend(conflicts, start, edit untried) { open = untried }
   }
 
-  // By Kőnig's theorem, no link is possible from a sighting that a failed search went on from to
+  // By Kőnig's theorem, no link is possible from a group that a failed search went on from to
   // one that none of them tried.
   Paths {
     paths: conflicts.everyone()
       .list()
-      .filter(at => links.previous[at] is none)
+      .filter(group => links.previous[group] is none)
       .map(start => links.path_from(start)),
-    distinct: open.list().filter(at => not (links.next[at] is some(next) and open.has(next))),
+    distinct: open.list().filter(group => not (links.next[group] is some(next) and open.has(next))),
   }
 }
