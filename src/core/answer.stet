@@ -2,10 +2,12 @@
 import ./flight { metres_between }
 import ./sighting { Tolerances, Sighting, clash, could_follow }
 
-// Each number is a position in the season's list of sightings.
+// Where a sighting is in the season's list, which is `sightings` in this file.
+pub type Position = Size
+
 pub data Answer {
-  chains: List<List<Size>>,  // Each is one bird's journey, in order of time.
-  distinct: List<Size>,      // These must all be different birds.
+  chains: List<List<Position>>,  // Each is one bird's journey, in order of time.
+  distinct: List<Position>,      // These must all be different birds.
 }
 
 // Every sighting is compared with all that come after it, and not just with the next, so a vague

@@ -71,7 +71,7 @@ pub fn squeeze(
 type Attempt {
   chains: List<List<Group>>,
   is_placed: List<Bool>,
-  blockers: List<List<Int>>,  // For each chain and group, how many members conflict with it.
+  blockers: List<List<Int>>,  // For each chain and group, how many in the chain conflict with it.
   barred: List<Int>,          // For each group, how many chains it can't join.
   steps: Int,
 }

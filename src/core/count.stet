@@ -6,6 +6,7 @@ import ./distinct
 import ./matching
 import ./sighting { Tolerances, Sighting }
 import ./swaps
+import ./timeline { Timeline }
 
 pub data Count { answer: Answer, is_minimum: Bool }
 
@@ -38,57 +39,20 @@ pub fn count_birds(tolerances: Tolerances, sightings: [Sighting]) -> Count {
 
 pub data Proposal { unshortened: Answer, shortened: Answer }
 
-// The searches take each group for one sighting, at the time of its earliest, which also stands for
-// it among the distinct ones. Chains come in order of their first sightings, and every list is in
-// order of time.
+// The searches put whole groups in as few chains as they can, and the swaps then shorten those
+// journeys. timeline.stet says what the numbers stand for at each stage.
 pub fn propose(tolerances: Tolerances, sightings: [Sighting]) -> Proposal {
-  positions = List.filled_by(sightings.size, at => Size(at))
-  by_time = positions.sorted_by(at => sightings[at].seen_at)
+  timeline = Timeline(sightings)
+  conflicts = timeline.conflicts(tolerances)
+  found =
+    sweep(conflicts, timeline.south_to_north(), search(conflicts, timeline.most_ruled_apart()))
 
-  // Each has its members' positions in `by_time`.
-  groups = positions.group_by(at => sightings[by_time[at]].group).values()
-  members = groups.map(group => group.map(at => sightings[by_time[at]]))
-  conflicts = Conflicts.new(
-    groups.size,
-    (earlier, later) => tolerances.has_clash(members[earlier], members[later]),
-  )
-  found = sweep(conflicts, northward(members), search(conflicts, most_ruled_apart(members)))
-
-  journeys = found.chains.map(chain => chain.flat_map(group => groups[group]).sorted())
-  shortened = swaps.shorten(
-    by_time.map(at => sightings[at]),
-    groups,
-    conflicts,
-    journeys,
-    swaps.max_steps_for(sightings.size),
-  )
-  different = found.distinct.sorted().map(group => by_time[groups[group][0]])
+  journeys = found.chains.map(chain => timeline.journey(chain))
+  shortened = swaps.shorten(timeline, conflicts, journeys, swaps.max_steps_for(sightings.size))
   Proposal {
-    unshortened: Answer { chains: in_order(journeys, by_time), distinct: different },
-    shortened: Answer { chains: in_order(shortened, by_time), distinct: different },
+    unshortened: timeline.answer(journeys, found.distinct),
+    shortened: timeline.answer(shortened, found.distinct),
   }
-}
-
-// Goes from positions in `by_time` to those in the season's list.
-fn in_order(journeys: [List<Size>], by_time: [Size]) -> List<List<Size>> {
-  journeys.sorted_by(chain => chain[0]).map(chain => chain.map(at => by_time[at]))
-}
-
-// The positions of the groups that the longest `different` ruling lists.
-fn most_ruled_apart(groups: [List<Sighting>]) -> List<Size> {
-  var by_ruling = Map<Int, List<Size>>()
-  for at, group in groups {
-    for member in group {
-      for ruling in member.different_rulings.iter() { by_ruling.get_or_insert(ruling, []).push(at) }
-    }
-  }
-
-  by_ruling.values().max_by(apart => apart.size) else []
-}
-
-// The positions of the groups, from south to north.
-fn northward(groups: [List<Sighting>]) -> List<Size> {
-  List.filled_by(groups.size, at => Size(at)).sorted_by(at => groups[at][0].place.latitude)
 }
 
 // Each stage is skipped once there are as many distinct sightings as chains.

@@ -1,8 +1,8 @@
 // Shortens journeys by swaps. In a swap, two chains exchange all the sightings that they have in a
-// span of time. A sighting is known here by its position in order of time, so a chain is sorted.
-import ./conflicts { Conflicts }
+// span of time. A sighting is known here by its rank in order of time, so a chain is sorted.
+import ./conflicts { Conflicts, Group }
 import ./flight { Metres, metres_between }
-import ./sighting { Sighting }
+import ./timeline { Rank, Timeline }
 
 // A small season is always finished. A larger one stops by steps and not by time, so the same
 // sightings always get the same journeys.
@@ -23,25 +23,29 @@ fn Span.cover(edit self, other: Span) {
 // What the swaps need to know of a sighting.
 type Waypoint {
   seen_at: Moment,
-  group: Size,                // Its group's position in the conflicts.
+  group: Group,
   group_span: Span,           // From its group's first sighting to its last.
   metres_from: List<Metres>,  // The distance from each earlier sighting.
 }
 
-fn waypoints_of(sightings: [Sighting], groups: [List<Size>]) -> List<Waypoint> {
-  var group_of = List.filled(sightings.size, Size(0))
-  for group, members in groups {
-    for at in members { group_of[at] = group }
+// There's one for each rank.
+fn waypoints_of(timeline: Timeline) -> List<Waypoint> {
+  sightings = timeline.sightings
+  var group_of = List.filled(sightings.size, Group(0))
+  for group, members in timeline.groups {
+    for rank in members { group_of[rank] = group }
   }
 
-  List.filled_by(sightings.size, at => {
-    members = groups[group_of[at]]
+  List.filled_by(sightings.size, rank => {
+    members = timeline.groups[group_of[rank]]
     (first, last) = (sightings[members[0]], sightings[members[members.size - 1]])
     Waypoint {
-      seen_at: sightings[at].seen_at,
-      group: group_of[at],
+      seen_at: sightings[rank].seen_at,
+      group: group_of[rank],
       group_span: Span { from: first.seen_at, to: last.seen_at },
-      metres_from: sightings[..at].map(other => metres_between(other.place, sightings[at].place)),
+      metres_from: sightings[..rank].map(
+        other => metres_between(other.place, sightings[rank].place)
+      ),
     }
   })
 }
@@ -51,18 +55,18 @@ fn waypoints_of(sightings: [Sighting], groups: [List<Size>]) -> List<Waypoint> {
 type Cut { one: Size, other: Size }
 
 // The cuts before, between and after the instants at which either chain has a sighting.
-fn cuts_of(waypoints: [Waypoint], one: [Size], other: [Size]) -> List<Cut> {
+fn cuts_of(waypoints: [Waypoint], one: [Rank], other: [Rank]) -> List<Cut> {
   var cut = Cut { one: 0, other: 0 }, cuts: List<Cut> = [cut]
   while instant_after(waypoints, one, other, cut) is some(now) {
-    while one.get(cut.one) is some(at) and waypoints[at].seen_at == now { cut.one += 1 }
-    while other.get(cut.other) is some(at) and waypoints[at].seen_at == now { cut.other += 1 }
+    while one.get(cut.one) is some(rank) and waypoints[rank].seen_at == now { cut.one += 1 }
+    while other.get(cut.other) is some(rank) and waypoints[rank].seen_at == now { cut.other += 1 }
     cuts.push(cut)
   }
 
   cuts
 }
 
-fn instant_after(waypoints: [Waypoint], one: [Size], other: [Size], cut: Cut) -> Moment? {
+fn instant_after(waypoints: [Waypoint], one: [Rank], other: [Rank], cut: Cut) -> Moment? {
   a = one.get(cut.one) else return waypoints[try other.get(cut.other)].seen_at
   b = other.get(cut.other) else return waypoints[a].seen_at
   waypoints[min(a, b)].seen_at
@@ -76,8 +80,8 @@ type Instant { at: Moment, needs: Span }
 fn instants_of(
   waypoints: [Waypoint],
   conflicts: Conflicts,
-  one: [Size],
-  other: [Size],
+  one: [Rank],
+  other: [Rank],
   cuts: [Cut],
 ) -> List<Instant> {
   List.filled_by(cuts.size - 1, i => {
@@ -95,12 +99,12 @@ fn add_needs(
   edit needs: Span,
   waypoints: [Waypoint],
   conflicts: Conflicts,
-  moved: [Size],
-  into: [Size],
+  moved: [Rank],
+  into: [Rank],
 ) {
-  for at in moved {
-    needs.cover(waypoints[at].group_span)
-    rivals = conflicts.of(waypoints[at].group)
+  for rank in moved {
+    needs.cover(waypoints[rank].group_span)
+    rivals = conflicts.of(waypoints[rank].group)
     for other in into {
       if rivals.has(waypoints[other].group) { needs.cover(waypoints[other].group_span) }
     }
@@ -108,7 +112,7 @@ fn add_needs(
 }
 
 // There's no flight before a chain's first sighting, or after its last.
-fn leg(waypoints: [Waypoint], from: Size?, to: Size?) -> Metres {
+fn leg(waypoints: [Waypoint], from: Rank?, to: Rank?) -> Metres {
   if from is some(earlier) and to is some(later) {
     waypoints[later].metres_from[earlier]
   } else {
@@ -118,12 +122,12 @@ fn leg(waypoints: [Waypoint], from: Size?, to: Size?) -> Metres {
 
 // How much further a bird flies to get to `guest` and back than to what it has in `from..to`. The
 // flights inside either are left out, since a swap only moves those to another chain.
-fn detour(waypoints: [Waypoint], chain: [Size], from: Size, to: Size, guest: [Size]) -> Int {
+fn detour(waypoints: [Waypoint], chain: [Rank], from: Size, to: Size, guest: [Rank]) -> Int {
   (before, after) = (chain.get(from - 1), chain.get(to))
   joins(waypoints, before, guest, after) - joins(waypoints, before, chain[from..to], after)
 }
 
-fn joins(waypoints: [Waypoint], before: Size?, middle: [Size], after: Size?) -> Int {
+fn joins(waypoints: [Waypoint], before: Rank?, middle: [Rank], after: Rank?) -> Int {
   if middle.is_empty() { return leg(waypoints, before, after) }
   leg(waypoints, before, middle.first()) + leg(waypoints, middle.last(), after)
 }
@@ -131,8 +135,8 @@ fn joins(waypoints: [Waypoint], before: Size?, middle: [Size], after: Size?) -> 
 // The cut at which to end the swap that saves most, of those that begin at the cut `start`.
 fn best_end(
   waypoints: [Waypoint],
-  one: [Size],
-  other: [Size],
+  one: [Rank],
+  other: [Rank],
   cuts: [Cut],
   instants: [Instant],
   start: Size,
@@ -166,8 +170,8 @@ fn shorten_pair(
   waypoints: [Waypoint],
   conflicts: Conflicts,
   spans: Spans,
-  edit one: List<Size>,
-  edit other: List<Size>,
+  edit one: List<Rank>,
+  edit other: List<Rank>,
   edit steps_left: Int,
 ) -> Bool {
   var cuts = cuts_of(waypoints, one, other), has_swapped = false
@@ -190,7 +194,7 @@ fn shorten_pair(
   has_swapped
 }
 
-fn length(waypoints: [Waypoint], chain: [Size]) -> Int {
+fn length(waypoints: [Waypoint], chain: [Rank]) -> Int {
   List.filled_by(chain.size, i => leg(waypoints, chain.get(i - 1), chain[i])).sum()
 }
 
@@ -199,7 +203,7 @@ fn shorten_pairs(
   waypoints: [Waypoint],
   conflicts: Conflicts,
   spans: Spans,
-  edit chains: List<List<Size>>,
+  edit chains: List<List<Rank>>,
   edit steps_left: Int,
 ) -> Bool {
   // The steps go first to the journeys that have the most to save, and none to two with nothing.
@@ -221,15 +225,14 @@ fn shorten_pairs(
 }
 
 // Makes swaps until none is left that saves anything, or it's out of steps. It keeps every chain
-// possible and every group whole. `groups` has the members of each sighting that `conflicts` knows.
+// possible and every group whole.
 pub fn shorten(
-  sightings: [Sighting],
-  groups: [List<Size>],
+  timeline: Timeline,
   conflicts: Conflicts,
-  take chains: List<List<Size>>,
+  take chains: List<List<Rank>>,
   max_steps: Int,
-) -> List<List<Size>> {
-  waypoints = waypoints_of(sightings, groups)
+) -> List<List<Rank>> {
+  waypoints = waypoints_of(timeline)
   var steps_left = max_steps
   for spans in Spans.all {
     while shorten_pairs(waypoints, conflicts, spans, edit chains, edit steps_left) {}

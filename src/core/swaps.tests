@@ -2,20 +2,16 @@ import random
 import ./answer { Answer }
 import ./samples { different, gull_tolerances, ruled, same, seen }
 import ./ruling { Ruling }
+import ./sighting { Sighting }
 
-// The sightings have to be in order of time.
+// The sightings have to be in order of time, so that their positions are their ranks.
 fn shortened(
   sightings: [Sighting],
   take chains: List<List<Size>>,
   max_steps: Int = Int.max_value(),
 ) -> List<List<Size>> {
-  groups =
-    List.filled_by(sightings.size, at => Size(at)).group_by(at => sightings[at].group).values()
-  conflicts = Conflicts.new(groups.size, (g, h) => {
-    groups[g].any(a => groups[h].any(b => gull_tolerances().is_clash(sightings[a], sightings[b])))
-  })
-
-  shorten(sightings, groups, conflicts, chains, max_steps).sorted()
+  timeline = Timeline(sightings)
+  shorten(timeline, timeline.conflicts(gull_tolerances()), chains, max_steps).sorted()
 }
 
 // Two birds that stay 30 km apart. The even sightings are of one, and the odd ones of the other.
