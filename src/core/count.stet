@@ -1,7 +1,7 @@
 // Counts a season's birds. The searches propose an answer, and a proved check decides.
 import ./answer { Answer, are_distinct, explains, is_shortening }
 import ./chains
-import ./conflicts { Conflicts }
+import ./conflicts { Conflicts, Group }
 import ./distinct
 import ./matching
 import ./sighting { Tolerances, Sighting }
@@ -44,8 +44,7 @@ pub data Proposal { unshortened: Answer, shortened: Answer }
 pub fn propose(tolerances: Tolerances, sightings: [Sighting]) -> Proposal {
   timeline = Timeline(sightings)
   conflicts = timeline.conflicts(tolerances)
-  found =
-    sweep(conflicts, timeline.south_to_north(), search(conflicts, timeline.most_ruled_apart()))
+  found = search(timeline, conflicts)
 
   journeys = found.chains.map(chain => timeline.journey(chain))
   shortened = swaps.shorten(timeline, conflicts, journeys, swaps.max_steps_for(sightings.size))
@@ -55,26 +54,46 @@ pub fn propose(tolerances: Tolerances, sightings: [Sighting]) -> Proposal {
   }
 }
 
-// Each stage is skipped once there are as many distinct sightings as chains.
-fn search(conflicts: Conflicts, ruled_apart: List<Size>) -> Answer {
-  start = matching.fewest_paths(conflicts)
-  known = if ruled_apart.size > start.distinct.size { ruled_apart } else { start.distinct }
-  first = conflicts.first_fit(start.paths.flat_map(path => path))
-  refitted = chains.refit(conflicts, first, enough: known.size)
-  different = distinct.branch_and_bound(conflicts, known, enough: refitted.size)
-  squeezed = chains.squeeze(conflicts, refitted, enough: different.size)
-  Answer { chains: chains.backtrack(conflicts, squeezed, different), distinct: different }
+// The best that the searches have so far. The fewest birds possible is between the two sizes.
+data Findings { chains: List<List<Group>>, distinct: List<Group> }
+
+// Each stage improves on the ones before it, or leaves their findings alone.
+fn search(timeline: Timeline, conflicts: Conflicts) -> Findings {
+  // A matching gives a start, and so does the longest `different` ruling.
+  matched = matching.fewest_paths(conflicts)
+  var found = Findings {
+    chains: conflicts.first_fit(matched.paths.flat_map(path => path)),
+    distinct: matched.distinct,
+  }
+
+  found.offer_distinct(timeline.most_ruled_apart())
+
+  // Each of these stops once there are as many distinct groups as chains.
+  found.chains = chains.refit(conflicts, found.chains, enough: found.distinct.size)
+  found.distinct = distinct.branch_and_bound(conflicts, found.distinct, enough: found.chains.size)
+  found.chains = chains.squeeze(conflicts, found.chains, enough: found.distinct.size)
+  found.chains = chains.backtrack(conflicts, found.chains, found.distinct)
+
+  // The stages above know nothing of places, and can run out of steps along a plain coast.
+  found.sweep(conflicts, timeline.south_to_north())
+  found
 }
 
-// Takes the sightings in the given order, and improves on either half of `found` if it can. If they
-// lie along a line in that order, and only their distances tell them apart, this finds the minimum:
-// each chain begins with the first sighting that's too far from where the last one began.
-fn sweep(conflicts: Conflicts, order: [Size], take found: Answer) -> Answer {
-  claim result.chains.size <= (old found).chains.size
-  claim result.distinct.size >= (old found).distinct.size
+// Takes the groups in the given order. If they lie along a line in that order, and only their
+// distances tell them apart, this finds the minimum: each chain begins with the first group that's
+// too far from where the last one began.
+fn Findings.sweep(edit self, conflicts: Conflicts, order: [Group]) {
+  claim @chains.size <= (old @chains).size
+  claim @distinct.size >= (old @distinct).size
 
-  (fitted, apart) = (conflicts.first_fit(order), conflicts.first_distinct(order))
-  if fitted.size < found.chains.size { found.chains = fitted }
-  if apart.size > found.distinct.size { found.distinct = apart }
-  found
+  @offer_chains(conflicts.first_fit(order))
+  @offer_distinct(conflicts.first_distinct(order))
+}
+
+fn Findings.offer_chains(edit self, take offered: List<List<Group>>) {
+  if offered.size < @chains.size { @chains = offered }
+}
+
+fn Findings.offer_distinct(edit self, take offered: List<Group>) {
+  if offered.size > @distinct.size { @distinct = offered }
 }
