@@ -38,7 +38,7 @@ fn show_count(reviewer: Reviewer, request: http.Request, season_id: Int) -> http
   )
 
   http.json(200, request.compute(() => {
-    groups.check_countable(criteria, accepted)
+    groups.refuse_clash(criteria, accepted, :as_saved)
     json.encode(summarize(criteria, accepted))
   }))
 }

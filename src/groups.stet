@@ -16,7 +16,8 @@ pub const options = http.Options { cpu: 3s }
 // Fails with 409 if any of the season's groups holds a clash.
 pub fn check_all(reviewer: Reviewer, edit tx: Tx, season_id: Int) {
   criteria = read_criteria(reviewer, edit tx, season_id)
-  refuse_clash(criteria, reports.with_ids(reviewer, edit tx, criteria.rulings.joined()))
+  members = reports.with_ids(reviewer, edit tx, criteria.rulings.joined())
+  refuse_clash(criteria, members, :if_changed)
 }
 
 // Fails with 409 if adding this ruling would cause a clash. It only looks where one could be new.
@@ -29,26 +30,22 @@ pub fn check_ruling(reviewer: Reviewer, edit tx: Tx, take criteria: Criteria, ru
     :different => ruling.sightings
   }
 
-  refuse_clash(criteria, reports.with_ids(reviewer, edit tx, affected))
+  refuse_clash(criteria, reports.with_ids(reviewer, edit tx, affected), :if_changed)
 }
 
-// Fails with 409 if a group among these reports already holds a clash.
-pub fn check_countable(criteria: Criteria, accepted: [Report]) {
-  claim succeeds == have_no_inner_clash(criteria, accepted)
-
-  (one, other) = first_clash(criteria, accepted) else return
-  fail error.conflict(
-    "Sightings {one} and {other} are ruled one bird, and yet clash.",
-    code: "ruling_conflict",
-  )
+// Whether the groups are checked as they've been saved, or as a change would leave them.
+pub table Tense | verb: Literal {
+  as_saved      | "are"
+  if_changed    | "would be"
 }
 
-fn refuse_clash(criteria: Criteria, members: [Report]) {
+// Fails with 409 if a group among these reports holds a clash.
+pub fn refuse_clash(criteria: Criteria, members: [Report], tense: Tense) {
   claim succeeds == have_no_inner_clash(criteria, members)
 
   (one, other) = first_clash(criteria, members) else return
   fail error.conflict(
-    "Sightings {one} and {other} would be ruled one bird, and yet clash.",
+    "Sightings {one} and {other} {tense.verb} ruled one bird, and yet clash.",
     code: "ruling_conflict",
   )
 }
