@@ -7,6 +7,10 @@ pub type Migrations {}
 
 // At startup the server runs any of these that it hasn't run before. To change a table, add a step
 // at the end, and never edit one that has run.
+//
+// The database checks each rule from `db_rules` at each commit, whichever route or program made the
+// change, until a later step drops it. The routes refuse first, with a better message, so a change
+// that breaks one is a bug.
 pub Migrations is db.Schema {
   steps = [
     // Another app has another id, so neither starts on the other's database. Only change it if you
@@ -73,8 +77,8 @@ pub Migrations is db.Schema {
         """,
     ),
 
-    // The database checks these at each commit, whichever route or program made the change. The
-    // routes refuse first, with a better message, so a change that breaks one is a bug.
+    // This one is no longer checked. `values_are_listed_unless_rejected` replaces it, and a later
+    // step drops it.
     db_rules.always(
       "reported_values_are_listed",
       "sighting",

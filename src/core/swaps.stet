@@ -132,6 +132,11 @@ fn joins(waypoints: [Waypoint], before: Rank?, middle: [Rank], after: Rank?) -> 
   leg(waypoints, before, middle.first()) + leg(waypoints, middle.last(), after)
 }
 
+// A swap mustn't leave a chain empty, since that would change the number of birds.
+fn is_emptied(chain: [Rank], given: [Rank], taken: [Rank]) -> Bool {
+  given.size == chain.size and taken.is_empty()
+}
+
 // The cut at which to end the swap that saves most, of those that begin at the cut `start`.
 fn best_end(
   waypoints: [Waypoint],
@@ -151,7 +156,7 @@ fn best_end(
 
     (from, to) = (cuts[start], cuts[last + 1])
     (ones, others) = (one[from.one..to.one], other[from.other..to.other])
-    if ones.size - others.size == one.size or others.size - ones.size == other.size { continue }
+    if is_emptied(one, ones, others) or is_emptied(other, others, ones) { continue }
 
     saving = -detour(waypoints, one, from.one, to.one, others)
       - detour(waypoints, other, from.other, to.other, ones)
