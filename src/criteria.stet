@@ -4,7 +4,7 @@ import error
 import server/db { Tx }
 import ./access { Reviewer }
 import ./core/flight { Flight, is_in_range, metres_between }
-import ./core/sighting { Tolerances, Sighting, could_follow, is_consistent }
+import ./core/sighting { Sighting, Tolerances, could_follow, is_consistent }
 import ./core/ruling { RulingIndex, are_joined, are_ruled_apart, is_different_ruling_on }
 import ./features { Feature }
 import ./reports { Report }

@@ -4,9 +4,9 @@ part lemmas/summary
 
 import json { Json }
 import ./core/answer {
-  are_distinct, explains, is_journey, metres_along, metres_flown, is_distinct, times_used,
+  are_distinct, explains, is_distinct, is_journey, metres_along, metres_flown, times_used,
 }
-import ./core/sighting { Tolerances, Sighting, could_follow }
+import ./core/sighting { Sighting, Tolerances, could_follow }
 import ./core/count
 import ./core/flight { Flight, Metres, Place, metres_between }
 import ./core/ruling { Ruling, are_ruled_apart }

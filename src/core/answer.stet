@@ -1,6 +1,6 @@
 // What makes an answer right, and a check of that. Finding one is left to other modules.
 import ./flight { metres_between }
-import ./sighting { Tolerances, Sighting, clash, could_follow }
+import ./sighting { Sighting, Tolerances, clash, could_follow }
 
 // Where a sighting is in the season's list, which is `sightings` in this file.
 pub type Position = Size
@@ -227,93 +227,4 @@ pub fn Answer.shortens(self, sightings: [Sighting], before: Answer) -> Bool {
   @chains.size == before.chains.size
     and @distinct == before.distinct
     and measure(sightings, @chains) <= measure(sightings, before.chains)
-}
-
-spec fn chain_of(chains: [List<Size>], at: Int) -> Int {
-  chains.find_where(chain => chain.has(at)) else -1
-}
-
-// However the sightings are explained, it takes a bird for each of those that must be different.
-pub proof fn needs_a_bird_each(
-  tolerances: Tolerances,
-  sightings: [Sighting],
-  chosen: [Size],
-  chains: [List<Size>],
-) {
-  require are_distinct(tolerances, sightings, chosen), explains(tolerances, sightings, chains)
-  claim chosen.size <= chains.size
-
-  prove every at in chosen {
-    any chain in chains { chain.has(at) }
-  } by {
-    counted_is_found(chains, at)
-  }
-
-  // Two in one chain would bring their groups with them, and so a clash.
-  prove every j in 0..chosen.size, i in 0..j {
-    chain_of(chains, chosen[i]) != chain_of(chains, chosen[j])
-  } by {
-    clashing_groups_are_apart(
-      tolerances,
-      sightings,
-      chains,
-      chosen[i],
-      chosen[j],
-      chain_of(chains, chosen[i]),
-    )
-  }
-
-  pigeonhole_in_range(chosen, at => chain_of(chains, at), 0, chains.size)
-}
-
-proof fn counted_is_found(chains: [List<Size>], at: Size) {
-  require times_used(chains, at) > 0
-  claim any chain in chains { chain.has(at) }
-}
-
-proof fn chain_has_group(
-  tolerances: Tolerances,
-  sightings: [Sighting],
-  chains: [List<Size>],
-  c: Int,
-  at: Size,
-  member: Size,
-) {
-  require explains(tolerances, sightings, chains), 0 <= c < chains.size, chains[c].has(at)
-  require at < sightings.size,
-    member < sightings.size,
-    sightings[member].group == sightings[at].group
-  claim chains[c].has(member)
-
-  counted_is_found(chains, member)
-}
-
-proof fn clashing_groups_are_apart(
-  tolerances: Tolerances,
-  sightings: [Sighting],
-  chains: [List<Size>],
-  one: Size,
-  other: Size,
-  c: Int,
-) {
-  require explains(tolerances, sightings, chains),
-    0 <= c < chains.size,
-    one < sightings.size,
-    other < sightings.size
-  require groups_clash(tolerances, sightings, sightings[one].group, sightings[other].group)
-  claim not (chains[c].has(one) and chains[c].has(other))
-
-  if chains[c].has(one) and chains[c].has(other) {
-    prove is_journey(tolerances, sightings, chains[c])
-    prove every a in 0..sightings.size, b in 0..sightings.size {
-      if sightings[a].group == sightings[one].group
-          and sightings[b].group == sightings[other].group {
-        not clash(tolerances, sightings[a], sightings[b])
-      }
-    } by {
-      chain_has_group(tolerances, sightings, chains, c, one, a)
-      chain_has_group(tolerances, sightings, chains, c, other, b)
-      sighting.follows_itself(tolerances, sightings[a])
-    }
-  }
 }

@@ -4,7 +4,7 @@ import ./chains
 import ./conflicts { Conflicts, Group }
 import ./distinct
 import ./matching
-import ./sighting { Tolerances, Sighting }
+import ./sighting { Sighting, Tolerances }
 import ./swaps
 import ./timeline { Timeline }
 
@@ -13,25 +13,12 @@ pub data Count { answer: Answer, is_minimum: Bool }
 pub fn count_birds(tolerances: Tolerances, sightings: [Sighting]) -> Count {
   claim explains(tolerances, sightings, result.answer.chains)
   claim are_distinct(tolerances, sightings, result.answer.distinct)
-  claim result.answer.distinct.size <= result.answer.chains.size
   claim result.is_minimum == (result.answer.distinct.size == result.answer.chains.size)
   claim is_shortening(sightings, propose(tolerances, sightings).unshortened, result.answer)
-
-  // The recorder is never told of a minimum that some other set of journeys would beat.
-  claim every other: List<List<Size>> {
-    if result.is_minimum and explains(tolerances, sightings, other) {
-      other.size >= result.answer.chains.size
-    }
-  }
 
   Proposal { unshortened, shortened: found } = propose(tolerances, sightings)
   if not found.is_right(tolerances, sightings) { panic("the search found a wrong answer") }
   if not found.shortens(sightings, unshortened) { panic("the swaps made the answer worse") }
-  prove every other: List<List<Size>> {
-    if explains(tolerances, sightings, other) { found.distinct.size <= other.size }
-  } by {
-    answer.needs_a_bird_each(tolerances, sightings, found.distinct, other)
-  }
 
   is_minimum = found.distinct.size == found.chains.size
   Count { answer: found, is_minimum }

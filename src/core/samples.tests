@@ -1,7 +1,7 @@
 // Tolerances, sightings and rulings for the tests of this folder.
 import bitset { BitSet }
 import ./flight { Flight, Place }
-import ./sighting { Tolerances, Sighting }
+import ./sighting { Sighting, Tolerances }
 import ./ruling { Ruling, RulingIndex }
 
 // The features are a ring, an age and the state of the plumage.

@@ -60,6 +60,7 @@ pub spec fn clash(tolerances: Tolerances, one: Sighting, other: Sighting) -> Boo
   not could_follow(tolerances, one, other) and not could_follow(tolerances, other, one)
 }
 
+// No sighting clashes with itself.
 pub proof fn follows_itself(tolerances: Tolerances, sighting: Sighting) {
   claim could_follow(tolerances, sighting, sighting)
 }
