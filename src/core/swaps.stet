@@ -134,7 +134,8 @@ fn joins(waypoints: [Waypoint], before: Rank?, middle: [Rank], after: Rank?) -> 
 
 // A swap mustn't leave a chain empty, since that would change the number of birds.
 fn is_emptied(chain: [Rank], given: [Rank], taken: [Rank]) -> Bool {
-  given.size == chain.size and taken.is_empty()
+  // This runs for every span, and one comparison is faster than two.
+  given.size - taken.size == chain.size
 }
 
 // The cut at which to end the swap that saves most, of those that begin at the cut `start`.
