@@ -44,8 +44,6 @@ README.md says what *group*, *clash* and *could be one bird* mean.
   between two of their own, and when, but not by whom or where.
 - A reviewer may accept their own sighting.
 - To correct a sighting, withdraw it or have it rejected, and report it again.
-- A feature that a sighting leaves out wasn't seen, and contradicts nothing. To say that a bird had no
-  ring, the feature needs a value for that.
 - Two values of a `one_way` feature at the very same time contradict each other.
 - A sighting can only have the season's features and their values, spelled exactly. A feature can be
   defined again, but can't be deleted.
