@@ -1,7 +1,6 @@
 // Making, listing and removing rulings. What they do to a count or a comparison is tested with
 // those.
 import keys
-import tasks
 import server/scenarios
 import ./helpers {
   add_accepted, add_account, change_directly, conflict, escaped_bird, fill_season, noon, race,
